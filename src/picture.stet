@@ -1,0 +1,142 @@
+// A drawing of the ground as a camera sees it. Lines are made of braille dots, of which a cell has
+// two across and four down, so that a dot is square.
+import math { tau }
+import extra/tui { Color, Frame, Style }
+import ./camera { Camera }
+import ./ground { Point, sheet_height, sheet_width }
+
+// Lengths are in dots, so that a line looks the same at every zoom.
+pub data Pen {
+  color: Color,
+  dash: F64 = 1.0,
+  gap: F64 = 0.0,
+  // How far the line spreads to each side.
+  spread: F64 = 0.0,
+}
+
+type Cell {
+  background: Color = :usual,
+  color: Color = :usual,
+  dots: u8 = 0,
+  // Writing hides the dots.
+  letter: Char? = none,
+  is_bold: Bool = false,
+}
+
+pub type Picture { camera: Camera, left: F64, top: F64, paces_per_dot: F64, cells: List<Cell> }
+
+const blank_braille = 0x2800
+const dot_bits: [[u8; 2]; 4] = [[0x01, 0x08], [0x02, 0x10], [0x04, 0x20], [0x40, 0x80]]
+
+// `land` gives the color of the ground at a place on the sheet.
+pub fn Picture.new(camera: Camera, land: fn(Point) -> Color) -> Picture {
+  (left, top) = camera.corner()
+  scale = camera.scale()
+  var cells = List<Cell>()
+  for row in 0..camera.rows {
+    for column in 0..camera.columns {
+      (x, y) = (left + column * scale, top + row * 2 * scale)
+      is_on_sheet = 0 <= x < sheet_width and 0 <= y < sheet_height
+      middle = if is_on_sheet {
+        land(Point { x: x + scale / 2, y: y + scale })
+      } else {
+        Color.usual
+      }
+
+      cells.push(Cell { background: middle })
+    }
+  }
+
+  Picture { camera, left: F64(left), top: F64(top), paces_per_dot: F64(scale) / 2.0, cells }
+}
+
+fn Picture.index_of(self, column: Int, row: Int) -> Size? {
+  if 0 <= column < @camera.columns and 0 <= row < @camera.rows {
+    row * @camera.columns + column
+  } else {
+    none
+  }
+}
+
+// A cell has only one color, so a dot of another color wipes out those that were there.
+fn Picture.plot(edit self, x: F64, y: F64, color: Color) {
+  // A whole pace stands for the middle of its square.
+  (east, south) = (x + 0.5, y + 0.5)
+  if not (0.0 <= east < F64(sheet_width) and 0.0 <= south < F64(sheet_height)) { return }
+
+  across = ((east - @left) / @paces_per_dot).floor().to_int_clamped(-1, 1 << 30)
+  down = ((south - @top) / @paces_per_dot).floor().to_int_clamped(-1, 1 << 30)
+  index = @index_of(across.floor_div(2), down.floor_div(4)) else return
+  edit cell = @cells[index]
+  if cell.color != color or cell.letter is not none {
+    cell = Cell { background: cell.background, color }
+  }
+
+  cell.dots |= dot_bits[down.floor_mod(4)][across.floor_mod(2)]
+}
+
+fn Pen.is_down(self, dots_along: F64) -> Bool {
+  period = @dash + @gap
+  dots_along - (dots_along / period).floor() * period < @dash
+}
+
+pub fn Picture.draw_path(edit self, path: [Point], pen: Pen) {
+  var dots_along = 0.0
+  for i in 1..path.size {
+    (x, y) = (F64(path[i - 1].x), F64(path[i - 1].y))
+    (dx, dy) = (F64(path[i].x) - x, F64(path[i].y) - y)
+
+    // One step for each dot along the longer side leaves neither gaps nor clumps.
+    steps = (max(dx.abs(), dy.abs()) / @paces_per_dot).ceil().to_int_clamped(1, 1 << 20)
+    length = max(dx.hypot(dy), 1.0)
+    aside = pen.spread * @paces_per_dot / length
+    for step in 0..=steps {
+      part = F64(step) / F64(steps)
+      if not pen.is_down(dots_along + part * length / @paces_per_dot) { continue }
+      for side in [-aside, 0.0, aside] {
+        @plot(x + dx * part - dy * side, y + dy * part + dx * side, pen.color)
+      }
+    }
+
+    dots_along += length / @paces_per_dot
+  }
+}
+
+pub fn Picture.draw_circle(edit self, center: Point, paces: Size, color: Color) {
+  radius = F64(paces)
+  steps = (tau * radius / @paces_per_dot).ceil().to_int_clamped(1, 1 << 20)
+  for step in 0..steps {
+    angle = tau * F64(step) / F64(steps)
+    @plot(F64(center.x) + radius * angle.sin(), F64(center.y) - radius * angle.cos(), color)
+  }
+}
+
+fn Picture.write(edit self, column: Int, row: Int, letter: Char, color: Color, is_bold: Bool) {
+  index = @index_of(column, row) else return
+  @cells[index] = Cell { background: @cells[index].background, color, letter, is_bold }
+}
+
+pub fn Picture.stamp(edit self, place: Point, symbol: Char, color: Color) {
+  (column, row) = @camera.cell_of(place)
+  @write(column, row, symbol, color, true)
+}
+
+// Brackets the cell of a place, and leaves what's in it showing.
+pub fn Picture.bracket(edit self, place: Point, color: Color) {
+  (column, row) = @camera.cell_of(place)
+  @write(column - 1, row, '[', color, true)
+  @write(column + 1, row, ']', color, true)
+}
+
+fn Cell.shown(self) -> Char {
+  if @letter is some(letter) { return letter }
+  if @dots == 0 { return ' ' }
+  Char.of(blank_braille + u32(@dots)) else panic("every braille pattern is a character")
+}
+
+pub fn Picture.paint(self, edit frame: Frame) {
+  for index, cell in @cells {
+    style = Style { color: cell.color, background: cell.background, bold: cell.is_bold }
+    frame.put(index % @camera.columns, index / @camera.columns, "{cell.shown()}", style)
+  }
+}
