@@ -1,0 +1,50 @@
+// The modern map, and the field guide that says what the old landmarks look like on it.
+import ./chart { Chart, Route, RouteKind, Site, SiteKind }
+import ./ground { Point }
+
+pub table Remains | title: Str {
+  barn            | "barn"
+  cottage         | "cottage"
+  ruin            | "ruin"
+  mound           | "mound"
+  hollow          | "hollow"
+  stump           | "stump"
+}
+
+pub table LineKind | title: Str | may_be: RouteKind {
+  hedge            | "hedge"    | :railway
+  road             | "road"     | :turnpike
+  footpath         | "footpath" | :turnpike
+  stream           | "stream"   | :brook
+  reeds            | "reeds"    | :brook
+}
+
+// Timber leaves nothing behind.
+pub table remains_of(kind: SiteKind) -> Remains? {
+  :schoolhouse               => :barn
+  :inn or :smithy            => :cottage
+  :chapel or :watermill      => :ruin
+  :windmill or :lime_kiln    => :mound
+  :well                      => :hollow
+  :great_oak                 => :stump
+  :flagstaff or :signal_post => none
+}
+
+// `note` is what the player sees when she stands there.
+pub data Trace { remains: Remains, place: Point, note: Text }
+pub data Line { kind: LineKind, path: List<Point> }
+
+// All that the player can see. It doesn't record which of its traces were landmarks.
+pub data ModernMap { traces: List<Trace>, lines: List<Line> }
+
+// Every landmark that anything on the map could be taken for, going by the field guide alone.
+pub fn ModernMap.guesses(self) -> Chart {
+  var sites = List<Site>()
+  for kind in SiteKind.all {
+    for trace in @traces {
+      if remains_of(kind) == trace.remains { sites.push(Site { kind, place: trace.place }) }
+    }
+  }
+
+  Chart { sites, routes: @lines.map(line => Route { kind: line.kind.may_be, path: line.path }) }
+}
