@@ -1,0 +1,60 @@
+// One disk with its directions and its two maps. A Survey can only be made by passing the checks
+// here, so whatever composes them needn't be trusted.
+import ./chart { Chart }
+import ./directions { Direction }
+import ./ground { Point, sheet_height, sheet_width }
+import ./traces { ModernMap, remains_of }
+
+// A probe finds a disk that's within this many paces.
+pub const probe_reach = 10
+
+// The player's ruler rounds to the nearest pace and degree, so she may accept a spot that's a
+// little outside the stated precision.
+const ruler_slack = 1
+
+pub type Survey {
+  pub readonly old_map: Chart,
+  pub readonly modern: ModernMap,
+  pub readonly disk: Point,
+  pub readonly directions: List<Direction>,
+}
+  claim @old_map.has_one_of_each() and @disk.is_on_sheet()
+  // The directions were true on the old map.
+  claim every direction in @directions { direction.fits(@disk, @old_map, 0) }
+  // They can still be followed to the disk, and to nowhere that's out of a probe's reach of it.
+  claim fits_all(@disk, surviving(@directions), @modern.guesses())
+  claim is_narrowed_to(@disk, surviving(@directions), @modern.guesses())
+
+// Leaves out the directions that name something which, as the field guide says, leaves no trace.
+pub fn surviving(written: [Direction]) -> List<Direction> {
+  written.filter(direction => direction.sites().all(kind => remains_of(kind) is not none))
+}
+
+fn fits_all(spot: Point, usable: [Direction], guesses: Chart) -> Bool {
+  usable.all(direction => direction.fits(spot, guesses, ruler_slack))
+}
+
+// Tries every pace of the sheet.
+fn is_narrowed_to(disk: Point, usable: [Direction], guesses: Chart) -> Bool {
+  every y in 0..sheet_height {
+    every x in 0..sheet_width {
+      spot = Point { x, y }
+      spot.is_within(probe_reach, disk) or not fits_all(spot, usable, guesses)
+    }
+  }
+}
+
+// Returns none unless the directions are true, and narrow the search to a probe's reach.
+pub fn Survey.checked(
+  old_map: Chart,
+  modern: ModernMap,
+  disk: Point,
+  written: [Direction],
+) -> Survey? {
+  if not (old_map.has_one_of_each() and disk.is_on_sheet()) { return none }
+  if not written.all(direction => direction.fits(disk, old_map, 0)) { return none }
+
+  (usable, guesses) = (surviving(written), modern.guesses())
+  if not (fits_all(disk, usable, guesses) and is_narrowed_to(disk, usable, guesses)) { return none }
+  Survey { old_map, modern, disk, directions: written }
+}

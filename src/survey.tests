@@ -1,0 +1,51 @@
+import ./chart { Site }
+import ./example { disk, modern, old_map, written }
+import ./traces { Line }
+
+fn accepts(said: [Direction]) -> Bool {
+  Survey.checked(old_map(), modern(), disk, said) is not none
+}
+
+test "the brief's example is fair" { expect accepts(written) }
+
+test "a direction that was false is refused, even about something that's gone" {
+  expect not accepts([:paced(:schoolhouse, 43, :north), :beside(:railway)])
+  expect not accepts(written + [:distant(:flagstaff, 50)])
+}
+
+test "directions that leave two places open are refused" {
+  expect not accepts([]) and not accepts([:beside(:railway)])
+
+  // Without the railway, either barn could have been the school.
+  expect not accepts([:paced(:schoolhouse, 40, :north)])
+
+  // A circle crosses the hedge twice.
+  expect not accepts([:distant(:schoolhouse, 40), :beside(:railway)])
+}
+
+test "a landmark that's gone does no harm, and narrows nothing" {
+  flagstaff = Direction.distant(:flagstaff, 347)
+  expect accepts(written + [flagstaff])
+  expect not accepts([:paced(:schoolhouse, 40, :north), flagstaff])
+}
+
+test "a look-alike hedge in just the wrong place is refused" {
+  var misleading = modern()
+  misleading.lines.push(Line {
+    kind: :hedge,
+    path: [Point { x: 380, y: 260 }, Point { x: 420, y: 260 }],
+  })
+
+  expect Survey.checked(old_map(), misleading, disk, written) is none
+}
+
+test "a map on which the traces have vanished is refused" {
+  expect Survey.checked(old_map(), ModernMap { ..modern(), lines: [] }, disk, written) is none
+  expect Survey.checked(old_map(), ModernMap { ..modern(), traces: [] }, disk, written) is none
+}
+
+test "an old map with two schoolhouses is refused" {
+  var doubled = old_map()
+  doubled.sites.push(Site { kind: :schoolhouse, place: Point { x: 9, y: 9 } })
+  expect Survey.checked(doubled, modern(), disk, written) is none
+}
