@@ -25,6 +25,11 @@ pub type Survey {
   claim fits_all(@disk, surviving(@directions), @modern.guesses())
   claim is_narrowed_to(@disk, surviving(@directions), @modern.guesses())
 
+// Whether a player could settle on this spot, by taking any look-alikes for the landmarks.
+pub spec fn Survey.is_plausible(self, spot: Point) -> Bool {
+  spot.is_on_sheet() and fits_all(spot, surviving(@directions), @modern.guesses())
+}
+
 // Leaves out the directions that name something which, as the field guide says, leaves no trace.
 pub fn surviving(written: [Direction]) -> List<Direction> {
   written.filter(direction => direction.sites().all(kind => remains_of(kind) is not none))

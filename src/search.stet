@@ -1,0 +1,88 @@
+// The search for one disk. It keeps the survey to itself, and gives out only what the player has
+// earned.
+import ./chart { Chart, Site }
+import ./directions { Direction }
+import ./ground { Point }
+import ./survey { Survey, probe_reach }
+import ./traces { ModernMap }
+
+pub const probes_per_disk = 3
+
+// A miss within this many paces tells the player that she has the right landmarks.
+pub const murmur_reach = 25
+
+pub type Status = searching | found | lost
+
+// Only the first three use up a probe.
+pub type Probed = found | murmur | silence | already_tried | too_late
+
+pub type Search {
+  survey: Frozen<Survey>,
+  pub readonly probes: List<Point> = [],
+  pub readonly status: Status = :searching,
+}
+  claim @probes.size <= 3
+  claim (@status is :found) == @probes.any(spot => is_in_reach(spot, @survey.disk))
+  claim if @status is :searching { @probes.size < 3 }
+  claim if @status is :lost { @probes.size == 3 }
+
+// The reach as README.md states it.
+spec fn is_in_reach(spot: Point, disk: Point) -> Bool {
+  (spot.x - disk.x) * (spot.x - disk.x) + (spot.y - disk.y) * (spot.y - disk.y) <= 10 * 10
+}
+
+pub fn Search.new(take fair: Survey) -> Search {
+  claim result.status is :searching and result.probes.is_empty()
+
+  Search { survey: Frozen.of(fair) }
+}
+
+pub fn Search.probe(edit self, spot: Point) -> Probed {
+  spec was_open = old @status is :searching
+  spec counts = was_open and not (old @probes).has(spot)
+  claim @probes == if counts { old @probes + [spot] } else { old @probes }
+  claim @survey.disk == old @survey.disk
+  claim (result is :found) == (was_open and is_in_reach(spot, @survey.disk))
+  claim if not was_open { @status == old @status }
+
+  // Nobody follows the directions correctly and comes away with nothing.
+  claim if was_open and (old @survey).is_plausible(spot) { @status is :found }
+
+  if @status is not :searching { return :too_late }
+  if @probes.has(spot) { return :already_tried }
+
+  @probes.push(spot)
+  if spot.is_within(probe_reach, @survey.disk) {
+    @status = :found
+    return :found
+  }
+
+  if @probes.size == probes_per_disk { @status = :lost }
+  if spot.is_within(murmur_reach, @survey.disk) { :murmur } else { :silence }
+}
+
+pub fn Search.probes_left(self) -> Size { probes_per_disk - @probes.size }
+
+pub fn Search.modern(self) -> read ModernMap { @survey.modern }
+
+pub fn Search.directions(self) -> [Direction] { @survey.directions }
+
+pub fn Search.old_map(self) -> read Chart? {
+  claim (result is not none) == (@status is :found)
+
+  if @status is :found { @survey.old_map } else { none }
+}
+
+// What the player is told once the search is over.
+pub data Answer { disk: Point, landmarks: List<Site> }
+
+pub fn Search.answer(self) -> Answer? {
+  claim (result is none) == (@status is :searching)
+
+  if @status is :searching { return none }
+  named = @survey.directions.flat_map(direction => direction.sites())
+  Answer {
+    disk: @survey.disk,
+    landmarks: @survey.old_map.sites.filter(site => named.has(site.kind)),
+  }
+}

@@ -1,0 +1,30 @@
+import ./example { disk, example_survey, school }
+
+fn east_of_disk(paces: u8) -> Point { Point { x: disk.x + paces, y: disk.y } }
+
+test "the third probe can still find the disk, and that shows the old map" {
+  var hunt = Search(example_survey())
+  expect hunt.probe(east_of_disk(26)) is :silence and hunt.probe(east_of_disk(11)) is :murmur
+  expect hunt.probes_left() == 1 and hunt.old_map() is none and hunt.answer() is none
+  expect hunt.probe(east_of_disk(10)) is :found
+  expect hunt.status is :found and hunt.old_map() is not none
+}
+
+test "there is no fourth probe, and three misses show the answer but not the old map" {
+  var hunt = Search(example_survey())
+  for paces in [u8(30), 40, 50] { _ = hunt.probe(east_of_disk(paces)) }
+  expect hunt.probe(disk) is :too_late and hunt.status is :lost and hunt.old_map() is none
+  expect hunt.answer() == Answer { disk, landmarks: [Site { kind: :schoolhouse, place: school }] }
+}
+
+test "a held key doesn't spend a second probe on the same hole" {
+  var hunt = Search(example_survey())
+  _ = hunt.probe(school)
+  expect hunt.probe(school) is :already_tried and hunt.probes_left() == 2
+}
+
+test "a find can't be spoiled by probing again" {
+  var hunt = Search(example_survey())
+  _ = hunt.probe(disk)
+  expect hunt.probe(school) is :too_late and hunt.status is :found and hunt.probes == [disk]
+}
