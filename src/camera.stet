@@ -88,6 +88,12 @@ pub fn Camera.cell_of(self, place: Point) -> (Int, Int) {
   ((place.x - left).floor_div(@scale()), (place.y - top).floor_div(2 * @scale()))
 }
 
+// The ground in the middle of a cell that shows part of the sheet.
+pub fn Camera.middle_of(self, column: Int, row: Int) -> Point {
+  (left, top) = @corner()
+  Point { x: left + column * @scale() + @scale() / 2, y: top + row * 2 * @scale() + @scale() }
+}
+
 pub fn Camera.shows(self, place: Point) -> Bool {
   (column, row) = @cell_of(place)
   0 <= column < @columns and 0 <= row < @rows

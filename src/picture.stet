@@ -21,6 +21,7 @@ type Cell {
   // Writing hides the dots.
   letter: Char? = none,
   is_bold: Bool = false,
+  is_reversed: Bool = false,
 }
 
 pub type Picture { camera: Camera, left: F64, top: F64, paces_per_dot: F64, cells: List<Cell> }
@@ -37,13 +38,8 @@ pub fn Picture.new(camera: Camera, land: fn(Point) -> Color) -> Picture {
     for column in 0..camera.columns {
       (x, y) = (left + column * scale, top + row * 2 * scale)
       is_on_sheet = 0 <= x < sheet_width and 0 <= y < sheet_height
-      middle = if is_on_sheet {
-        land(Point { x: x + scale / 2, y: y + scale })
-      } else {
-        Color.usual
-      }
-
-      cells.push(Cell { background: middle })
+      background = if is_on_sheet { land(camera.middle_of(column, row)) } else { Color.usual }
+      cells.push(Cell { background })
     }
   }
 
@@ -121,11 +117,46 @@ pub fn Picture.stamp(edit self, place: Point, symbol: Char, color: Color) {
   @write(column, row, symbol, color, true)
 }
 
-// Brackets the cell of a place, and leaves what's in it showing.
-pub fn Picture.bracket(edit self, place: Point, color: Color) {
+fn Picture.is_blank(self, column: Int, row: Int) -> Bool {
+  @index_of(column, row) is some(index)
+    and @cells[index].background is not :usual
+    and @cells[index].shown() == ' '
+}
+
+// Writes a name next to a place, if there's room. It never hides a line or a symbol.
+pub fn Picture.label(edit self, place: Point, name: Str, color: Color) {
+  if not @camera.shows(place) { return }
+
   (column, row) = @camera.cell_of(place)
-  @write(column - 1, row, '[', color, true)
-  @write(column + 1, row, ']', color, true)
+  width = name.char_count()
+  centered = column - width / 2
+  starts = [(column + 2, row), (column - 1 - width, row), (centered, row + 1), (centered, row - 1)]
+  (first, line) = starts.first_where(((x, y)) => every i in -1..=width {
+    @is_blank(x + i, y) or (x + i, y) == (column, row)
+  }) else return
+
+  for i, letter in name.char_list() { @write(first + i, line, letter, color, false) }
+}
+
+// Fills the blank cells of the sheet with whatever `pattern` says grows there.
+pub fn Picture.scatter(edit self, color: Color, pattern: fn(Point) -> Char?) {
+  for row in 0..@camera.rows {
+    for column in 0..@camera.columns {
+      if not @is_blank(column, row) { continue }
+      if pattern(@camera.middle_of(column, row)) is some(letter) {
+        @write(column, row, letter, color, false)
+      }
+    }
+  }
+}
+
+// Lights up the cell of a place, and leaves what's in it showing.
+pub fn Picture.highlight(edit self, place: Point, color: Color) {
+  (column, row) = @camera.cell_of(place)
+  index = @index_of(column, row) else return
+  edit cell = @cells[index]
+  if cell.shown() == ' ' { cell.letter = '+' }
+  (cell.color, cell.is_reversed) = (color, true)
 }
 
 fn Cell.shown(self) -> Char {
@@ -136,7 +167,13 @@ fn Cell.shown(self) -> Char {
 
 pub fn Picture.paint(self, edit frame: Frame) {
   for index, cell in @cells {
-    style = Style { color: cell.color, background: cell.background, bold: cell.is_bold }
+    style = Style {
+      color: cell.color,
+      background: cell.background,
+      bold: cell.is_bold,
+      reverse: cell.is_reversed,
+    }
+
     frame.put(index % @camera.columns, index / @camera.columns, "{cell.shown()}", style)
   }
 }

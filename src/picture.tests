@@ -47,3 +47,18 @@ test "what's outside the window or off the sheet is left out" {
   picture.stamp(Point { x: -900, y: 0 }, 'x', :red)
   expect picture.cells.all(cell => cell.shown() == ' ')
 }
+
+fn Picture.text(self) -> Text {
+  var frame = Frame.new((@camera.columns, @camera.rows))
+  @paint(edit frame)
+  frame.text()
+}
+
+test "a label steps aside for a symbol" {
+  var picture = blank(0)
+  neighbor = Point { x: sheet_center.x + 12, y: sheet_center.y }
+  picture.stamp(sheet_center, 'a', :red)
+  picture.stamp(neighbor, 'b', :red)
+  picture.label(sheet_center, "barn", :red)
+  expect picture.text().contains("barn a  b")
+}

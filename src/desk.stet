@@ -1,0 +1,53 @@
+// The player's cursor and her view of the map. The cursor is a place on the ground and not a cell
+// of the screen, so the zoom has no say in where it is.
+import ./camera { Camera }
+import ./ground { Point, sheet_center }
+import ./traces { Trace }
+
+pub type Desk {
+  pub readonly camera: Camera = Camera.new(),
+  pub readonly cursor: Point = sheet_center,
+}
+  claim @cursor.is_on_sheet()
+
+pub fn Desk.new() -> Desk { Desk {} }
+
+pub fn Desk.resize(edit self, columns: Size, rows: Size) {
+  claim identical(self, Desk { ..old self, camera: @camera })
+
+  @camera.resize(columns, rows)
+  @camera.follow(@cursor)
+}
+
+pub fn Desk.zoom_in(edit self) {
+  claim identical(self, Desk { ..old self, camera: @camera })
+
+  @camera.zoom_in(@cursor)
+}
+
+pub fn Desk.zoom_out(edit self) {
+  claim identical(self, Desk { ..old self, camera: @camera })
+
+  @camera.zoom_out(@cursor)
+}
+
+// A place that's off the sheet is out of the cursor's reach.
+fn Desk.go_to(edit self, place: Point) {
+  if not place.is_on_sheet() { return }
+  @cursor = place
+  @camera.follow(place)
+}
+
+// The cursor lands exactly on a trace that shares its new cell, so that measuring from the trace
+// gives the same answer however coarse the zoom.
+pub fn Desk.step(edit self, columns: i8, rows: i8, nearby: [Trace]) {
+  place = @camera.shifted(@cursor, columns, rows)
+  cell = @camera.cell_of(place)
+  @go_to(nearby.first_where(trace => @camera.cell_of(trace.place) == cell)?.place else place)
+}
+
+// Slides the map, and takes the cursor along.
+pub fn Desk.pan(edit self, columns: i8, rows: i8, nearby: [Trace]) {
+  @camera.pan(columns, rows)
+  @step(columns, rows, nearby)
+}

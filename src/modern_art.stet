@@ -1,0 +1,50 @@
+// How the modern map looks.
+import extra/tui { Color }
+import ./camera { Camera }
+import ./picture { Pen, Picture }
+import ./scenery { Scenery }
+import ./traces { LineKind, ModernMap, Remains }
+
+const crops: [Color; 4] = [:rgb(30, 44, 32), :rgb(37, 48, 31), :rgb(44, 47, 33), :rgb(33, 42, 37)]
+const woodland = Color.rgb(18, 36, 26)
+const trees = Color.rgb(46, 84, 56)
+const names = Color.rgb(150, 158, 140)
+const symbols = Color.rgb(240, 226, 200)
+
+pub table symbol_of(remains: Remains) -> Char {
+  :barn    => '■'
+  :cottage => '⌂'
+  :ruin    => '#'
+  :mound   => '▲'
+  :hollow  => '○'
+  :stump   => '¤'
+}
+
+pub table pen_for(kind: LineKind) -> Pen {
+  :hedge    => Pen { color: :rgb(112, 200, 90) }
+  :road     => Pen { color: :rgb(176, 176, 184), spread: 0.6 }
+  :footpath => Pen { color: :rgb(216, 170, 112), dash: 3.0, gap: 2.0 }
+  :stream   => Pen { color: :rgb(84, 150, 240), spread: 0.4 }
+  :reeds    => Pen { color: :rgb(96, 204, 196), dash: 1.2, gap: 1.3 }
+}
+
+pub fn draw_ground(camera: Camera, modern: ModernMap, view: Scenery) -> Picture {
+  var drawing = Picture(camera, place => {
+    if view.is_wooded(place, :now) { woodland } else { crops[view.crop(place)] }
+  })
+
+  for line in modern.lines { drawing.draw_path(line.path, pen_for(line.kind)) }
+  drawing
+}
+
+pub fn draw_traces(edit drawing: Picture, modern: ModernMap) {
+  for trace in modern.traces {
+    drawing.stamp(trace.place, symbol_of(trace.remains), symbols)
+  }
+}
+
+// Names and trees go wherever there's still room, so draw them last.
+pub fn fill_in(edit drawing: Picture, modern: ModernMap, view: Scenery) {
+  for trace in modern.traces { drawing.label(trace.place, trace.remains.title, names) }
+  drawing.scatter(trees, place => if view.has_tree(place, :now) { '♣' } else { none })
+}
