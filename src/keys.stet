@@ -1,0 +1,30 @@
+// What each key does.
+import extra/tui { Event, Key }
+import ./app { Command }
+
+const pan_columns = 10
+const pan_rows = 5
+
+table heading(key: Key) -> (i8, i8)? {
+  :left or :char('h') or :char('H')  => (-1, 0)
+  :right or :char('l') or :char('L') => (1, 0)
+  :up or :char('k') or :char('K')    => (0, -1)
+  :down or :char('j') or :char('J')  => (0, 1)
+  else                               => none
+}
+
+pub fn command_for(event: Event) -> Command? {
+  :key(key, mods) = event else return none
+  if mods is not (:plain | :shift) { return none }
+
+  if heading(key) is some((east, south)) {
+    is_shifted = mods is :shift or key is :char('A'..='Z')
+    return if is_shifted { :pan(east * pan_columns, south * pan_rows) } else { :step(east, south) }
+  }
+
+  match key {
+    :char('+' | '=') => :zoom_in
+    :char('-' | '_') => :zoom_out
+    else => none
+  }
+}
