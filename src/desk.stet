@@ -32,7 +32,7 @@ pub fn Desk.zoom_out(edit self) {
 }
 
 // A place that's off the sheet is out of the cursor's reach.
-fn Desk.go_to(edit self, place: Point) {
+pub fn Desk.go_to(edit self, place: Point) {
   if not place.is_on_sheet() { return }
   @cursor = place
   @camera.follow(place)

@@ -25,6 +25,7 @@ pub fn command_for(event: Event) -> Command? {
   match key {
     :char('+' | '=') => :zoom_in
     :char('-' | '_') => :zoom_out
+    :tab => if mods is :shift { :previous_lead } else { :next_lead }
     else => none
   }
 }

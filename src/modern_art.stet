@@ -25,7 +25,7 @@ pub table pen_for(kind: LineKind) -> Pen {
   :road     => Pen { color: :rgb(176, 176, 184), spread: 0.6 }
   :footpath => Pen { color: :rgb(216, 170, 112), dash: 3.0, gap: 2.0 }
   :stream   => Pen { color: :rgb(84, 150, 240), spread: 0.4 }
-  :reeds    => Pen { color: :rgb(96, 204, 196), dash: 1.2, gap: 1.3 }
+  :reeds    => Pen { color: :rgb(96, 204, 196), dash: 2.0, gap: 1.0 }
 }
 
 pub fn draw_ground(camera: Camera, modern: ModernMap, view: Scenery) -> Picture {

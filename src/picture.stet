@@ -24,7 +24,14 @@ type Cell {
   is_reversed: Bool = false,
 }
 
-pub type Picture { camera: Camera, left: F64, top: F64, paces_per_dot: F64, cells: List<Cell> }
+pub type Picture {
+  camera: Camera,
+  left: F64,
+  top: F64,
+  paces_per_dot: F64,
+  cells: List<Cell>,
+  labeled: List<Point> = [],
+}
 
 const blank_braille = 0x2800
 const dot_bits: [[u8; 2]; 4] = [[0x01, 0x08], [0x02, 0x10], [0x04, 0x20], [0x40, 0x80]]
@@ -120,12 +127,14 @@ pub fn Picture.stamp(edit self, place: Point, symbol: Char, color: Color) {
 fn Picture.is_blank(self, column: Int, row: Int) -> Bool {
   @index_of(column, row) is some(index)
     and @cells[index].background is not :usual
-    and @cells[index].shown() == ' '
+    and @cells[index].letter is none
+    and @cells[index].dots == 0
 }
 
-// Writes a name next to a place, if there's room. It never hides a line or a symbol.
+// Writes a name next to a place, if it has none yet and there's room. It never hides a line or a
+// symbol.
 pub fn Picture.label(edit self, place: Point, name: Str, color: Color) {
-  if not @camera.shows(place) { return }
+  if not @camera.shows(place) or @labeled.has(place) { return }
 
   (column, row) = @camera.cell_of(place)
   width = name.char_count()
@@ -135,7 +144,12 @@ pub fn Picture.label(edit self, place: Point, name: Str, color: Color) {
     @is_blank(x + i, y) or (x + i, y) == (column, row)
   }) else return
 
-  for i, letter in name.char_list() { @write(first + i, line, letter, color, false) }
+  @labeled.push(place)
+
+  // The spaces keep trees away from the name.
+  for i, letter in " {name} ".char_list() {
+    if @is_blank(first - 1 + i, line) { @write(first - 1 + i, line, letter, color, false) }
+  }
 }
 
 // Fills the blank cells of the sheet with whatever `pattern` says grows there.

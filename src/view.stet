@@ -1,10 +1,11 @@
-// The screen: a title, the map, and a few lines about what's under the cursor.
+// The screen: a title, the map, the notebook, and a few lines about what's under the cursor.
 import extra/term_ui as ui
 import extra/tui { Color, Run, Style }
 import ./app { App }
 import ./camera { Camera }
 import ./keys
 import ./map_view
+import ./notebook
 
 const brass = Color.rgb(232, 184, 80)
 const plain = Style {}
@@ -26,13 +27,17 @@ pub fn show(edit game: App) {
   if ui.is_pressed(:char('q')) { ui.quit() }
 
   title_bar(game)
-  ui.with_size((columns, rows) => {
-    game.resize_map(columns, rows)
-    ui.canvas((edit frame) => map_view.draw(game).paint(edit frame))
+  ui.row(height: :fill, () => {
+    ui.with_size((columns, rows) => {
+      game.resize_map(columns, rows)
+      ui.canvas((edit frame) => map_view.draw(game).paint(edit frame))
+    })
+
+    notebook.show(game)
   })
 
   ui.styled_text(under_cursor(game), wraps: false)
-  key_line([("arrows", "move"), ("+ -", "zoom"), ("q", "quit")])
+  key_line([("arrows", "move"), ("+ -", "zoom"), ("tab", "next trace"), ("q", "quit")])
 }
 
 fn title_bar(game: App) {

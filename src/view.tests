@@ -24,14 +24,45 @@ test "the whole map shows at first, with all of its traces" {
 
 test "zooming changes the scale bar, and leaves the cursor where it is" {
   var player = Player(1)
-  expect player.press("llk").contains("├─────────┤ 120 paces")
+  expect player.press("llk").contains("├─────────┤ 140 paces")
   cursor = player.game.desk.cursor
-  expect player.press("+").contains("├─────────┤ 60 paces")
-  expect player.press("+++--").contains("30 paces") and player.game.desk.cursor == cursor
+  expect player.press("+").contains("├─────────┤ 70 paces")
+  expect player.press("+++--").contains("40 paces") and player.game.desk.cursor == cursor
 }
 
 test "arrows and letters move the cursor alike, and shift pans" {
   var arrows = Player(1), letters = Player(1)
   expect arrows.press("++\x1b[A\x1b[C\x1b[1;2B") == letters.press("++klJ")
   expect arrows.game.desk.cursor != ground.sheet_center
+}
+
+// The notebook's words, with its line breaks taken out.
+fn notebook_in(screen: Str) -> Text {
+  panel = screen.lines().map(line => line.char_list().filter_map(letter => "{letter}"))
+  panel
+    .map(cells => cells[min(46, cells.size)..].join(""))
+    .join(" ")
+    .replace("\u{a0}", " ")
+    .words()
+    .list()
+    .join(" ")
+}
+
+test "the notebook gives the directions, their precision and the field guide" {
+  var player = Player(0)
+  page = notebook_in(player.press(""))
+  expect page.contains("97 paces east of the schoolhouse ±2 paces, ±3°")
+  expect page.contains("beside the railway within 10 paces")
+  expect page.contains("schoolhouse ■ barn railway ⠒⠒ hedge")
+}
+
+test "tab visits each barn that could be the schoolhouse, and shows its note" {
+  var player = Player(0)
+  barns = player.game.search.modern().traces.filter(trace => trace.remains is :barn)
+  for barn in barns + barns {
+    expect player.press("\t").contains("barn: {barn.note}")
+      and player.game.desk.cursor == barn.place
+  }
+
+  expect player.press("\x1b[Z").contains(barns[1].note)
 }

@@ -1,0 +1,80 @@
+// The panel beside the map: the old directions, and below them the field guide to their landmarks.
+import extra/term_ui as ui
+import extra/tui { Color, Run, Style }
+import ./app { App }
+import ./chart { RouteKind, SiteKind }
+import ./directions { Direction }
+import ./modern_art { pen_for, symbol_of }
+import ./traces { LineKind, remains_of }
+
+const width = 34
+const name_width = 12
+
+const paper = Style { color: :rgb(58, 42, 26), background: :rgb(232, 217, 181) }
+const faded_ink = Style { ..paper, color: :rgb(122, 96, 62) }
+const heading = Style { dim: true }
+const being_visited = Style { color: Color.rgb(255, 214, 64), bold: true }
+
+table line_sample(kind: LineKind) -> Str {
+  :hedge              => "⠒⠒"
+  :road or :stream    => "⠶⠶"
+  :footpath or :reeds => "⠒⠐"
+}
+
+pub fn show(game: App) {
+  ui.column(width: :fixed(width), () => {
+    ui.column(padding: (1, 0), style: paper, () => old_directions(game.search.directions()))
+    ui.column(padding: (1, 0), () => {
+      ui.label("")
+      field_guide(game)
+    })
+  })
+}
+
+fn old_directions(written: [Direction]) {
+  ui.label("The disk lies", style: Style { ..paper, bold: true })
+  for direction in written {
+    ui.row(() => {
+      ui.label("· ", style: paper, width: :fixed(2))
+
+      // The precision is kept together on one line.
+      precision = direction.precision().replace(" ", "\u{a0}")
+      ui.styled_text(
+        [
+          Run { text: "{direction.wording()} ", style: paper },
+          Run { text: precision, style: faded_ink },
+        ],
+        width: :fill,
+      )
+    })
+  }
+}
+
+fn field_guide(game: App) {
+  ui.label("What to look for today", style: heading)
+  visited = game.suspects().first()?.kind
+  for direction in game.search.directions() {
+    for kind in direction.sites() { site_entry(kind, visited == kind) }
+    if direction is :beside(kind) { route_entry(kind) }
+  }
+}
+
+fn site_entry(kind: SiteKind, is_visited: Bool) {
+  name = kind.title.pad_end(name_width)
+  remains = remains_of(kind) else return ui.label("{name}gone without trace", style: heading)
+  style = if is_visited { being_visited } else { Style {} }
+  ui.label("{name}{symbol_of(remains)} {remains.title}", style: style)
+}
+
+fn route_entry(kind: RouteKind) {
+  var runs: List<Run> = [Run { text: kind.title.pad_end(name_width) }]
+  for line in LineKind.all.filter(each_line => each_line.may_be == kind) {
+    if runs.size > 1 { runs.push(Run { text: " " }) }
+    runs.push(Run {
+      text: "{line_sample(line)} {line.title}",
+      style: Style { color: pen_for(line).color },
+    })
+  }
+
+  ui.styled_text(runs, wraps: false)
+}
