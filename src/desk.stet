@@ -1,12 +1,15 @@
-// The player's cursor and her view of the map. The cursor is a place on the ground and not a cell
-// of the screen, so the zoom has no say in where it is.
+// The player's cursor, her measurements and her view of the map. The cursor is a place on the
+// ground and not a cell of the screen, so the zoom has no say in where it is.
 import ./camera { Camera }
 import ./ground { Point, sheet_center }
+import ./measuring { Draft, Measure, Tool }
 import ./traces { Trace }
 
 pub type Desk {
   pub readonly camera: Camera = Camera.new(),
   pub readonly cursor: Point = sheet_center,
+  pub readonly laid: List<Measure> = [],
+  pub readonly draft: Draft? = none,
 }
   claim @cursor.is_on_sheet()
 
@@ -51,3 +54,41 @@ pub fn Desk.pan(edit self, columns: i8, rows: i8, nearby: [Trace]) {
   @camera.pan(columns, rows)
   @step(columns, rows, nearby)
 }
+
+// Starts measuring from the cursor, or finishes if this tool is already in hand.
+pub fn Desk.use_tool(edit self, tool: Tool) {
+  if @draft?.tool == tool { @lay_draft() } else { @draft = Draft(tool, @cursor) }
+}
+
+pub fn Desk.edit_draft(edit self, change: fn(edit Draft)) {
+  if edit @draft is some(draft) { change(edit draft) }
+}
+
+pub fn Desk.drop_draft(edit self) { @draft = none }
+
+pub fn Desk.drafted(self) -> Measure? { @draft.map(draft => draft.measure(@cursor)) }
+
+pub fn Desk.lay_draft(edit self) {
+  measure = @drafted() else return
+  @lay(measure)
+}
+
+// Makes the last measurement again, from the cursor.
+pub fn Desk.repeat_last(edit self) {
+  last = @laid.last() else return
+  @lay(last.moved_to(@cursor))
+}
+
+// The cursor walks to the end of a line, ready to probe there.
+fn Desk.lay(edit self, measure: Measure) {
+  @draft = none
+  if measure.paces() == 0 { return }
+
+  @laid.retain(other => other != measure)
+  @laid.push(measure)
+  if measure.tool is :line { @go_to(measure.to) }
+}
+
+pub fn Desk.take_up_last(edit self) { _ = @laid.pop() }
+
+pub fn Desk.take_up_all(edit self) { @laid.clear() }

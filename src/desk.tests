@@ -1,4 +1,4 @@
-import ./example { modern, school }
+import ./example { modern, other_barn, school }
 
 fn zoomed(times: Size) -> Desk {
   var desk = Desk()
@@ -33,4 +33,36 @@ test "panning moves the map under the cursor, and stops at the sheet's edge" {
   expect desk.cursor.x == 340 and desk.camera.cell_of(desk.cursor) == cell
   for _ in 0..100 { desk.pan(10, -5, []) }
   expect desk.cursor == Point { x: 639, y: 0 } and desk.camera.shows(desk.cursor)
+}
+
+test "the distance between two traces is the same at any two zooms" {
+  var desk = zoomed(each(0..5))
+  desk.walk_to(school)
+  desk.use_tool(:line)
+  for _ in 0..each(0..3) { desk.zoom_out() }
+  desk.walk_to(other_barn)
+  desk.use_tool(:line)
+  expect desk.laid.map(measure => (measure.paces(), measure.bearing())) == [(209, 107)]
+}
+
+test "a measurement can be repeated from somewhere else, but isn't laid twice" {
+  var desk = zoomed(0)
+  desk.use_tool(:circle)
+  desk.edit_draft((edit draft) => draft.type_digit(9))
+  desk.lay_draft()
+  desk.go_to(school)
+  desk.repeat_last()
+  desk.repeat_last()
+  expect desk.laid.map(measure => (measure.from, measure.paces()))
+    == [(sheet_center, 9), (school, 9)]
+  desk.take_up_last()
+  expect desk.laid.size == 1
+}
+
+test "a line that ends off the sheet leaves the cursor where it was" {
+  var desk = zoomed(0)
+  desk.use_tool(:line)
+  for _ in 0..3 { desk.edit_draft((edit draft) => draft.type_digit(9)) }
+  desk.lay_draft()
+  expect desk.laid.size == 1 and desk.cursor == sheet_center
 }

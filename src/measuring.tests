@@ -1,0 +1,36 @@
+const start = Point { x: 100, y: 100 }
+
+fn typed(tool: Tool, keys: Str, cursor: Point = start) -> Measure {
+  var draft = Draft(tool, start)
+  for key in keys.bytes {
+    match key {
+      ',' => draft.switch_field()
+      '<' => draft.erase_digit()
+      else => draft.type_digit(key - '0')
+    }
+  }
+
+  draft.measure(cursor)
+}
+
+test "a line follows the cursor in whatever hasn't been typed" {
+  east = Point { x: 130, y: 100 }
+  expect typed(:line, "", east).to == east
+  expect typed(:line, "40", east).to == Point { x: 140, y: 100 }
+  expect typed(:line, ",180", east).to == Point { x: 100, y: 130 }
+  expect typed(:line, "40,270", east).to == Point { x: 60, y: 100 }
+}
+
+test "a bearing alone makes a long line, and 360 is north" {
+  expect typed(:line, ",360").to == Point { x: 100, y: -150 }
+}
+
+test "numbers can be corrected, and can't grow too large" {
+  expect typed(:circle, "858<").paces() == 85
+  expect typed(:circle, "99999").paces() == 999
+  expect typed(:line, "500,905").bearing() == 90
+  expect typed(:line, "45,9<<").paces() == 4
+  expect typed(:circle, "7<").paces() == 0
+}
+
+test "a circle has no bearing to type" { expect typed(:circle, "8,5").paces() == 85 }
