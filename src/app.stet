@@ -1,12 +1,28 @@
 // The state of the game, and what the player can do to it. It knows nothing about keys or colors.
 import ./chart { Site }
 import ./desk { Desk }
+import ./measuring { Digit, Tool }
 import ./search { Search }
 import ./surveyor { DiskNumber }
 
 pub type Seed = Int where it >= 0
 
-pub type Command = step(i8, i8) | pan(i8, i8) | zoom_in | zoom_out | next_lead | previous_lead
+pub type Command =
+  | step(i8, i8)
+  | pan(i8, i8)
+  | zoom_in
+  | zoom_out
+  | next_lead
+  | previous_lead
+  | use_tool(Tool)
+  | type_digit(Digit)
+  | erase_digit
+  | switch_field
+  | lay_draft
+  | drop_draft
+  | repeat_last
+  | take_up_last
+  | take_up_all
 
 pub type App {
   pub readonly seed: Seed,
@@ -56,5 +72,14 @@ pub fn App.perform(edit self, command: Command) {
     :zoom_out => @desk.zoom_out()
     :next_lead => @visit_lead(true)
     :previous_lead => @visit_lead(false)
+    :use_tool(tool) => @desk.use_tool(tool)
+    :type_digit(digit) => @desk.edit_draft((edit draft) => draft.type_digit(digit))
+    :erase_digit => @desk.edit_draft((edit draft) => draft.erase_digit())
+    :switch_field => @desk.edit_draft((edit draft) => draft.switch_field())
+    :lay_draft => @desk.lay_draft()
+    :drop_draft => @desk.drop_draft()
+    :repeat_last => @desk.repeat_last()
+    :take_up_last => @desk.take_up_last()
+    :take_up_all => @desk.take_up_all()
   }
 }

@@ -26,6 +26,16 @@ pub fn command_for(event: Event) -> Command? {
     :char('+' | '=') => :zoom_in
     :char('-' | '_') => :zoom_out
     :tab => if mods is :shift { :previous_lead } else { :next_lead }
+    :char('m') => :use_tool(:line)
+    :char('c') => :use_tool(:circle)
+    :char(letter) if letter is '0'..='9' => :type_digit(u8(Int(letter) - '0'))
+    :backspace => :erase_digit
+    :char(',') => :switch_field
+    :enter => :lay_draft
+    :escape => :drop_draft
+    :char('r') => :repeat_last
+    :char('u') => :take_up_last
+    :char('x') => :take_up_all
     else => none
   }
 }

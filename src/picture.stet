@@ -121,7 +121,7 @@ fn Picture.write(edit self, column: Int, row: Int, letter: Char, color: Color, i
 
 pub fn Picture.stamp(edit self, place: Point, symbol: Char, color: Color) {
   (column, row) = @camera.cell_of(place)
-  @write(column, row, symbol, color, true)
+  if place.is_on_sheet() { @write(column, row, symbol, color, true) }
 }
 
 fn Picture.is_blank(self, column: Int, row: Int) -> Bool {
@@ -164,9 +164,15 @@ pub fn Picture.scatter(edit self, color: Color, pattern: fn(Point) -> Char?) {
   }
 }
 
-// Lights up the cell of a place, and leaves what's in it showing.
+// Lights up the cell of a place and brackets it, without hiding a line or a symbol.
 pub fn Picture.highlight(edit self, place: Point, color: Color) {
   (column, row) = @camera.cell_of(place)
+  for (side, bracket) in [(column - 1, '['), (column + 1, ']')] {
+    if @index_of(side, row) is some(next) and @cells[next].dots == 0 and not @cells[next].is_bold {
+      @write(side, row, bracket, color, false)
+    }
+  }
+
   index = @index_of(column, row) else return
   edit cell = @cells[index]
   if cell.shown() == ' ' { cell.letter = '+' }

@@ -3,8 +3,10 @@ import extra/term_ui as ui
 import extra/tui { Color, Run, Style }
 import ./app { App }
 import ./camera { Camera }
+import ./desk { Desk }
 import ./keys
 import ./map_view
+import ./measuring { Draft, Measure }
 import ./notebook
 
 const brass = Color.rgb(232, 184, 80)
@@ -37,7 +39,8 @@ pub fn show(edit game: App) {
   })
 
   ui.styled_text(under_cursor(game), wraps: false)
-  key_line([("arrows", "move"), ("+ -", "zoom"), ("tab", "next trace"), ("q", "quit")])
+  ui.styled_text(ruler_reading(game.desk), wraps: false)
+  key_line(bindings_for(game))
 }
 
 fn title_bar(game: App) {
@@ -67,6 +70,57 @@ fn under_cursor(game: App) -> List<Run> {
   }
 
   [Run { text: "open country", style: muted }]
+}
+
+fn ruler_reading(work: Desk) -> List<Run> {
+  if work.draft is some(draft) {
+    text = "{reading_of(draft.measure(work.cursor))}   "
+    return [Run { text, style: strong }, Run { text: typed_so_far(draft) }]
+  }
+
+  last = work.laid.last() else return []
+  [Run { text: reading_of(last) }]
+}
+
+fn reading_of(measure: Measure) -> Text {
+  length = measure.paces().with_noun("pace", "paces")
+  match measure.tool {
+    :circle => "circle: radius {length}"
+    :line => "line: {length} at {measure.bearing()}° (back {(measure.bearing() + 180) % 360}°)"
+  }
+}
+
+fn typed_so_far(draft: Draft) -> Text {
+  paces = draft.typed_paces.map(number => "{number}") else ""
+  bearing = draft.typed_bearing.map(number => "{number}") else ""
+  if draft.is_typing_bearing { "type the bearing: {bearing}_" } else { "type the paces: {paces}_" }
+}
+
+fn bindings_for(game: App) -> List<(Str, Str)> {
+  match game.desk.draft?.tool {
+    some(:line) => [
+      ("arrows tab", "stretch"),
+      ("0-9", "paces"),
+      (",", "bearing"),
+      ("enter", "lay"),
+      ("esc", "cancel"),
+    ]
+    some(:circle) => [
+      ("arrows tab", "stretch"),
+      ("0-9", "paces"),
+      ("enter", "lay"),
+      ("esc", "cancel"),
+    ]
+    none => [
+      ("tab", "traces"),
+      ("+ -", "zoom"),
+      ("m", "line"),
+      ("c", "circle"),
+      ("r", "repeat"),
+      ("u", "undo"),
+      ("q", "quit"),
+    ]
+  }
 }
 
 fn key_line(bindings: [(Str, Str)]) {

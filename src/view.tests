@@ -66,3 +66,33 @@ test "tab visits each barn that could be the schoolhouse, and shows its note" {
 
   expect player.press("\x1b[Z").contains(barns[1].note)
 }
+
+test "a line between two barns reads the same at every zoom" {
+  var player = Player(0)
+  barns = player.game.search.modern().traces.filter(trace => trace.remains is :barn)
+  (from, to) = (barns[0].place, barns[1].place)
+  paces = F64(to.x - from.x).hypot(F64(to.y - from.y)).round()
+  _ = player.press("\tm\t")
+  for zoom in "++++----".chars {
+    expect player.press("{zoom}").contains("line: {paces} paces at")
+  }
+
+  expect player.press("\r+").contains("line: {paces} paces at")
+}
+
+test "sizes can be typed, and measurements repeated and taken up" {
+  var player = Player(0)
+  expect player.press("m40,9").contains("type the bearing: 9_")
+  expect player.press("0\r").contains("line: 40 paces at 90° (back 270°)")
+  expect player.game.desk.cursor == ground.Point { x: 360, y: 240 }
+  expect player.press("c86\x7f5\r\tr").contains("circle: radius 85 paces")
+  expect player.game.desk.laid.size == 3
+  expect player.press("uu").contains("line: 40 paces")
+  expect not player.press("rx").contains("line: ")
+}
+
+test "escape puts the tool down and lays nothing" {
+  var player = Player(0)
+  _ = player.press("clll\x1b")
+  expect player.game.desk.draft is none and player.game.desk.laid.is_empty()
+}
