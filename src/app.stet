@@ -2,7 +2,7 @@
 import ./chart { Site }
 import ./desk { Desk }
 import ./measuring { Digit, Tool }
-import ./search { Search }
+import ./search { Probed, Search }
 import ./surveyor { DiskNumber }
 
 pub type Seed = Int where it >= 0
@@ -23,6 +23,7 @@ pub type Command =
   | repeat_last
   | take_up_last
   | take_up_all
+  | probe
 
 pub type App {
   pub readonly seed: Seed,
@@ -31,6 +32,8 @@ pub type App {
   pub readonly desk: Desk = Desk(),
   // Which of the leads the player visited last.
   lead_index: Size? = none,
+  // What came of the last command, if it was a probe.
+  pub readonly probed: Probed? = none,
 }
 
 pub fn App.new(seed: Seed) -> App { App { seed, search: Search(surveyor.compose(seed, 1)) } }
@@ -64,7 +67,17 @@ fn App.visit_lead(edit self, is_forward: Bool) {
   @desk.go_to(all_leads[index].place)
 }
 
+// A typed line ends away from the cursor until it's laid, so a probe then would be wasted.
+fn App.probe(edit self) {
+  if @desk.draft is not none { return }
+
+  was_searching = @search.status is :searching
+  @probed = @search.probe(@desk.cursor)
+  if was_searching and @search.answer() is some(answer) { @desk.step_back(answer.disk) }
+}
+
 pub fn App.perform(edit self, command: Command) {
+  @probed = none
   match command {
     :step(columns, rows) => @desk.step(columns, rows, @search.modern().traces)
     :pan(columns, rows) => @desk.pan(columns, rows, @search.modern().traces)
@@ -81,5 +94,6 @@ pub fn App.perform(edit self, command: Command) {
     :repeat_last => @desk.repeat_last()
     :take_up_last => @desk.take_up_last()
     :take_up_all => @desk.take_up_all()
+    :probe => @probe()
   }
 }

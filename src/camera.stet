@@ -42,6 +42,8 @@ pub fn Camera.zoom_out(edit self, on: Point) {
   @center = on
 }
 
+pub fn Camera.zoom_out_fully(edit self) { @halvings = 0 }
+
 // Scrolls no further than it takes to keep `cursor` clear of the window's edges.
 pub fn Camera.follow(edit self, cursor: Point) {
   across = max(@columns / 2 - edge_columns, 0) * @scale()

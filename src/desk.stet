@@ -41,6 +41,12 @@ pub fn Desk.go_to(edit self, place: Point) {
   @camera.follow(place)
 }
 
+// Shows the whole sheet, with the cursor on one place.
+pub fn Desk.step_back(edit self, place: Point) {
+  @camera.zoom_out_fully()
+  @go_to(place)
+}
+
 // The cursor lands exactly on a trace that shares its new cell, so that measuring from the trace
 // gives the same answer however coarse the zoom.
 pub fn Desk.step(edit self, columns: i8, rows: i8, nearby: [Trace]) {

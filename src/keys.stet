@@ -36,6 +36,7 @@ pub fn command_for(event: Event) -> Command? {
     :char('r') => :repeat_last
     :char('u') => :take_up_last
     :char('x') => :take_up_all
+    :char('p') => :probe
     else => none
   }
 }

@@ -1,19 +1,22 @@
 // Puts the map together from its layers.
 import extra/tui { Color }
 import ./app { App }
+import ./chart { Site }
 import ./desk { Desk }
 import ./ground { Point }
 import ./measuring { Measure }
 import ./modern_art
 import ./picture { Pen, Picture }
 import ./scenery { Scenery }
+import ./search { Search }
 import ./traces
 
 const suspect_color = Color.rgb(255, 214, 64)
 const draft_color = Color.rgb(255, 255, 255)
 const line_color = Color.rgb(255, 110, 110)
 const circle_colors: [Color; 3] = [:rgb(255, 130, 220), :rgb(255, 160, 50), :rgb(176, 150, 255)]
-const cursor_color = Color.rgb(255, 255, 255)
+const cursor_color = Color.rgb(235, 50, 60)
+const hole_color = Color.rgb(255, 90, 90)
 
 pub fn draw(game: App) -> Picture {
   modern = game.search.modern()
@@ -21,16 +24,33 @@ pub fn draw(game: App) -> Picture {
   var drawing = modern_art.draw_ground(game.desk.camera, modern, land)
   draw_measures(edit drawing, game.desk)
   modern_art.draw_traces(edit drawing, modern)
-  for suspect in game.suspects() {
-    remains = traces.remains_of(suspect.kind) else panic("a suspect is a trace")
-    drawing.stamp(suspect.place, modern_art.symbol_of(remains), suspect_color)
-    drawing.label(suspect.place, "{suspect.kind.title}?", suspect_color)
+  draw_holes(edit drawing, game.search, suspect_color)
+  match game.search.answer() {
+    some(answer) => point_out(edit drawing, answer.landmarks, "")
+    none => point_out(edit drawing, game.suspects(), "?")
   }
 
   label_measures(edit drawing, game.desk.laid)
   modern_art.fill_in(edit drawing, modern, land)
   drawing.highlight(game.desk.cursor, cursor_color)
   drawing
+}
+
+fn draw_holes(edit drawing: Picture, hunt: Search, disk_color: Color) {
+  for hole in hunt.probes { drawing.stamp(hole, '×', hole_color) }
+  if hunt.answer() is some(answer) {
+    drawing.stamp(answer.disk, '◉', disk_color)
+    drawing.label(answer.disk, "the disk", disk_color)
+  }
+}
+
+// Lights up the traces of these landmarks, and gives them their old names.
+fn point_out(edit drawing: Picture, sites: [Site], suffix: Str) {
+  for site in sites {
+    remains = traces.remains_of(site.kind) else continue
+    drawing.stamp(site.place, modern_art.symbol_of(remains), suspect_color)
+    drawing.label(site.place, "{site.kind.title}{suffix}", suspect_color)
+  }
 }
 
 // Circles of one size share a color, since they come from the same direction.

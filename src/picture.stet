@@ -169,14 +169,16 @@ pub fn Picture.highlight(edit self, place: Point, color: Color) {
   (column, row) = @camera.cell_of(place)
   for (side, bracket) in [(column - 1, '['), (column + 1, ']')] {
     if @index_of(side, row) is some(next) and @cells[next].dots == 0 and not @cells[next].is_bold {
-      @write(side, row, bracket, color, false)
+      @write(side, row, bracket, color, true)
     }
   }
 
   index = @index_of(column, row) else return
   edit cell = @cells[index]
   if cell.shown() == ' ' { cell.letter = '+' }
-  (cell.color, cell.is_reversed) = (color, true)
+
+  // Reversing the cell makes it show on a terminal that has no colors.
+  (cell.color, cell.background, cell.is_reversed) = (color, :rgb(255, 255, 255), true)
 }
 
 fn Cell.shown(self) -> Char {

@@ -8,6 +8,7 @@ import ./keys
 import ./map_view
 import ./measuring { Draft, Measure }
 import ./notebook
+import ./search { Search, murmur_reach }
 
 const brass = Color.rgb(232, 184, 80)
 const plain = Style {}
@@ -39,16 +40,21 @@ pub fn show(edit game: App) {
   })
 
   ui.styled_text(under_cursor(game), wraps: false)
-  ui.styled_text(ruler_reading(game.desk), wraps: false)
+  ui.styled_text(news(game), wraps: false)
   key_line(bindings_for(game))
 }
 
 fn title_bar(game: App) {
   ui.row(gap: 2, () => {
     ui.label("The Old Survey Mark", style: strong)
+    ui.label(probe_count(game.search))
     ui.spacer()
     ui.label(scale_bar(game.desk.camera))
   })
+}
+
+fn probe_count(hunt: Search) -> Text {
+  "probes {"●".repeat(hunt.probes_left())}{"○".repeat(hunt.probes.size)}"
 }
 
 // The bar runs from the middle of its first cell to the middle of its last.
@@ -70,6 +76,22 @@ fn under_cursor(game: App) -> List<Run> {
   }
 
   [Run { text: "open country", style: muted }]
+}
+
+fn news(game: App) -> List<Run> {
+  if game.desk.draft is not none { return ruler_reading(game.desk) }
+
+  text = match (game.search.status, game.probed) {
+    (:found, _) => "Brass! You brush the earth from the disk."
+    (:lost, _) => "That was your last probe. The map shows where the disk lay."
+    (_, some(:murmur)) =>
+      "No disk here, but the detector murmurs: it's within {murmur_reach} paces."
+    (_, some(:silence)) => "Nothing but earth, and not a murmur from the detector."
+    (_, some(:already_tried)) => "You have already probed this very spot."
+    else => return ruler_reading(game.desk)
+  }
+
+  [Run { text, style: strong }]
 }
 
 fn ruler_reading(work: Desk) -> List<Run> {
@@ -118,6 +140,7 @@ fn bindings_for(game: App) -> List<(Str, Str)> {
       ("c", "circle"),
       ("r", "repeat"),
       ("u", "undo"),
+      ("p", "probe"),
       ("q", "quit"),
     ]
   }

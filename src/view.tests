@@ -96,3 +96,31 @@ test "escape puts the tool down and lays nothing" {
   _ = player.press("clll\x1b")
   expect player.game.desk.draft is none and player.game.desk.laid.is_empty()
 }
+
+// Season 0's first disk is 97 paces east of the westernmost barn.
+const first_find = "\tm97,90\rp"
+
+test "following the directions finds the disk" {
+  var player = Player(0)
+  expect not player.press("").contains("◉")
+  screen = player.press(first_find)
+  expect screen.contains("Brass!") and screen.contains("probes ●●○") and screen.contains("◉")
+}
+
+test "a near miss murmurs, and three misses show where the disk lay" {
+  var player = Player(0)
+  expect player.press("p").contains("Nothing but earth")
+  expect player.press("p").contains("already probed")
+  screen = player.press("\tm80,90\rp")
+  expect screen.contains("within 25 paces") and screen.contains("probes ●○○")
+  expect not screen.contains("◉")
+  expect player.press("\tp").contains("last probe") and player.press("").contains("◉")
+
+  // The cursor is now on the disk, but it's too late.
+  expect player.press("p").contains("last probe") and player.game.search.probes.size == 3
+}
+
+test "no probe is spent while a line is still being typed" {
+  var player = Player(0)
+  expect player.press("\tm97,90p").contains("probes ●●●")
+}
