@@ -2,6 +2,7 @@
 import ./chart { Site }
 import ./desk { Desk }
 import ./measuring { Digit, Tool }
+import ./scenery { Era }
 import ./search { Probed, Search }
 import ./surveyor { DiskNumber }
 
@@ -24,6 +25,11 @@ pub type Command =
   | take_up_last
   | take_up_all
   | probe
+  | switch_era
+
+// The new map peels back from a found disk this many paces at a time, until it's past the corners.
+const peel_step = 20
+const fully_peeled = 820
 
 pub type App {
   pub readonly seed: Seed,
@@ -34,6 +40,9 @@ pub type App {
   lead_index: Size? = none,
   // What came of the last command, if it was a probe.
   pub readonly probed: Probed? = none,
+  // After a find: which map the player wants to see, and how far from the disk the old one shows.
+  pub readonly era: Era = :then,
+  pub readonly peeled: u16 = 0,
 }
 
 pub fn App.new(seed: Seed) -> App { App { seed, search: Search(surveyor.compose(seed, 1)) } }
@@ -76,6 +85,27 @@ fn App.probe(edit self) {
   if was_searching and @search.answer() is some(answer) { @desk.step_back(answer.disk) }
 }
 
+fn App.peel_goal(self) -> u16 {
+  if @search.status is :found and @era is :then { fully_peeled } else { 0 }
+}
+
+pub fn App.is_peeling(self) -> Bool { @peeled != @peel_goal() }
+
+// Moves the edge between the two maps one step.
+pub fn App.peel(edit self) {
+  if @peeled < @peel_goal() {
+    @peeled += peel_step
+  } else if @peeled > @peel_goal() {
+    @peeled -= peel_step
+  }
+}
+
+fn App.switch_era(edit self) {
+  if @search.status is :found {
+    @era = if @era is :then { :now } else { :then }
+  }
+}
+
 pub fn App.perform(edit self, command: Command) {
   @probed = none
   match command {
@@ -95,5 +125,6 @@ pub fn App.perform(edit self, command: Command) {
     :take_up_last => @desk.take_up_last()
     :take_up_all => @desk.take_up_all()
     :probe => @probe()
+    :switch_era => @switch_era()
   }
 }

@@ -37,6 +37,7 @@ pub fn command_for(event: Event) -> Command? {
     :char('u') => :take_up_last
     :char('x') => :take_up_all
     :char('p') => :probe
+    :char('o') => :switch_era
     else => none
   }
 }

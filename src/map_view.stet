@@ -1,14 +1,15 @@
 // Puts the map together from its layers.
 import extra/tui { Color }
 import ./app { App }
-import ./chart { Site }
+import ./chart { Chart, Site }
 import ./desk { Desk }
 import ./ground { Point }
 import ./measuring { Measure }
 import ./modern_art
+import ./old_art
 import ./picture { Pen, Picture }
 import ./scenery { Scenery }
-import ./search { Search }
+import ./search { Answer, Search }
 import ./traces
 
 const suspect_color = Color.rgb(255, 214, 64)
@@ -19,8 +20,30 @@ const cursor_color = Color.rgb(235, 50, 60)
 const hole_color = Color.rgb(255, 90, 90)
 
 pub fn draw(game: App) -> Picture {
-  modern = game.search.modern()
   land = Scenery { seed: u16.wrap(game.seed *% 7 +% game.number *% 12_345) }
+  var drawing = draw_modern(game, land)
+  if game.search.old_map() is some(old_map)
+      and game.search.answer() is some(answer)
+      and game.peeled > 0 {
+    drawing.peel(draw_old(game, old_map, answer, land), answer.disk, game.peeled)
+  }
+
+  drawing.highlight(game.desk.cursor, cursor_color)
+  drawing
+}
+
+// The measurements that were laid belong to the modern map, and are left off this one.
+fn draw_old(game: App, old_map: Chart, answer: Answer, land: Scenery) -> Picture {
+  var drawing = old_art.draw_ground(game.desk.camera, old_map, game.search.modern(), land)
+  if game.desk.drafted() is some(measure) { draw_measure(edit drawing, measure, old_art.red_ink) }
+  draw_holes(edit drawing, game.search, old_art.red_ink)
+  old_art.draw_sites(edit drawing, old_map, answer.landmarks.map(site => site.kind))
+  old_art.fill_in(edit drawing, old_map, land)
+  drawing
+}
+
+fn draw_modern(game: App, land: Scenery) -> Picture {
+  modern = game.search.modern()
   var drawing = modern_art.draw_ground(game.desk.camera, modern, land)
   draw_measures(edit drawing, game.desk)
   modern_art.draw_traces(edit drawing, modern)
@@ -32,7 +55,6 @@ pub fn draw(game: App) -> Picture {
 
   label_measures(edit drawing, game.desk.laid)
   modern_art.fill_in(edit drawing, modern, land)
-  drawing.highlight(game.desk.cursor, cursor_color)
   drawing
 }
 

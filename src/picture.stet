@@ -131,15 +131,20 @@ fn Picture.is_blank(self, column: Int, row: Int) -> Bool {
     and @cells[index].dots == 0
 }
 
+pub fn Picture.has_label(self, place: Point) -> Bool { @labeled.has(place) }
+
 // Writes a name next to a place, if it has none yet and there's room. It never hides a line or a
 // symbol.
 pub fn Picture.label(edit self, place: Point, name: Str, color: Color) {
-  if not @camera.shows(place) or @labeled.has(place) { return }
+  if not @camera.shows(place) or @has_label(place) { return }
 
   (column, row) = @camera.cell_of(place)
   width = name.char_count()
-  centered = column - width / 2
-  starts = [(column + 2, row), (column - 1 - width, row), (centered, row + 1), (centered, row - 1)]
+  var starts: List<(Int, Int)> = [(column + 2, row), (column - 1 - width, row)]
+  for x in [column - width / 2, column, column + 1 - width] {
+    starts.extend([(x, row + 1), (x, row - 1)])
+  }
+
   (first, line) = starts.first_where(((x, y)) => every i in -1..=width {
     @is_blank(x + i, y) or (x + i, y) == (column, row)
   }) else return
@@ -179,6 +184,19 @@ pub fn Picture.highlight(edit self, place: Point, color: Color) {
 
   // Reversing the cell makes it show on a terminal that has no colors.
   (cell.color, cell.background, cell.is_reversed) = (color, :rgb(255, 255, 255), true)
+}
+
+// Peels this picture back within a circle, to show another that was drawn through the same camera.
+pub fn Picture.peel(edit self, beneath: Picture, center: Point, paces: u16) {
+  for row in 0..@camera.rows {
+    for column in 0..@camera.columns {
+      index = row * @camera.columns + column
+      if @cells[index].background is :usual { continue }
+      if @camera.middle_of(column, row).is_within(paces, center) {
+        @cells[index] = beneath.cells[index]
+      }
+    }
+  }
 }
 
 fn Cell.shown(self) -> Char {

@@ -9,12 +9,14 @@ import ./map_view
 import ./measuring { Draft, Measure }
 import ./notebook
 import ./search { Search, murmur_reach }
+import ./traces { remains_of }
 
 const brass = Color.rgb(232, 184, 80)
 const plain = Style {}
 const muted = Style { dim: true }
 const strong = Style { color: brass, bold: true }
 
+const peel_interval = 35ms
 const scale_bar_columns = 10
 
 // A line's name is shown when the cursor is this many paces from it.
@@ -28,6 +30,7 @@ pub fn show(edit game: App) {
   })
 
   if ui.is_pressed(:char('q')) { ui.quit() }
+  if game.is_peeling() and ui.every("peel", peel_interval) { game.peel() }
 
   title_bar(game)
   ui.row(height: :fill, () => {
@@ -64,6 +67,14 @@ fn scale_bar(lens: Camera) -> Text {
 
 fn under_cursor(game: App) -> List<Run> {
   (modern, cursor) = (game.search.modern(), game.desk.cursor)
+  lens = game.desk.camera
+  if game.search.old_map() is some(old_map)
+      and old_map.sites.first_where(site => lens.cell_of(site.place) == lens.cell_of(cursor))
+        is some(site) {
+    fate = remains_of(site.kind).map(remains => "now a {remains.title}") else "gone without trace"
+    return [Run { text: "{site.kind.title}: ", style: strong }, Run { text: fate }]
+  }
+
   if modern.traces.first_where(trace => trace.place == cursor) is some(trace) {
     return [Run { text: "{trace.remains.title}: ", style: strong }, Run { text: trace.note }]
   }
@@ -82,7 +93,7 @@ fn news(game: App) -> List<Run> {
   if game.desk.draft is not none { return ruler_reading(game.desk) }
 
   text = match (game.search.status, game.probed) {
-    (:found, _) => "Brass! You brush the earth from the disk."
+    (:found, _) => "Brass! You brush the earth from the disk, and the old map shows through."
     (:lost, _) => "That was your last probe. The map shows where the disk lay."
     (_, some(:murmur)) =>
       "No disk here, but the detector murmurs: it's within {murmur_reach} paces."
@@ -132,6 +143,11 @@ fn bindings_for(game: App) -> List<(Str, Str)> {
       ("0-9", "paces"),
       ("enter", "lay"),
       ("esc", "cancel"),
+    ]
+    none if game.search.status is :found => [
+      ("o", "old or new map"),
+      ("+ -", "zoom"),
+      ("q", "quit"),
     ]
     none => [
       ("tab", "traces"),

@@ -124,3 +124,32 @@ test "no probe is spent while a line is still being typed" {
   var player = Player(0)
   expect player.press("\tm97,90p").contains("probes ●●●")
 }
+
+// Lets the timers run for two seconds.
+fn Player.wait(edit self) -> Text {
+  for _ in 0..50 {
+    @session.advance(40ms)
+    _ = @press("")
+  }
+
+  @press("")
+}
+
+test "a find peels back the new map, and o switches between the two" {
+  var player = Player(0, (120, 36))
+  expect not player.press(first_find).contains("†")
+  screen = player.wait()
+  expect screen.contains("†") and screen.contains("brook") and not screen.contains("stump")
+  expect player.session.next_timeout() is none
+
+  _ = player.press("o")
+  expect player.wait().contains("stump") and not player.press("o").contains("†")
+  expect player.wait().contains("†")
+  expect player.press("\t\x1b[Z").contains("schoolhouse: now a barn")
+}
+
+test "the old map stays hidden during a search, and after three misses" {
+  var player = Player(0, (120, 36))
+  _ = player.press(each("o", "oo", "plplp", "plplpo"))
+  expect not player.wait().contains("†")
+}
