@@ -4,9 +4,8 @@ import ./desk { Desk }
 import ./measuring { Digit, Tool }
 import ./scenery { Era }
 import ./search { Probed, Search }
-import ./surveyor { DiskNumber }
-
-pub type Seed = Int where it >= 0
+import ./season { Outcome, Seed }
+import ./surveyor { DiskNumber, disks_per_season }
 
 pub type Command =
   | step(i8, i8)
@@ -26,6 +25,12 @@ pub type Command =
   | take_up_all
   | probe
   | switch_era
+  | move_on
+  | open(Dialog)
+  | close_dialog
+  | start_new_season
+
+pub type Dialog = report
 
 // The new map peels back from a found disk this many paces at a time, until it's past the corners.
 const peel_step = 20
@@ -33,7 +38,10 @@ const fully_peeled = 820
 
 pub type App {
   pub readonly seed: Seed,
-  pub readonly number: DiskNumber = 1,
+  pub readonly number: DiskNumber,
+  // How the season's earlier searches ended.
+  earlier: List<Outcome>,
+  pub readonly dialog: Dialog? = none,
   pub readonly search: Search,
   pub readonly desk: Desk = Desk(),
   // Which of the leads the player visited last.
@@ -45,7 +53,23 @@ pub type App {
   pub readonly peeled: u16 = 0,
 }
 
-pub fn App.new(seed: Seed) -> App { App { seed, search: Search(surveyor.compose(seed, 1)) } }
+pub fn App.new(seed: Seed) -> App { App.after(seed, []) }
+
+// Starts on the disk that comes after these.
+fn App.after(seed: Seed, take earlier: List<Outcome>) -> App {
+  number = DiskNumber(earlier.size + 1)
+  App { seed, number, earlier, search: Search(surveyor.compose(seed, number)) }
+}
+
+// How each of the season's finished searches ended.
+pub fn App.outcomes(self) -> List<Outcome> {
+  if Outcome.of(@search) is some(latest) { @earlier + [latest] } else { copy @earlier }
+}
+
+fn App.move_on(edit self) {
+  if @search.status is :searching { return }
+  if @number == disks_per_season { @dialog = :report } else { self = App.after(@seed, @outcomes()) }
+}
 
 pub fn App.resize_map(edit self, columns: Size, rows: Size) { @desk.resize(columns, rows) }
 
@@ -126,5 +150,9 @@ pub fn App.perform(edit self, command: Command) {
     :take_up_all => @desk.take_up_all()
     :probe => @probe()
     :switch_era => @switch_era()
+    :move_on => @move_on()
+    :open(dialog) => @dialog = dialog
+    :close_dialog => @dialog = none
+    :start_new_season => self = App(@seed +% 1)
   }
 }

@@ -38,6 +38,7 @@ pub fn command_for(event: Event) -> Command? {
     :char('x') => :take_up_all
     :char('p') => :probe
     :char('o') => :switch_era
+    :char('n') => :move_on
     else => none
   }
 }

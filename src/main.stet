@@ -6,7 +6,8 @@ import io
 import screen_io { ScreenIo }
 import terminal
 import extra/term_ui as ui
-import ./app { App, Seed }
+import ./app { App }
+import ./season { Seed }
 import ./view
 
 // Find brass survey disks from century-old directions.
@@ -38,11 +39,12 @@ fn run_on_screen(edit game: App) -> ui.Ending {
 
 fn main() -> u8 {
   options = cli.read<Options>("survey-mark") catch e { return cli.report(e) }
-  var game = App(options.seed else Random.below(random_seeds))
+  var game = App(options.seed else u64(Random.below(random_seeds)))
   ending = run_on_screen(edit game) catch e {
     return io.report(1, "survey-mark: can't use the terminal: {e}")
   }
 
+  Console.print(season.tally(game.seed, game.outcomes()))
   match ending {
     :quit => 0
     :interrupted => 130  // as a shell reports Ctrl-C

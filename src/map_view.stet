@@ -20,7 +20,7 @@ const cursor_color = Color.rgb(235, 50, 60)
 const hole_color = Color.rgb(255, 90, 90)
 
 pub fn draw(game: App) -> Picture {
-  land = Scenery { seed: u16.wrap(game.seed *% 7 +% game.number *% 12_345) }
+  land = Scenery { seed: u16.wrap(game.seed *% 7 +% u64(game.number) * 12_345) }
   var drawing = draw_modern(game, land)
   if game.search.old_map() is some(old_map)
       and game.search.answer() is some(answer)

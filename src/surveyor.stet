@@ -100,7 +100,7 @@ fn is_open_ground(spot: Point, modern: ModernMap) -> Bool {
 }
 
 // The same seed and number always give the same survey.
-pub fn compose(seed: Int, number: DiskNumber) -> Survey {
+pub fn compose(seed: u64, number: DiskNumber) -> Survey {
   var rng = random.stream(seed, number)
   recipe = rng.choice(recipes(number)) else panic("every disk has a recipe")
   for _ in 0..max_valleys {

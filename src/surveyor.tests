@@ -139,11 +139,11 @@ fn expect_true_and_fair(composed: Survey) {
 
 test "the printed directions were true, and lead only to the disk" {
   set_time_limit(120s)
-  expect_true_and_fair(compose(each(0..8), each(1..=5)))
+  expect_true_and_fair(compose(u64(each(0..8)), each(1..=5)))
 }
 
 test "the first disk is paced from the schoolhouse, beside the railway" {
-  expect compose(each(0..5), 1).directions is [:paced(:schoolhouse, _, _), :beside(:railway)]
+  expect compose(u64(each(0..5)), 1).directions is [:paced(:schoolhouse, _, _), :beside(:railway)]
 }
 
 test "a seed repeats its surveys, and each disk has a valley of its own" {

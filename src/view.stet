@@ -4,11 +4,13 @@ import extra/tui { Color, Run, Style }
 import ./app { App }
 import ./camera { Camera }
 import ./desk { Desk }
+import ./dialogs
 import ./keys
 import ./map_view
 import ./measuring { Draft, Measure }
 import ./notebook
 import ./search { Search, murmur_reach }
+import ./surveyor { disks_per_season }
 import ./traces { remains_of }
 
 const brass = Color.rgb(232, 184, 80)
@@ -25,6 +27,7 @@ const line_notice_paces = 20
 // This runs again after every key or timer, so the game changes only inside a handler.
 pub fn show(edit game: App) {
   ui.intercept_keys(event => {
+    if game.dialog is not none { return false }
     game.perform(keys.command_for(event) else return false)
     true
   })
@@ -45,11 +48,13 @@ pub fn show(edit game: App) {
   ui.styled_text(under_cursor(game), wraps: false)
   ui.styled_text(news(game), wraps: false)
   key_line(bindings_for(game))
+  dialogs.show(edit game)
 }
 
 fn title_bar(game: App) {
   ui.row(gap: 2, () => {
     ui.label("The Old Survey Mark", style: strong)
+    ui.label("disk {game.number} of {disks_per_season}")
     ui.label(probe_count(game.search))
     ui.spacer()
     ui.label(scale_bar(game.desk.camera))
@@ -145,10 +150,12 @@ fn bindings_for(game: App) -> List<(Str, Str)> {
       ("esc", "cancel"),
     ]
     none if game.search.status is :found => [
+      ("n", "move on"),
       ("o", "old or new map"),
       ("+ -", "zoom"),
       ("q", "quit"),
     ]
+    none if game.search.status is :lost => [("n", "move on"), ("+ -", "zoom"), ("q", "quit")]
     none => [
       ("tab", "traces"),
       ("+ -", "zoom"),

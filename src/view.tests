@@ -1,10 +1,11 @@
 // A Session runs the view with no terminal.
 
 import ./ground
+import ./surveyor
 
 type Player { game: App, session: ui.Session }
 
-fn Player.new(seed: app.Seed, size: (Int, Int) = (80, 24)) -> Player {
+fn Player.new(seed: u64, size: (Int, Int) = (80, 24)) -> Player {
   var player = Player { game: App(seed), session: ui.Session.new(size) }
   _ = player.press("")
   player
@@ -17,7 +18,7 @@ fn Player.press(edit self, typed: Str) -> Text {
 }
 
 test "the whole map shows at first, with all of its traces" {
-  var player = Player(each(0..4))
+  var player = Player(u64(each(0..4)))
   screen = player.press("")
   for symbol in ["■", "⌂", "#", "▲", "○", "¤"] { expect screen.count(symbol) >= 3 }
 }
@@ -152,4 +153,46 @@ test "the old map stays hidden during a search, and after three misses" {
   var player = Player(0, (120, 36))
   _ = player.press(each("o", "oo", "plplp", "plplpo"))
   expect not player.wait().contains("†")
+}
+
+// Walks to the disk at the closest zoom, with the test's knowledge of where it is, and probes.
+fn Player.dig_up(edit self) -> Text {
+  disk = surveyor.compose(@game.seed, @game.number).disk
+  (east, south) = (disk.x - @game.desk.cursor.x, (disk.y - @game.desk.cursor.y) / 2)
+  across = if east > 0 { "L".repeat(east / 10) } else { "H".repeat(-east / 10) }
+  down = if south > 0 { "j".repeat(south) } else { "k".repeat(-south) }
+  @press("++++{across}{down}p")
+}
+
+test "a season is five disks and a report, and then a new season" {
+  var player = Player(0)
+  expect player.press("n").contains("disk 1 of 5")
+  _ = player.press(first_find)
+  expect player.press("n").contains("disk 2 of 5  probes ●●●") and player.game.desk.laid.is_empty()
+  _ = player.press("plplpn")
+  expect player.dig_up().contains("Brass!")
+  _ = player.press("np")
+  expect player.dig_up().contains("Brass!")
+  _ = player.press("n")
+  expect player.dig_up().contains("Brass!")
+
+  screen = player.press("nn")
+  expect screen.contains("Season 0: you found 4 of 5 disks.")
+  expect screen.contains("Disk 2  not found") and screen.contains("Disk 4  found with 2 probes")
+  expect player.press("\r").contains("disk 1 of 5") and player.game.seed == 1
+}
+
+test "every disk's directions and field guide fit on an 80 by 24 screen" {
+  var player = Player(u64(each(0..12)))
+  for _ in 0..5 {
+    page = notebook_in(player.press(""))
+    for direction in player.game.search.directions() {
+      expect page.contains("{direction.wording()} {direction.precision()}")
+    }
+
+    expect not page.contains("…")
+    _ = player.press("++++")
+    while player.game.search.status is :searching { _ = player.press("lp") }
+    _ = player.press("n")
+  }
 }
