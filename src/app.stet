@@ -30,7 +30,7 @@ pub type Command =
   | close_dialog
   | start_new_season
 
-pub type Dialog = report
+pub type Dialog = help | quit | report
 
 // The new map peels back from a found disk this many paces at a time, until it's past the corners.
 const peel_step = 20
@@ -63,7 +63,9 @@ fn App.after(seed: Seed, take earlier: List<Outcome>) -> App {
 
 // How each of the season's finished searches ended.
 pub fn App.outcomes(self) -> List<Outcome> {
-  if Outcome.of(@search) is some(latest) { @earlier + [latest] } else { copy @earlier }
+  var outcomes = copy @earlier
+  if Outcome.of(@search) is some(latest) { outcomes.push(latest) }
+  outcomes
 }
 
 fn App.move_on(edit self) {

@@ -3,11 +3,61 @@ import extra/term_ui as ui
 import ./app { App }
 import ./season
 
+const rules = """
+  The directions were true a century ago. Work out what their landmarks have become, measure from those, and probe. You have three probes, and one within 10 paces finds the disk. Look closely at a trace by standing on it.
+  """
+
+const key_list = [
+  ("arrows, hjkl", "move the cursor, or with shift pan the map"),
+  ("+  -", "zoom in and out"),
+  ("tab", "visit the next trace that could be a landmark"),
+  ("m  c", "measure a line or a circle from the cursor, then move"),
+  ("", "or type its size: m 40,90 enter goes 40 paces east"),
+  ("r", "repeat the last measurement from the cursor"),
+  ("u  x", "take up the last measurement, or all of them"),
+  ("p", "probe at the cursor"),
+  ("o  n", "after a search: old or new map, next disk"),
+]
+
+const bearings = """
+  N 0°  NE 45°  E 90°  SE 135°  S 180°  SW 225°  W 270°  NW 315°
+  If a landmark bears 300° from the disk, measure 120° from the landmark.
+  """
+
 pub fn show(edit game: App) {
   dialog = game.dialog else return
   match dialog {
+    :help => help(edit game)
+    :quit => confirm_quit(edit game)
     :report => report(edit game)
   }
+}
+
+fn help(edit game: App) {
+  ui.dialog("help", "How to play (season {game.seed})", width: :fixed(78), gap: 1, () => {
+    ui.text(rules)
+    ui.column(() => for (keys, action) in key_list { ui.label("{keys.pad_end(14)}{action}") })
+    ui.text(bearings)
+    if ui.is_pressed(:escape, help: "back")
+        or ui.is_pressed(:char('?'))
+        or ui.is_pressed(:char('q')) {
+      game.perform(:close_dialog)
+    }
+
+    ui.key_help()
+  })
+}
+
+// q is next to Tab, and a season isn't saved.
+fn confirm_quit(edit game: App) {
+  ui.dialog("quit", "Pack up and go home?", width: :fixed(34), () => {
+    if ui.is_pressed(:char('y'), help: "quit") { ui.quit() }
+    if ui.is_pressed(:char('n'), help: "keep looking") or ui.is_pressed(:escape) {
+      game.perform(:close_dialog)
+    }
+
+    ui.key_help()
+  })
 }
 
 fn report(edit game: App) {

@@ -39,6 +39,8 @@ pub fn command_for(event: Event) -> Command? {
     :char('p') => :probe
     :char('o') => :switch_era
     :char('n') => :move_on
+    :char('?') => :open(:help)
+    :char('q') => :open(:quit)
     else => none
   }
 }

@@ -14,9 +14,9 @@ test "q quits, and the terminal is put back" {
   // If the q were lost, the program would rightly keep running.
   run_as_written()
   Stdin.after(1s, "+")
-  Stdin.after(2s, "q")
+  Stdin.after(2s, "qy")
   expect main() == 0 and Terminal.mode is :normal
-  expect Stdout.out.contains("The Old Survey Mark")
+  expect Stdout.out.contains("The Old Survey Mark") and Stdout.out.contains("Season 1: you found 0")
 }
 
 test "Ctrl-C isn't a success" {
@@ -35,4 +35,9 @@ test "the terminal is put back after SIGTERM" {
 test "it says so if there's no terminal" {
   Terminal.attached = false
   expect main() == 1 and Log.lines.any(line => line.contains("can't use the terminal"))
+}
+
+test "a seed has to be a whole number that isn't negative" {
+  Env.arguments = ["--seed", each("-1", "brass", "18446744073709551616")]
+  expect main() == 2
 }

@@ -18,6 +18,8 @@ const plain = Style {}
 const muted = Style { dim: true }
 const strong = Style { color: brass, bold: true }
 
+const first_hint = "Which barn was the school? Press tab to visit each, and m to measure from it."
+
 const peel_interval = 35ms
 const scale_bar_columns = 10
 
@@ -32,7 +34,6 @@ pub fn show(edit game: App) {
     true
   })
 
-  if ui.is_pressed(:char('q')) { ui.quit() }
   if game.is_peeling() and ui.every("peel", peel_interval) { game.peel() }
 
   title_bar(game)
@@ -104,6 +105,7 @@ fn news(game: App) -> List<Run> {
       "No disk here, but the detector murmurs: it's within {murmur_reach} paces."
     (_, some(:silence)) => "Nothing but earth, and not a murmur from the detector."
     (_, some(:already_tried)) => "You have already probed this very spot."
+    _ if game.number == 1 and game.desk.laid.is_empty() => first_hint
     else => return ruler_reading(game.desk)
   }
 
@@ -157,13 +159,13 @@ fn bindings_for(game: App) -> List<(Str, Str)> {
     ]
     none if game.search.status is :lost => [("n", "move on"), ("+ -", "zoom"), ("q", "quit")]
     none => [
-      ("tab", "traces"),
+      ("tab", "visit"),
       ("+ -", "zoom"),
       ("m", "line"),
       ("c", "circle"),
       ("r", "repeat"),
-      ("u", "undo"),
       ("p", "probe"),
+      ("?", "help"),
       ("q", "quit"),
     ]
   }

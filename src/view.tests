@@ -196,3 +196,18 @@ test "every disk's directions and field guide fit on an 80 by 24 screen" {
     _ = player.press("n")
   }
 }
+
+test "the help fits on the screen, and no key acts behind it" {
+  var player = Player(0)
+  screen = player.press("?p")
+  expect screen.contains("three probes") and screen.contains("measure 120° from the landmark")
+  expect player.press("\x1b").contains("probes ●●●") and player.game.dialog is none
+}
+
+test "quitting asks first" {
+  var player = Player(0)
+  _ = player.press("qn")
+  expect not player.session.has_quit() and player.game.dialog is none
+  _ = player.press("qy")
+  expect player.session.has_quit()
+}
