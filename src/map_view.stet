@@ -84,9 +84,10 @@ fn color_of(measure: Measure, laid: [Measure]) -> Color {
 }
 
 fn draw_measure(edit drawing: Picture, measure: Measure, color: Color) {
+  pen = Pen { color, mixes: true }
   match measure.tool {
-    :line => drawing.draw_path([measure.from, measure.to], Pen { color })
-    :circle => drawing.draw_circle(measure.from, measure.paces(), color)
+    :line => drawing.draw_path([measure.from, measure.to], pen)
+    :circle => drawing.draw_circle(measure.from, measure.paces(), pen)
   }
 }
 

@@ -12,12 +12,15 @@ pub data Pen {
   gap: F64 = 0.0,
   // How far the line spreads to each side.
   spread: F64 = 0.0,
+  // Where two such lines cross, both keep their dots, so that the crossing can be seen exactly.
+  mixes: Bool = false,
 }
 
 type Cell {
   background: Color = :usual,
   color: Color = :usual,
   dots: u8 = 0,
+  mixes: Bool = false,
   // Writing hides the dots.
   letter: Char? = none,
   is_bold: Bool = false,
@@ -61,8 +64,8 @@ fn Picture.index_of(self, column: Int, row: Int) -> Size? {
   }
 }
 
-// A cell has only one color, so a dot of another color wipes out those that were there.
-fn Picture.plot(edit self, x: F64, y: F64, color: Color) {
+// A cell has only one color, so a dot of another color usually wipes out those that were there.
+fn Picture.plot(edit self, x: F64, y: F64, pen: Pen) {
   // A whole pace stands for the middle of its square.
   (east, south) = (x + 0.5, y + 0.5)
   if not (0.0 <= east < F64(sheet_width) and 0.0 <= south < F64(sheet_height)) { return }
@@ -71,11 +74,9 @@ fn Picture.plot(edit self, x: F64, y: F64, color: Color) {
   down = ((south - @top) / @paces_per_dot).floor().to_int_clamped(-1, 1 << 30)
   index = @index_of(across.floor_div(2), down.floor_div(4)) else return
   edit cell = @cells[index]
-  if cell.color != color or cell.letter is not none {
-    cell = Cell { background: cell.background, color }
-  }
-
-  cell.dots |= dot_bits[down.floor_mod(4)][across.floor_mod(2)]
+  kept = if cell.color == pen.color or (cell.mixes and pen.mixes) { cell.dots } else { 0 }
+  dots = kept | dot_bits[down.floor_mod(4)][across.floor_mod(2)]
+  cell = Cell { background: cell.background, color: pen.color, dots, mixes: pen.mixes }
 }
 
 fn Pen.is_down(self, dots_along: F64) -> Bool {
@@ -97,7 +98,7 @@ pub fn Picture.draw_path(edit self, path: [Point], pen: Pen) {
       part = F64(step) / F64(steps)
       if not pen.is_down(dots_along + part * length / @paces_per_dot) { continue }
       for side in [-aside, 0.0, aside] {
-        @plot(x + dx * part - dy * side, y + dy * part + dx * side, pen.color)
+        @plot(x + dx * part - dy * side, y + dy * part + dx * side, pen)
       }
     }
 
@@ -105,12 +106,12 @@ pub fn Picture.draw_path(edit self, path: [Point], pen: Pen) {
   }
 }
 
-pub fn Picture.draw_circle(edit self, center: Point, paces: Size, color: Color) {
+pub fn Picture.draw_circle(edit self, center: Point, paces: Size, pen: Pen) {
   radius = F64(paces)
   steps = (tau * radius / @paces_per_dot).ceil().to_int_clamped(1, 1 << 20)
   for step in 0..steps {
     angle = tau * F64(step) / F64(steps)
-    @plot(F64(center.x) + radius * angle.sin(), F64(center.y) - radius * angle.cos(), color)
+    @plot(F64(center.x) + radius * angle.sin(), F64(center.y) - radius * angle.cos(), pen)
   }
 }
 

@@ -26,7 +26,7 @@ fn Picture.inked(self) -> List<(F64, F64)> {
 
 test "a circle covers the same ground at every zoom" {
   var picture = blank(each(0..3))
-  picture.draw_circle(sheet_center, 50, :red)
+  picture.draw_circle(sheet_center, 50, Pen { color: :red })
   dots = picture.inked()
   expect dots.all(((x, y)) => (x.hypot(y) - 50.0).abs() < picture.paces_per_dot)
   expect dots.any(((x, _)) => x < -48.0) and dots.any(((_, y)) => y > 48.0)
@@ -42,7 +42,7 @@ test "a line covers the same ground at every zoom" {
 
 test "what's outside the window or off the sheet is left out" {
   var picture = blank(each(0..3))
-  picture.draw_circle(sheet_center, 999, :red)
+  picture.draw_circle(sheet_center, 999, Pen { color: :red })
   picture.draw_path([Point { x: -50, y: -9 }, Point { x: 900, y: -9 }], Pen { color: :red })
   picture.stamp(Point { x: -900, y: 0 }, 'x', :red)
   expect picture.cells.all(cell => cell.shown() == ' ')
@@ -61,4 +61,12 @@ test "a label steps aside for a symbol" {
   picture.stamp(neighbor, 'b', :red)
   picture.label(sheet_center, "barn", :red)
   expect picture.text().contains("barn a  b")
+}
+
+test "measurements that cross keep all of their dots" {
+  var picture = blank(0)
+  picture.draw_circle(sheet_center, 50, Pen { color: :red, mixes: true })
+  circle = picture.inked()
+  picture.draw_path([sheet_center, Point { x: 400, y: 200 }], Pen { color: :blue, mixes: true })
+  expect circle.all(dot => picture.inked().has(dot))
 }

@@ -5,13 +5,14 @@ import ./app { App }
 import ./camera { Camera }
 import ./desk { Desk }
 import ./dialogs
+import ./ground { Point }
 import ./keys
 import ./map_view
 import ./measuring { Draft, Measure }
 import ./notebook
 import ./search { Search, murmur_reach }
 import ./surveyor { disks_per_season }
-import ./traces { remains_of }
+import ./traces { Line, LineKind, remains_of }
 
 const brass = Color.rgb(232, 184, 80)
 const plain = Style {}
@@ -85,14 +86,23 @@ fn under_cursor(game: App) -> List<Run> {
     return [Run { text: "{trace.remains.title}: ", style: strong }, Run { text: trace.note }]
   }
 
+  nearby = lines_near(cursor, modern.lines)
+  if nearby.is_empty() { [Run { text: "open country", style: muted }] } else { nearby }
+}
+
+// Names every kind of line that's close by, since one may run on top of another on the screen.
+fn lines_near(cursor: Point, lines: [Line]) -> List<Run> {
+  var runs = List<Run>(), named = Set<LineKind>()
   for paces in u8(1)..=line_notice_paces {
-    if modern.lines.first_where(line => cursor.is_near_path(paces, line.path)) is some(line) {
-      distance = Int(paces).with_noun("pace", "paces")
-      return [Run { text: "{line.kind.title}: ", style: strong }, Run { text: "within {distance}" }]
+    for line in lines {
+      if named.has(line.kind) or not cursor.is_near_path(paces, line.path) { continue }
+      _ = named.add(line.kind)
+      runs.push(Run { text: "{line.kind.title}: ", style: strong })
+      runs.push(Run { text: "within {Int(paces).with_noun("pace", "paces")}   " })
     }
   }
 
-  [Run { text: "open country", style: muted }]
+  runs
 }
 
 fn news(game: App) -> List<Run> {

@@ -85,7 +85,7 @@ test "sizes can be typed, and measurements repeated and taken up" {
   var player = Player(0)
   expect player.press("m40,9").contains("type the bearing: 9_")
   expect player.press("0\r").contains("line: 40 paces at 90° (back 270°)")
-  expect player.game.desk.cursor == ground.Point { x: 360, y: 240 }
+  expect player.game.desk.cursor == Point { x: 360, y: 240 }
   expect player.press("c86\x7f5\r\tr").contains("circle: radius 85 paces")
   expect player.game.desk.laid.size == 3
   expect player.press("uu").contains("line: 40 paces")
@@ -210,4 +210,15 @@ test "quitting asks first" {
   expect not player.session.has_quit() and player.game.dialog is none
   _ = player.press("qy")
   expect player.session.has_quit()
+}
+
+test "every kind of line near the cursor is named, the nearest first" {
+  lines = [
+    (LineKind.road, 108),
+    (LineKind.hedge, 103),
+    (LineKind.hedge, 105),
+    (LineKind.reeds, 121),
+  ].map(((kind, y)) => Line { kind, path: [Point { x: 0, y }, Point { x: 200, y }] })
+  text = lines_near(Point { x: 50, y: 100 }, lines).map(run => run.text).join("")
+  expect text.trim() == "hedge: within 3 paces   road: within 8 paces"
 }
