@@ -34,11 +34,11 @@ pub fn draw(game: App) -> Picture {
 
 // The measurements that were laid belong to the modern map, and are left off this one.
 fn draw_old(game: App, old_map: Chart, answer: Answer, land: Scenery) -> Picture {
-  var drawing = old_art.draw_ground(game.desk.camera, old_map, game.search.modern(), land)
+  var drawing = old_art.draw_ground(game.desk.camera, old_map, land)
   if game.desk.drafted() is some(measure) { draw_measure(edit drawing, measure, old_art.red_ink) }
   draw_holes(edit drawing, game.search, old_art.red_ink)
   old_art.draw_sites(edit drawing, old_map, answer.landmarks.map(site => site.kind))
-  old_art.fill_in(edit drawing, old_map, land)
+  old_art.fill_in(edit drawing, old_map, game.search.modern(), land)
   drawing
 }
 

@@ -39,10 +39,9 @@ fn draw_route(edit drawing: Picture, kind: RouteKind, path: [Point]) {
   }
 }
 
-pub fn draw_ground(camera: Camera, old_map: Chart, modern: ModernMap, view: Scenery) -> Picture {
+pub fn draw_ground(camera: Camera, old_map: Chart, view: Scenery) -> Picture {
   var drawing =
     Picture(camera, place => if view.is_wooded(place, :then) { green_wash } else { paper })
-  for line in modern.lines { drawing.draw_path(line.path, Pen { color: ghost }) }
   for route in old_map.routes { draw_route(edit drawing, route.kind, route.path) }
   drawing
 }
@@ -62,14 +61,18 @@ pub fn draw_sites(edit drawing: Picture, old_map: Chart, named: [SiteKind]) {
   }
 }
 
-// Names and trees go wherever there's still room, so draw them last.
-pub fn fill_in(edit drawing: Picture, old_map: Chart, view: Scenery) {
+// Names, the modern lines and trees go wherever there's still room, so draw them last.
+pub fn fill_in(edit drawing: Picture, old_map: Chart, modern: ModernMap, view: Scenery) {
   for site in old_map.sites { drawing.label(site.place, site.kind.title, ink) }
   for route in old_map.routes {
     for point in route.path.filter(place => place.is_on_sheet(40)) {
       drawing.label(point, route.kind.title, color_of(route.kind))
       if drawing.has_label(point) { break }
     }
+  }
+
+  for line in modern.lines {
+    drawing.draw_path(line.path, Pen { color: ghost, is_faint: true })
   }
 
   drawing.scatter(trees, place => if view.has_tree(place, :then) { '♣' } else { none })

@@ -14,6 +14,8 @@ pub data Pen {
   spread: F64 = 0.0,
   // Where two such lines cross, both keep their dots, so that the crossing can be seen exactly.
   mixes: Bool = false,
+  // A faint line goes only where nothing else has been drawn or written.
+  is_faint: Bool = false,
 }
 
 type Cell {
@@ -74,6 +76,8 @@ fn Picture.plot(edit self, x: F64, y: F64, pen: Pen) {
   down = ((south - @top) / @paces_per_dot).floor().to_int_clamped(-1, 1 << 30)
   index = @index_of(across.floor_div(2), down.floor_div(4)) else return
   edit cell = @cells[index]
+  if pen.is_faint and cell.color != :usual and cell.color != pen.color { return }
+
   kept = if cell.color == pen.color or (cell.mixes and pen.mixes) { cell.dots } else { 0 }
   dots = kept | dot_bits[down.floor_mod(4)][across.floor_mod(2)]
   cell = Cell { background: cell.background, color: pen.color, dots, mixes: pen.mixes }

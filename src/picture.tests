@@ -70,3 +70,10 @@ test "measurements that cross keep all of their dots" {
   picture.draw_path([sheet_center, Point { x: 400, y: 200 }], Pen { color: :blue, mixes: true })
   expect circle.all(dot => picture.inked().has(dot))
 }
+
+test "a faint line gives way to a name" {
+  var picture = blank(0)
+  picture.label(sheet_center, "well", :red)
+  picture.draw_path([sheet_center, Point { x: 400, y: 240 }], Pen { color: :blue, is_faint: true })
+  expect picture.text().contains(" well ") and not picture.inked().is_empty()
+}
