@@ -1,4 +1,4 @@
-// survey-mark [--seed N]
+// survey-mark [SEASON]
 //
 // Plays The Old Survey Mark on the terminal until the player quits.
 import cli
@@ -15,7 +15,7 @@ data Options {
   seed: Seed?,  // play this season, and not a random one
 }
 
-Options is cli.Cli { seed as "--seed N" }
+Options is cli.Cli { seed as "SEASON" }
 
 // A random season's number is short enough to pass on to a friend.
 const random_seeds = 1_000_000

@@ -3,7 +3,7 @@ import sockets { FakeSignals }
 import system { FakeEnv, FakeLog, FakeStdin, FakeStdout }
 import unix { FakeTerminal }
 
-with Env = FakeEnv { vars: Map(), arguments: ["--seed", "1"] },
+with Env = FakeEnv { vars: Map(), arguments: ["1"] },
   Log = FakeLog.new(),
   Signals = FakeSignals.new(),
   Stdin = FakeStdin { input: [], stays_open: true },
@@ -38,6 +38,6 @@ test "it says so if there's no terminal" {
 }
 
 test "a seed has to be a whole number that isn't negative" {
-  Env.arguments = ["--seed", each("-1", "brass", "18446744073709551616")]
+  Env.arguments = [each("-1", "brass", "18446744073709551616")]
   expect main() == 2
 }
