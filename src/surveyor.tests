@@ -139,7 +139,12 @@ fn expect_true_and_fair(composed: Survey) {
 
 test "the printed directions were true, and lead only to the disk" {
   set_time_limit(120s)
-  expect_true_and_fair(compose(u64(each(0..8)), each(1..=5)))
+  expect_true_and_fair(compose(u64(each(0..20)), each(1..=5)))
+}
+
+test "any seed gives a survey that's true and fair" (seed: u64, number: DiskNumber) {
+  set_time_limit(120s)
+  expect_true_and_fair(compose(seed, number))
 }
 
 test "the first disk is paced from the schoolhouse, beside the railway" {

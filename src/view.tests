@@ -222,3 +222,57 @@ test "every kind of line near the cursor is named, the nearest first" {
   text = lines_near(Point { x: 50, y: 100 }, lines).map(run => run.text).join("")
   expect text.trim() == "hedge: within 3 paces   road: within 8 paces"
 }
+
+// Every key but q, and a few runs of keys that reach the extremes.
+const key_runs = [
+  "h",
+  "j",
+  "k",
+  "l",
+  "HHHHHHHH",
+  "JJJJJJJJ",
+  "KKKKKKKK",
+  "LLLLLLLL",
+  "+",
+  "++++",
+  "-",
+  "\t",
+  "\x1b[Z",
+  "m",
+  "c",
+  "0",
+  "7",
+  "999",
+  ",",
+  "\x7f",
+  "\r",
+  "\x1b",
+  "r",
+  "u",
+  "x",
+  "p",
+  "lplplp",
+  "o",
+  "n",
+  "?",
+  first_find,
+]
+
+type Action = press(u8) | resize(u8, u8)
+
+test "no keys or window size crash the game, lose the cursor or give the disk away" (
+  actions: List<Action>,
+) {
+  set_time_limit(120s)
+  var player = Player(0)
+  for action in actions.first_items(40) {
+    if action is :resize(columns, rows) { player.session.resize((columns % 128, rows % 48)) }
+    screen =
+      player.press(if action is :press(run) { key_runs[Int(run) % key_runs.size] } else { "" })
+    lens = player.game.desk.camera
+    expect lens.columns == 0 or lens.rows == 0 or lens.shows(player.game.desk.cursor)
+    if player.game.search.status is :searching {
+      expect not screen.contains("◉") and not screen.contains("†")
+    }
+  }
+}

@@ -1,11 +1,19 @@
-// Types into the built program, PROGRAM, on a terminal of its own, and checks what it draws.
-//
-// Keep this to starting, a key or two and quitting. Test whole screens with a ui.Session.
+// Plays README.md's example in the built program, PROGRAM, on a small terminal and a huge one.
 import exec
 import net
 import settings
 import tasks
 import extra/tui
+
+// The keys to type, and what the screen should then show.
+const steps = [
+  ("", "97 paces east of the"),
+  ("\t", "coat pegs"),
+  ("m97,90\r", "line: 97 paces at 90°"),
+  ("++++p", "Brass!"),
+  ("", "X windmill"),
+  ("n", "disk 2 of 5"),
+]
 
 // Plays the program's output on `screen`, which is a terminal emulator, until that shows `text`.
 fn wait_for(terminal: net.Conn, edit screen: tui.Pane, text: Str) {
@@ -15,26 +23,32 @@ fn wait_for(terminal: net.Conn, edit screen: tui.Pane, text: Str) {
   }
 }
 
-fn main() {
+fn play(columns: u16, rows: u16) {
   program = settings.program("PROGRAM") else panic("PROGRAM isn't set")
   options = exec.Start {
     input: :terminal,
     output: :terminal,
-    rows: 24,
-    columns: 80,
+    rows,
+    columns,
     input_permit: exec.any_input(),
   }
 
-  // To pass arguments, write "{program} ARG" in place of `program`.
-  :started(child) = exec.start(program, options) else panic("it didn't start")
+  :started(child) = exec.start("{program} 0", options) else panic("it didn't start")
   terminal = Exec.stream(child, :input) else panic("it has no terminal")
-  var screen = tui.Pane.new(80, 24, 0)
-  wait_for(terminal, edit screen, "140 paces")
-  terminal.add("+".bytes)
-  wait_for(terminal, edit screen, "70 paces")
+  var screen = tui.Pane.new(columns, rows, 0)
+  for (keys, expected) in steps {
+    terminal.add(keys.bytes)
+    wait_for(terminal, edit screen, expected)
+  }
+
   terminal.add("qy".bytes)
 
   // Read to the end, since it can't end while the terminal's buffer is full.
   while tasks.limit_waits(10s, () => terminal.next()) is not none {}
   if not exec.wait_for_end(child) is :exited(0) { panic("it didn't end cleanly") }
+}
+
+fn main() {
+  play(80, 24)
+  play(400, 120)
 }
