@@ -14,3 +14,18 @@
 3. A distance is the same at every zoom, and zooming never moves my cursor or my measurements.
 4. I get three probes for each disk, no more and no fewer, and one that is in reach finds it.
 5. A find shows me the old map, and nothing shows me it or the disk while I am still searching.
+
+## Other rules
+- A miss within 25 paces of the disk makes the detector murmur. A farther one says nothing.
+- Each kind of trace appears three times. Timber landmarks leave none, and the notebook says so.
+- A close look at a trace may confirm it, rule it out or say nothing. Later disks say nothing more
+  often, and no disk depends on a close look.
+- Precision is ±2 paces (±3 from 120 paces up), ±3° for a compass point, ±1° for a sighting, ±2
+  paces for "in line between", and 10 paces for "beside".
+- The cursor lands exactly on a trace when it steps into the trace's cell.
+- Laying a line takes the cursor to its end, if that's on the map. A line that's given only a
+  bearing is 250 paces long. Typed sizes stop at 999 paces and 360°.
+- `p` does nothing while a measurement is being made.
+- When a search ends, the map zooms out and the cursor goes to the disk.
+- After the report, Enter starts the season with the next number.
+- Nothing is saved. Quitting asks first, except from the report, and prints the season's tally.
