@@ -3,8 +3,8 @@
 ## Open questions
 - SPEC.md doesn't say whether disks share a map. Each disk has a valley of its own here, so that a
   find can reveal the whole old map without giving the next disk away.
-- It doesn't say what a player sees after three misses. Here she is shown where the disk lay, but
-  not the old map, which is the reward for a find.
+- It doesn't say what a player sees after three misses. Here she is shown the disk and the traces
+  of its landmarks, but not the old map, which is the reward for a find.
 - It doesn't say how small "one small area" is. Here it is one probe's reach, 10 paces.
 
 ## Rules that must always hold

@@ -86,3 +86,12 @@ pub fn Search.answer(self) -> Answer? {
     landmarks: @survey.old_map.sites.filter(site => named.has(site.kind)),
   }
 }
+
+// The old sites that the player has been shown: all of them after a find, and after three misses
+// those that the directions named.
+pub fn Search.known_sites(self) -> List<Site> {
+  claim if @status is :searching { result.is_empty() }
+
+  if @old_map() is some(revealed) { return revealed.sites }
+  @answer()?.landmarks else []
+}

@@ -75,9 +75,8 @@ fn scale_bar(lens: Camera) -> Text {
 fn under_cursor(game: App) -> List<Run> {
   (modern, cursor) = (game.search.modern(), game.desk.cursor)
   lens = game.desk.camera
-  if game.search.old_map() is some(old_map)
-      and old_map.sites.first_where(site => lens.cell_of(site.place) == lens.cell_of(cursor))
-        is some(site) {
+  if game.search.known_sites().first_where(site => lens.cell_of(site.place) == lens.cell_of(cursor))
+      is some(site) {
     fate = remains_of(site.kind).map(remains => "now a {remains.title}") else "gone without trace"
     return [Run { text: "{site.kind.title}: ", style: strong }, Run { text: fate }]
   }
@@ -110,7 +109,7 @@ fn news(game: App) -> List<Run> {
 
   text = match (game.search.status, game.probed) {
     (:found, _) => "Brass! You brush the earth from the disk, and the old map shows through."
-    (:lost, _) => "That was your last probe. The map shows where the disk lay."
+    (:lost, _) => "That was your last probe. The map now shows the disk and its landmarks."
     (_, some(:murmur)) =>
       "No disk here, but the detector murmurs: it's within {murmur_reach} paces."
     (_, some(:silence)) => "Nothing but earth, and not a murmur from the detector."

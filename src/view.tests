@@ -119,6 +119,7 @@ test "a near miss murmurs, and three misses show where the disk lay" {
 
   // The cursor is now on the disk, but it's too late.
   expect player.press("p").contains("last probe") and player.game.search.probes.size == 3
+  expect player.press("\x1b[Z").contains("schoolhouse: now a barn")
 }
 
 test "no probe is spent while a line is still being typed" {
