@@ -26,13 +26,18 @@ pub type Search {
   claim if @status is :searching { @probes.size < 3 }
   claim if @status is :lost { @probes.size == 3 }
 
-// The reach as README.md states it.
+// The two reaches as NOTES.md states them.
 spec fn is_in_reach(spot: Point, disk: Point) -> Bool {
   (spot.x - disk.x) * (spot.x - disk.x) + (spot.y - disk.y) * (spot.y - disk.y) <= 10 * 10
 }
 
+spec fn is_in_earshot(spot: Point, disk: Point) -> Bool {
+  (spot.x - disk.x) * (spot.x - disk.x) + (spot.y - disk.y) * (spot.y - disk.y) <= 25 * 25
+}
+
 pub fn Search.new(take fair: Survey) -> Search {
   claim result.status is :searching and result.probes.is_empty()
+  claim identical(result.survey, Frozen.of(old fair))
 
   Search { survey: Frozen.of(fair) }
 }
@@ -41,9 +46,15 @@ pub fn Search.probe(edit self, spot: Point) -> Probed {
   spec was_open = old @status is :searching
   spec counts = was_open and not (old @probes).has(spot)
   claim @probes == if counts { old @probes + [spot] } else { old @probes }
-  claim @survey.disk == old @survey.disk
+  claim identical(@survey, old @survey)
   claim (result is :found) == (was_open and is_in_reach(spot, @survey.disk))
   claim if not was_open { @status == old @status }
+
+  // The detector tells the truth about every miss.
+  spec is_miss = counts and not is_in_reach(spot, (old @survey).disk)
+  claim (result is :murmur) == (is_miss and is_in_earshot(spot, @survey.disk))
+  claim (result is :silence) == (is_miss and not is_in_earshot(spot, @survey.disk))
+  claim (result is :too_late) == not was_open
 
   // Nobody follows the directions correctly and comes away with nothing.
   claim if was_open and (old @survey).is_plausible(spot) { @status is :found }
@@ -61,7 +72,11 @@ pub fn Search.probe(edit self, spot: Point) -> Probed {
   if spot.is_within(murmur_reach, @survey.disk) { :murmur } else { :silence }
 }
 
-pub fn Search.probes_left(self) -> Size { probes_per_disk - @probes.size }
+pub fn Search.probes_left(self) -> Size {
+  claim result + @probes.size == 3
+
+  probes_per_disk - @probes.size
+}
 
 pub fn Search.modern(self) -> read ModernMap { @survey.modern }
 
@@ -69,6 +84,7 @@ pub fn Search.directions(self) -> [Direction] { @survey.directions }
 
 pub fn Search.old_map(self) -> read Chart? {
   claim (result is not none) == (@status is :found)
+  claim if result is some(revealed) { revealed == @survey.old_map }
 
   if @status is :found { @survey.old_map } else { none }
 }
@@ -76,8 +92,23 @@ pub fn Search.old_map(self) -> read Chart? {
 // What the player is told once the search is over.
 pub data Answer { disk: Point, landmarks: List<Site> }
 
+// Whether this is a landmark of the old map that one of the directions names.
+spec fn Search.names(self, site: Site) -> Bool {
+  @survey.old_map.sites.has(site) and any direction in @survey.directions {
+    match direction {
+      :paced(kind, _, _) | :distant(kind, _) | :sighted(kind, _) => site.kind == kind
+      :between(one, other) => site.kind == one or site.kind == other
+      :beside(_) => false
+    }
+  }
+}
+
 pub fn Search.answer(self) -> Answer? {
   claim (result is none) == (@status is :searching)
+  claim if result is some(told) { told.disk == @survey.disk }
+  claim if result is some(told) {
+    every site: Site { told.landmarks.has(site) == @names(site) }
+  }
 
   if @status is :searching { return none }
   named = @survey.directions.flat_map(direction => direction.sites())
@@ -91,6 +122,10 @@ pub fn Search.answer(self) -> Answer? {
 // those that the directions named.
 pub fn Search.known_sites(self) -> List<Site> {
   claim if @status is :searching { result.is_empty() }
+  claim if @status is :found { result == @survey.old_map.sites }
+  claim if @status is :lost {
+    every site: Site { result.has(site) == @names(site) }
+  }
 
   if @old_map() is some(revealed) { return revealed.sites }
   @answer()?.landmarks else []

@@ -17,6 +17,20 @@ test "there is no fourth probe, and three misses show the answer but not the old
   expect hunt.answer() == Answer { disk, landmarks: [Site { kind: :schoolhouse, place: school }] }
 }
 
+test "the detector murmurs out to 25 paces exactly, whichever way" {
+  (east, south, heard) = each(
+    (25, 0, Probed.murmur),
+    (-15, 20, Probed.murmur),
+    (25, 1, Probed.silence),
+    (0, -26, Probed.silence),
+    (-6, -8, Probed.found),
+    (10, 1, Probed.murmur),
+  )
+
+  var hunt = Search(example_survey())
+  expect hunt.probe(Point { x: disk.x + east, y: disk.y + south }) == heard
+}
+
 test "a held key doesn't spend a second probe on the same hole" {
   var hunt = Search(example_survey())
   _ = hunt.probe(school)
