@@ -52,8 +52,46 @@ pub type App {
   pub readonly era: Era = :then,
   pub readonly peeled: u16 = 0,
 }
+  claim @number == @earlier.size + 1
+  claim if @search.status is not :found { @peeled == 0 }
+  // A search can't be skipped or restarted, and no probe is ever given back.
+  claim every method {
+    @is_on_disk_of(old self) and (old @search).probes.is_prefix_of(@search.probes)
+      or @is_on_disk_after(old self)
+      or @is_in_season_after(old self)
+  }
 
-pub fn App.new(seed: Seed) -> App { App.after(seed, []) }
+spec fn App.is_on_disk_of(self, before: App) -> Bool {
+  @seed == before.seed and @earlier == before.earlier and @search.has_survey_of(before.search)
+}
+
+// The last search was over, and has gone on the record as it ended.
+spec fn App.is_on_disk_after(self, before: App) -> Bool {
+  ending: Outcome = if before.search.status is :found {
+    :found(before.search.probes.size)
+  } else {
+    :lost
+  }
+
+  before.search.status is not :searching
+    and @seed == before.seed
+    and @earlier == before.earlier + [ending]
+    and @search.is_untouched()
+}
+
+spec fn App.is_in_season_after(self, before: App) -> Bool {
+  before.search.status is not :searching
+    and before.number == 5
+    and @seed == before.seed +% 1
+    and @number == 1
+    and @search.is_untouched()
+}
+
+pub fn App.new(seed: Seed) -> App {
+  claim result.seed == seed and result.number == 1 and result.search.is_untouched()
+
+  App.after(seed, [])
+}
 
 // Starts on the disk that comes after these.
 fn App.after(seed: Seed, take earlier: List<Outcome>) -> App {
@@ -71,6 +109,10 @@ pub fn App.outcomes(self) -> List<Outcome> {
 fn App.move_on(edit self) {
   if @search.status is :searching { return }
   if @number == disks_per_season { @dialog = :report } else { self = App.after(@seed, @outcomes()) }
+}
+
+fn App.start_new_season(edit self) {
+  if @outcomes().size == disks_per_season { self = App(@seed +% 1) }
 }
 
 pub fn App.resize_map(edit self, columns: Size, rows: Size) { @desk.resize(columns, rows) }
@@ -133,6 +175,31 @@ fn App.switch_era(edit self) {
 }
 
 pub fn App.perform(edit self, command: Command) {
+  spec before = old self
+  spec spot = before.desk.cursor
+  spec was_over = before.search.status is not :searching
+  spec digs = command is :probe and not was_over and before.desk.draft is none
+  spec goes_on = command is :move_on and was_over and before.number < 5
+  spec starts_over = command is :start_new_season and was_over and before.number == 5
+
+  // Only a probe changes a search, and only a search that's over gives way to another.
+  claim if goes_on {
+    @is_on_disk_after(before)
+  } else if starts_over {
+    @is_in_season_after(before)
+  } else {
+    @is_on_disk_of(before) and (digs or identical(@search, before.search))
+  }
+
+  // A probe goes in at the cursor, and finds the disk if it's in reach or fits the directions.
+  claim if digs {
+    @search.probes
+      == before.search.probes + if before.search.probes.has(spot) { [] } else { [spot] }
+  }
+
+  claim if digs { (@search.status is :found) == before.search.would_find(spot) }
+  claim if digs and before.search.fits_directions(spot) { @search.status is :found }
+
   @probed = none
   match command {
     :step(columns, rows) => @desk.step(columns, rows, @search.modern().traces)
@@ -155,6 +222,6 @@ pub fn App.perform(edit self, command: Command) {
     :move_on => @move_on()
     :open(dialog) => @dialog = dialog
     :close_dialog => @dialog = none
-    :start_new_season => self = App(@seed +% 1)
+    :start_new_season => @start_new_season()
   }
 }

@@ -35,8 +35,17 @@ spec fn is_in_earshot(spot: Point, disk: Point) -> Bool {
   (spot.x - disk.x) * (spot.x - disk.x) + (spot.y - disk.y) * (spot.y - disk.y) <= 25 * 25
 }
 
+// These let claims in other modules speak of the survey, which their code can't see.
+pub spec fn Search.has_survey_of(self, other: Search) -> Bool { identical(@survey, other.survey) }
+
+pub spec fn Search.would_find(self, spot: Point) -> Bool { is_in_reach(spot, @survey.disk) }
+
+pub spec fn Search.fits_directions(self, spot: Point) -> Bool { @survey.is_plausible(spot) }
+
+pub spec fn Search.is_untouched(self) -> Bool { @status is :searching and @probes.is_empty() }
+
 pub fn Search.new(take fair: Survey) -> Search {
-  claim result.status is :searching and result.probes.is_empty()
+  claim result.is_untouched()
   claim identical(result.survey, Frozen.of(old fair))
 
   Search { survey: Frozen.of(fair) }
