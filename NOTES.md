@@ -16,7 +16,8 @@
 5. A find shows me the old map, and nothing shows me it or the disk while I am still searching.
 
 ## Other rules
-- A miss within 25 paces of the disk makes the detector murmur. A farther one says nothing.
+- A miss within 25 paces of the disk makes the detector murmur. A farther one says nothing. What
+  it said stays on the screen until the next command other than a zoom.
 - Each kind of trace appears three times. Timber landmarks leave none, and the notebook says so.
 - A close look at a trace may confirm it, rule it out or say nothing. Later disks say nothing more
   often, and no disk depends on a close look.

@@ -46,7 +46,7 @@ pub type App {
   pub readonly desk: Desk = Desk(),
   // Which of the leads the player visited last.
   lead_index: Size? = none,
-  // What came of the last command, if it was a probe.
+  // What came of the last command other than a zoom, if that was a probe.
   pub readonly probed: Probed? = none,
   // After a find: which map the player wants to see, and how far from the disk the old one shows.
   pub readonly era: Era = :then,
@@ -115,7 +115,15 @@ fn App.start_new_season(edit self) {
   if @outcomes().size == disks_per_season { self = App(@seed +% 1) }
 }
 
-pub fn App.resize_map(edit self, columns: Size, rows: Size) { @desk.resize(columns, rows) }
+spec fn App.differs_only_in_view(self, before: App) -> Bool {
+  identical(self, App { ..before, desk: @desk }) and @desk.differs_only_in_view(before.desk)
+}
+
+pub fn App.resize_map(edit self, columns: Size, rows: Size) {
+  claim @differs_only_in_view(old self)
+
+  @desk.resize(columns, rows)
+}
 
 // Each trace that could be a landmark in the directions, in the order that they name them.
 fn App.leads(self) -> List<Site> {
@@ -161,6 +169,8 @@ pub fn App.is_peeling(self) -> Bool { @peeled != @peel_goal() }
 
 // Moves the edge between the two maps one step.
 pub fn App.peel(edit self) {
+  claim identical(self, App { ..old self, peeled: @peeled })
+
   if @peeled < @peel_goal() {
     @peeled += peel_step
   } else if @peeled > @peel_goal() {
@@ -200,7 +210,9 @@ pub fn App.perform(edit self, command: Command) {
   claim if digs { (@search.status is :found) == before.search.would_find(spot) }
   claim if digs and before.search.fits_directions(spot) { @search.status is :found }
 
-  @probed = none
+  claim if command is :zoom_in | :zoom_out { @differs_only_in_view(before) }
+
+  if command is not (:zoom_in | :zoom_out) { @probed = none }
   match command {
     :step(columns, rows) => @desk.step(columns, rows, @search.modern().traces)
     :pan(columns, rows) => @desk.pan(columns, rows, @search.modern().traces)

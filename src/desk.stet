@@ -15,21 +15,25 @@ pub type Desk {
 
 pub fn Desk.new() -> Desk { Desk {} }
 
+pub spec fn Desk.differs_only_in_view(self, before: Desk) -> Bool {
+  identical(self, Desk { ..before, camera: @camera })
+}
+
 pub fn Desk.resize(edit self, columns: Size, rows: Size) {
-  claim identical(self, Desk { ..old self, camera: @camera })
+  claim @differs_only_in_view(old self)
 
   @camera.resize(columns, rows)
   @camera.follow(@cursor)
 }
 
 pub fn Desk.zoom_in(edit self) {
-  claim identical(self, Desk { ..old self, camera: @camera })
+  claim @differs_only_in_view(old self)
 
   @camera.zoom_in(@cursor)
 }
 
 pub fn Desk.zoom_out(edit self) {
-  claim identical(self, Desk { ..old self, camera: @camera })
+  claim @differs_only_in_view(old self)
 
   @camera.zoom_out(@cursor)
 }

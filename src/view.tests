@@ -122,6 +122,12 @@ test "a near miss murmurs, and three misses show where the disk lay" {
   expect player.press("\x1b[Z").contains("schoolhouse: now a barn")
 }
 
+test "the detector's news outlasts a zoom, but not a step" {
+  var player = Player(0)
+  expect player.press("\tm80,90\rp++-").contains("the detector murmurs")
+  expect not player.press("l").contains("the detector murmurs")
+}
+
 test "no probe is spent while a line is still being typed" {
   var player = Player(0)
   expect player.press("\tm97,90p").contains("probes ●●●")
