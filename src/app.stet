@@ -87,6 +87,11 @@ spec fn App.is_in_season_after(self, before: App) -> Bool {
     and @search.is_untouched()
 }
 
+pub spec fn App.differs_only_in_secrets(self, other: App) -> Bool {
+  @search.differs_only_in_secrets(other.search)
+    and identical(self, App { ..other, search: @search })
+}
+
 pub fn App.new(seed: Seed) -> App {
   claim result.seed == seed and result.number == 1 and result.search.is_untouched()
 

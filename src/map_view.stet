@@ -9,8 +9,8 @@ import ./modern_art
 import ./old_art
 import ./picture { Pen, Picture }
 import ./scenery { Scenery }
-import ./search { Answer, Search }
-import ./traces
+import ./search { Answer }
+import ./traces { ModernMap }
 
 const suspect_color = Color.rgb(255, 214, 64)
 const draft_color = Color.rgb(255, 255, 255)
@@ -19,13 +19,29 @@ const circle_colors: [Color; 3] = [:rgb(255, 130, 220), :rgb(255, 160, 50), :rgb
 const cursor_color = Color.rgb(235, 50, 60)
 const hole_color = Color.rgb(255, 90, 90)
 
+// What the map is drawn from. The search itself is left out, so no layer can give it away.
+type Scene {
+  desk: read Desk,
+  land: Scenery,
+  modern: read ModernMap,
+  suspects: List<Site>,
+  holes: [Point],
+  answer: Answer?,
+}
+
 pub fn draw(game: App) -> Picture {
-  land = Scenery { seed: u16.wrap(game.seed *% 7 +% u64(game.number) * 12_345) }
-  var drawing = draw_modern(game, land)
-  if game.search.old_map() is some(old_map)
-      and game.search.answer() is some(answer)
-      and game.peeled > 0 {
-    drawing.peel(draw_old(game, old_map, answer, land), answer.disk, game.peeled)
+  scene = Scene {
+    desk: game.desk,
+    land: Scenery { seed: u16.wrap(game.seed *% 7 +% u64(game.number) * 12_345) },
+    modern: game.search.modern(),
+    suspects: game.suspects(),
+    holes: game.search.probes,
+    answer: game.search.answer(),
+  }
+
+  var drawing = draw_modern(scene)
+  if game.search.old_map() is some(old_map) and scene.answer is some(answer) and game.peeled > 0 {
+    drawing.peel(draw_old(scene, old_map, answer), answer.disk, game.peeled)
   }
 
   drawing.highlight(game.desk.cursor, cursor_color)
@@ -33,34 +49,33 @@ pub fn draw(game: App) -> Picture {
 }
 
 // The measurements that were laid belong to the modern map, and are left off this one.
-fn draw_old(game: App, old_map: Chart, answer: Answer, land: Scenery) -> Picture {
-  var drawing = old_art.draw_ground(game.desk.camera, old_map, land)
-  if game.desk.drafted() is some(measure) { draw_measure(edit drawing, measure, old_art.red_ink) }
-  draw_holes(edit drawing, game.search, old_art.red_ink)
+fn draw_old(scene: Scene, old_map: Chart, answer: Answer) -> Picture {
+  var drawing = old_art.draw_ground(scene.desk.camera, old_map, scene.land)
+  if scene.desk.drafted() is some(measure) { draw_measure(edit drawing, measure, old_art.red_ink) }
+  draw_holes(edit drawing, scene, old_art.red_ink)
   old_art.draw_sites(edit drawing, old_map, answer.landmarks.map(site => site.kind))
-  old_art.fill_in(edit drawing, old_map, game.search.modern(), land)
+  old_art.fill_in(edit drawing, old_map, scene.modern, scene.land)
   drawing
 }
 
-fn draw_modern(game: App, land: Scenery) -> Picture {
-  modern = game.search.modern()
-  var drawing = modern_art.draw_ground(game.desk.camera, modern, land)
-  draw_measures(edit drawing, game.desk)
-  modern_art.draw_traces(edit drawing, modern)
-  draw_holes(edit drawing, game.search, suspect_color)
-  match game.search.answer() {
+fn draw_modern(scene: Scene) -> Picture {
+  var drawing = modern_art.draw_ground(scene.desk.camera, scene.modern, scene.land)
+  draw_measures(edit drawing, scene.desk)
+  modern_art.draw_traces(edit drawing, scene.modern)
+  draw_holes(edit drawing, scene, suspect_color)
+  match scene.answer {
     some(answer) => point_out(edit drawing, answer.landmarks, "")
-    none => point_out(edit drawing, game.suspects(), "?")
+    none => point_out(edit drawing, scene.suspects, "?")
   }
 
-  label_measures(edit drawing, game.desk.laid)
-  modern_art.fill_in(edit drawing, modern, land)
+  label_measures(edit drawing, scene.desk.laid)
+  modern_art.fill_in(edit drawing, scene.modern, scene.land)
   drawing
 }
 
-fn draw_holes(edit drawing: Picture, hunt: Search, disk_color: Color) {
-  for hole in hunt.probes { drawing.stamp(hole, '×', hole_color) }
-  if hunt.answer() is some(answer) {
+fn draw_holes(edit drawing: Picture, scene: Scene, disk_color: Color) {
+  for hole in scene.holes { drawing.stamp(hole, '×', hole_color) }
+  if scene.answer is some(answer) {
     drawing.stamp(answer.disk, '◉', disk_color)
     drawing.label(answer.disk, "the disk", disk_color)
   }

@@ -21,12 +21,19 @@ table line_sample(kind: LineKind) -> Str {
   :footpath or :reeds => "⠒⠐"
 }
 
-pub fn show(game: App) {
+// What the notebook is written from. `visited` is the landmark whose traces the player is visiting.
+pub type Page { written: [Direction], visited: SiteKind? }
+
+pub fn Page.of(game: App) -> Page {
+  Page { written: game.search.directions(), visited: game.suspects().first()?.kind }
+}
+
+pub fn show(page: Page) {
   ui.column(width: :fixed(width), () => {
-    ui.column(padding: (1, 0), style: paper, () => old_directions(game.search.directions()))
+    ui.column(padding: (1, 0), style: paper, () => old_directions(page.written))
     ui.column(padding: (1, 0), () => {
       ui.label("")
-      field_guide(game)
+      field_guide(page)
     })
   })
 }
@@ -50,11 +57,10 @@ fn old_directions(written: [Direction]) {
   }
 }
 
-fn field_guide(game: App) {
+fn field_guide(page: Page) {
   ui.label("What to look for today", style: heading)
-  visited = game.suspects().first()?.kind
-  for direction in game.search.directions() {
-    for kind in direction.sites() { site_entry(kind, visited == kind) }
+  for direction in page.written {
+    for kind in direction.sites() { site_entry(kind, page.visited == kind) }
     if direction is :beside(kind) { route_entry(kind) }
   }
 }

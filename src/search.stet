@@ -44,6 +44,15 @@ pub spec fn Search.fits_directions(self, spot: Point) -> Bool { @survey.is_plaus
 
 pub spec fn Search.is_untouched(self) -> Bool { @status is :searching and @probes.is_empty() }
 
+// Both searches are still on, and they differ at most in their disks and their old maps.
+pub spec fn Search.differs_only_in_secrets(self, other: Search) -> Bool {
+  @status is :searching
+    and other.status is :searching
+    and identical(@probes, other.probes)
+    and identical(@survey.modern, other.survey.modern)
+    and identical(@survey.directions, other.survey.directions)
+}
+
 pub fn Search.new(take fair: Survey) -> Search {
   claim result.is_untouched()
   claim identical(result.survey, Frozen.of(old fair))

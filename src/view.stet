@@ -1,7 +1,9 @@
 // The screen: a title, the map, the notebook, and a few lines about what's under the cursor.
+part secrecy
+
 import extra/term_ui as ui
 import extra/tui { Color, Run, Style }
-import ./app { App }
+import ./app { App, Command }
 import ./camera { Camera }
 import ./desk { Desk }
 import ./dialogs
@@ -44,7 +46,7 @@ pub fn show(edit game: App) {
       ui.canvas((edit frame) => map_view.draw(game).paint(edit frame))
     })
 
-    notebook.show(game)
+    notebook.show(notebook.Page.of(game))
   })
 
   ui.styled_text(under_cursor(game), wraps: false)
