@@ -215,6 +215,11 @@ pub fn App.perform(edit self, command: Command) {
   claim if digs { (@search.status is :found) == before.search.would_find(spot) }
   claim if digs and before.search.fits_directions(spot) { @search.status is :found }
 
+  // The detector murmurs for a miss that's near the disk, and is silent for any other.
+  claim if digs and not before.search.probes.has(spot) and not before.search.would_find(spot) {
+    @probed == if before.search.would_hear(spot) { Probed.murmur } else { :silence }
+  }
+
   claim if command is :zoom_in | :zoom_out { @differs_only_in_view(before) }
 
   if command is not (:zoom_in | :zoom_out) { @probed = none }

@@ -40,6 +40,8 @@ pub spec fn Search.has_survey_of(self, other: Search) -> Bool { identical(@surve
 
 pub spec fn Search.would_find(self, spot: Point) -> Bool { is_in_reach(spot, @survey.disk) }
 
+pub spec fn Search.would_hear(self, spot: Point) -> Bool { is_in_earshot(spot, @survey.disk) }
+
 pub spec fn Search.fits_directions(self, spot: Point) -> Bool { @survey.is_plausible(spot) }
 
 pub spec fn Search.is_untouched(self) -> Bool { @status is :searching and @probes.is_empty() }
