@@ -1,3 +1,10 @@
+import ./chart { Chart, Route }
+import ./example
+import ./ground { Point }
+import ./player { Action, Player }
+import ./survey { Survey }
+import ./traces { ModernMap, Trace }
+
 fn App.miss_three_times(edit self) {
   for _ in 0..3 {
     @perform(:probe)
@@ -35,4 +42,71 @@ test "each disk is the one that its season and number name" {
   game.perform(:move_on)
   game.miss_three_times()
   expect game.search.answer()?.disk == surveyor.compose(7, 2).disk
+}
+
+// A game on one of two surveys that have the same modern map and directions. The disk is midway
+// between two barns, so either can have been the school. The two disks are in different cells at
+// every zoom, and the two old maps share only the great oak.
+fn twin(is_first: Bool) -> App {
+  (south_barn, north_barn) = (Point { x: 196, y: 236 }, Point { x: 196, y: 156 })
+  stump = Point { x: 296, y: 196 }
+  modern = ModernMap {
+    ..example.modern(),
+    traces: [
+      Trace { remains: :barn, place: north_barn, note: "Straw." },
+      Trace { remains: :barn, place: south_barn, note: "Brick." },
+      Trace { remains: :stump, place: stump, note: "Moss." },
+    ],
+  }
+
+  shift = if is_first { 0 } else { 2 }
+  old_map = Chart {
+    sites: example.old_map().sites.map(site => Site {
+      ..site,
+      place: match site.kind {
+        :schoolhouse => if is_first { south_barn } else { north_barn }
+        :great_oak => stump
+        else => Point { x: site.place.x + 10 * shift, y: site.place.y - 20 * shift }
+      },
+    }),
+    routes: example.old_map().routes.map(route => Route {
+      ..route,
+      path: route.path.map(point => Point { ..point, y: point.y + shift }),
+    }),
+  }
+
+  disk = Point { x: 195 + shift, y: 195 + shift }
+  fair = Survey.checked(old_map, modern, disk, [
+    :distant(:schoolhouse, 40),
+    :paced(:great_oak, 100, :west),
+    :beside(:railway),
+  ])
+
+  App { seed: 0, number: 1, earlier: [], search: Search(fair else panic("each twin is fair")) }
+}
+
+test "two disks with the same clues look the same at every zoom, until a find" {
+  var one = Player.of(twin(true)), other = Player.of(twin(false))
+  for keys in ["", "\t", "\t", "p", "\t", "m100,270", "\r", "o", "?", "?"] {
+    expect one.look(keys).runs() == other.look(keys).runs()
+    for zoom in "++++----".chars {
+      expect one.look("{zoom}").runs() == other.look("{zoom}").runs()
+    }
+  }
+
+  (first, second) = (one.press("p"), other.press("p"))
+  expect first.contains("Brass!") and second.contains("Brass!") and first != second
+}
+
+test "no keys or window size tell two such disks apart" (actions: List<Action>) {
+  set_time_limit(120s)
+  var one = Player.of(twin(true)), other = Player.of(twin(false))
+  for action in actions.first_items(40) {
+    (first, second) = (one.act(action), other.act(action))
+
+    // The end of a search, or a probe that one disk could hear, may rightly tell them apart.
+    if one.game.search.status is not :searching or one.game.number > 1 { return }
+    if one.game.search.probes.any(hole => hole.is_within(30, Point { x: 196, y: 196 })) { return }
+    expect first.runs() == second.runs() and first.cursor == second.cursor
+  }
 }

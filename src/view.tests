@@ -1,21 +1,5 @@
-// A Session runs the view with no terminal.
-
 import ./ground
-import ./surveyor
-
-type Player { game: App, session: ui.Session }
-
-fn Player.new(seed: u64, size: (Int, Int) = (80, 24)) -> Player {
-  var player = Player { game: App(seed), session: ui.Session.new(size) }
-  _ = player.press("")
-  player
-}
-
-// Returns the text on the screen after these keys are typed.
-fn Player.press(edit self, typed: Str) -> Text {
-  @session.send_keys(typed)
-  @session.render((edit provider) => with ui.View = edit provider { show(edit @game) }).text()
-}
+import ./player { Action, Player, first_find, notebook_in }
 
 test "the whole map shows at first, with all of its traces" {
   var player = Player(u64(each(0..4)))
@@ -35,18 +19,6 @@ test "arrows and letters move the cursor alike, and shift pans" {
   var arrows = Player(1), letters = Player(1)
   expect arrows.press("++\x1b[A\x1b[C\x1b[1;2B") == letters.press("++klJ")
   expect arrows.game.desk.cursor != ground.sheet_center
-}
-
-// The notebook's words, with its line breaks taken out.
-fn notebook_in(screen: Str) -> Text {
-  panel = screen.lines().map(line => line.char_list().filter_map(letter => "{letter}"))
-  panel
-    .map(cells => cells[min(46, cells.size)..].join(""))
-    .join(" ")
-    .replace("\u{a0}", " ")
-    .words()
-    .list()
-    .join(" ")
 }
 
 test "the notebook gives the directions, their precision and the field guide" {
@@ -98,9 +70,6 @@ test "escape puts the tool down and lays nothing" {
   expect player.game.desk.draft is none and player.game.desk.laid.is_empty()
 }
 
-// Season 0's first disk is 97 paces east of the westernmost barn.
-const first_find = "\tm97,90\rp"
-
 test "following the directions finds the disk" {
   var player = Player(0)
   expect not player.press("").contains("◉")
@@ -133,16 +102,6 @@ test "no probe is spent while a line is still being typed" {
   expect player.press("\tm97,90p").contains("probes ●●●")
 }
 
-// Lets the timers run for two seconds.
-fn Player.wait(edit self) -> Text {
-  for _ in 0..50 {
-    @session.advance(40ms)
-    _ = @press("")
-  }
-
-  @press("")
-}
-
 test "a find peels back the new map, and o switches between the two" {
   var player = Player(0, (120, 36))
   expect not player.press(first_find).contains("†")
@@ -160,15 +119,6 @@ test "the old map stays hidden during a search, and after three misses" {
   var player = Player(0, (120, 36))
   _ = player.press(each("o", "oo", "plplp", "plplpo"))
   expect not player.wait().contains("†")
-}
-
-// Walks to the disk at the closest zoom, with the test's knowledge of where it is, and probes.
-fn Player.dig_up(edit self) -> Text {
-  disk = surveyor.compose(@game.seed, @game.number).disk
-  (east, south) = (disk.x - @game.desk.cursor.x, (disk.y - @game.desk.cursor.y) / 2)
-  across = if east > 0 { "L".repeat(east / 10) } else { "H".repeat(-east / 10) }
-  down = if south > 0 { "j".repeat(south) } else { "k".repeat(-south) }
-  @press("++++{across}{down}p")
 }
 
 test "a season is five disks and a report, and then a new season" {
@@ -230,52 +180,13 @@ test "every kind of line near the cursor is named, the nearest first" {
   expect text.trim() == "hedge: within 3 paces   road: within 8 paces"
 }
 
-// Every key but q, and a few runs of keys that reach the extremes.
-const key_runs = [
-  "h",
-  "j",
-  "k",
-  "l",
-  "HHHHHHHH",
-  "JJJJJJJJ",
-  "KKKKKKKK",
-  "LLLLLLLL",
-  "+",
-  "++++",
-  "-",
-  "\t",
-  "\x1b[Z",
-  "m",
-  "c",
-  "0",
-  "7",
-  "999",
-  ",",
-  "\x7f",
-  "\r",
-  "\x1b",
-  "r",
-  "u",
-  "x",
-  "p",
-  "lplplp",
-  "o",
-  "n",
-  "?",
-  first_find,
-]
-
-type Action = press(u8) | resize(u8, u8)
-
 test "no keys or window size crash the game, lose the cursor or give the disk away" (
   actions: List<Action>,
 ) {
   set_time_limit(120s)
   var player = Player(0)
   for action in actions.first_items(40) {
-    if action is :resize(columns, rows) { player.session.resize((columns % 128, rows % 48)) }
-    screen =
-      player.press(if action is :press(run) { key_runs[Int(run) % key_runs.size] } else { "" })
+    screen = player.act(action).text()
     lens = player.game.desk.camera
     expect lens.columns == 0 or lens.rows == 0 or lens.shows(player.game.desk.cursor)
     if player.game.search.status is :searching {
