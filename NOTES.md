@@ -27,6 +27,8 @@
 - Laying a line takes the cursor to its end, if that's on the map. A line that's given only a
   bearing is 250 paces long. Typed sizes stop at 999 paces and 360°.
 - `p` does nothing while a measurement is being made.
+- A name on the map is whole, or is left out if it has no room. The cursor's brackets give way to it.
+- Where symbols share a cell, the disk is on top. A probe's hole hides a trace until it's visited.
 - When a search ends, the map zooms out and the cursor goes to the disk.
 - After the report, Enter starts the season with the next number.
 - Nothing is saved. Quitting asks first, except from the report, and prints the season's tally.

@@ -52,8 +52,11 @@ pub fn draw(game: App) -> Picture {
 fn draw_old(scene: Scene, old_map: Chart, answer: Answer) -> Picture {
   var drawing = old_art.draw_ground(scene.desk.camera, old_map, scene.land)
   if scene.desk.drafted() is some(measure) { draw_measure(edit drawing, measure, old_art.red_ink) }
-  draw_holes(edit drawing, scene, old_art.red_ink)
-  old_art.draw_sites(edit drawing, old_map, answer.landmarks.map(site => site.kind))
+  named = answer.landmarks.map(site => site.kind)
+  draw_holes(edit drawing, scene.holes)
+  old_art.draw_sites(edit drawing, old_map, named)
+  draw_disk(edit drawing, answer.disk, old_art.red_ink)
+  old_art.label_landmarks(edit drawing, old_map, named)
   old_art.fill_in(edit drawing, old_map, scene.modern, scene.land)
   drawing
 }
@@ -62,10 +65,17 @@ fn draw_modern(scene: Scene) -> Picture {
   var drawing = modern_art.draw_ground(scene.desk.camera, scene.modern, scene.land)
   draw_measures(edit drawing, scene.desk)
   modern_art.draw_traces(edit drawing, scene.modern)
-  draw_holes(edit drawing, scene, suspect_color)
+  draw_holes(edit drawing, scene.holes)
   match scene.answer {
-    some(answer) => point_out(edit drawing, answer.landmarks, "")
-    none => point_out(edit drawing, scene.suspects, "?")
+    some(answer) => {
+      light_up(edit drawing, answer.landmarks)
+      draw_disk(edit drawing, answer.disk, suspect_color)
+      label_traces(edit drawing, answer.landmarks, "")
+    }
+    none => {
+      light_up(edit drawing, scene.suspects)
+      label_traces(edit drawing, scene.suspects, "?")
+    }
   }
 
   label_measures(edit drawing, scene.desk.laid)
@@ -73,19 +83,28 @@ fn draw_modern(scene: Scene) -> Picture {
   drawing
 }
 
-fn draw_holes(edit drawing: Picture, scene: Scene, disk_color: Color) {
-  for hole in scene.holes { drawing.stamp(hole, '×', hole_color) }
-  if scene.answer is some(answer) {
-    drawing.stamp(answer.disk, '◉', disk_color)
-    drawing.label(answer.disk, "the disk", disk_color)
-  }
+fn draw_holes(edit drawing: Picture, holes: [Point]) {
+  for hole in holes { drawing.stamp(hole, '×', hole_color) }
 }
 
-// Lights up the traces of these landmarks, and gives them their old names.
-fn point_out(edit drawing: Picture, sites: [Site], suffix: Str) {
+// Draw this after the other symbols and before the other names. A name keeps clear only of what's
+// already there.
+fn draw_disk(edit drawing: Picture, disk: Point, color: Color) {
+  drawing.stamp(disk, '◉', color)
+  drawing.label(disk, "the disk", color, may_stray: true)
+}
+
+fn light_up(edit drawing: Picture, sites: [Site]) {
   for site in sites {
     remains = traces.remains_of(site.kind) else continue
     drawing.stamp(site.place, modern_art.symbol_of(remains), suspect_color)
+  }
+}
+
+// Gives the traces of these landmarks their old names.
+fn label_traces(edit drawing: Picture, sites: [Site], suffix: Str) {
+  for site in sites {
+    if traces.remains_of(site.kind) is none { continue }
     drawing.label(site.place, "{site.kind.title}{suffix}", suspect_color)
   }
 }

@@ -46,7 +46,7 @@ pub fn draw_ground(camera: Camera, old_map: Chart, view: Scenery) -> Picture {
   drawing
 }
 
-// The landmarks that the directions `named` are in red, and get the first pick of room for a name.
+// The landmarks that the directions `named` are in red.
 pub fn draw_sites(edit drawing: Picture, old_map: Chart, named: [SiteKind]) {
   for site in old_map.sites {
     drawing.stamp(
@@ -55,7 +55,10 @@ pub fn draw_sites(edit drawing: Picture, old_map: Chart, named: [SiteKind]) {
       if named.has(site.kind) { red_ink } else { ink },
     )
   }
+}
 
+// They also get their pick of room for a name before the rest.
+pub fn label_landmarks(edit drawing: Picture, old_map: Chart, named: [SiteKind]) {
   for site in old_map.sites {
     if named.has(site.kind) { drawing.label(site.place, site.kind.title, red_ink) }
   }

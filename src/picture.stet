@@ -18,6 +18,9 @@ pub data Pen {
   is_faint: Bool = false,
 }
 
+// A symbol is bold. A filler is a tree, or the space around a name.
+type Role = symbol | name | filler
+
 type Cell {
   background: Color = :usual,
   color: Color = :usual,
@@ -25,7 +28,7 @@ type Cell {
   mixes: Bool = false,
   // Writing hides the dots.
   letter: Char? = none,
-  is_bold: Bool = false,
+  role: Role = :filler,
   is_reversed: Bool = false,
 }
 
@@ -119,14 +122,14 @@ pub fn Picture.draw_circle(edit self, center: Point, paces: Size, pen: Pen) {
   }
 }
 
-fn Picture.write(edit self, column: Int, row: Int, letter: Char, color: Color, is_bold: Bool) {
+fn Picture.write(edit self, column: Int, row: Int, letter: Char, color: Color, role: Role) {
   index = @index_of(column, row) else return
-  @cells[index] = Cell { background: @cells[index].background, color, letter, is_bold }
+  @cells[index] = Cell { background: @cells[index].background, color, letter, role }
 }
 
 pub fn Picture.stamp(edit self, place: Point, symbol: Char, color: Color) {
   (column, row) = @camera.cell_of(place)
-  if place.is_on_sheet() { @write(column, row, symbol, color, true) }
+  if place.is_on_sheet() { @write(column, row, symbol, color, :symbol) }
 }
 
 fn Picture.is_blank(self, column: Int, row: Int) -> Bool {
@@ -139,8 +142,8 @@ fn Picture.is_blank(self, column: Int, row: Int) -> Bool {
 pub fn Picture.has_label(self, place: Point) -> Bool { @labeled.has(place) }
 
 // Writes a name next to a place, if it has none yet and there's room. It never hides a line or a
-// symbol.
-pub fn Picture.label(edit self, place: Point, name: Str, color: Color) {
+// symbol. One that `may_stray` can also go off a corner of the place's cell.
+pub fn Picture.label(edit self, place: Point, name: Str, color: Color, may_stray: Bool = false) {
   if not @camera.shows(place) or @has_label(place) { return }
 
   (column, row) = @camera.cell_of(place)
@@ -148,6 +151,10 @@ pub fn Picture.label(edit self, place: Point, name: Str, color: Color) {
   var starts: List<(Int, Int)> = [(column + 2, row), (column - 1 - width, row)]
   for x in [column - width / 2, column, column + 1 - width] {
     starts.extend([(x, row + 1), (x, row - 1)])
+  }
+
+  if may_stray {
+    for x in [column + 2, column - 1 - width] { starts.extend([(x, row + 1), (x, row - 1)]) }
   }
 
   (first, line) = starts.first_where(((x, y)) => every i in -1..=width {
@@ -158,7 +165,8 @@ pub fn Picture.label(edit self, place: Point, name: Str, color: Color) {
 
   // The spaces keep trees away from the name.
   for i, letter in " {name} ".char_list() {
-    if @is_blank(first - 1 + i, line) { @write(first - 1 + i, line, letter, color, false) }
+    role: Role = if 1 <= i <= width { :name } else { :filler }
+    if @is_blank(first - 1 + i, line) { @write(first - 1 + i, line, letter, color, role) }
   }
 }
 
@@ -168,24 +176,26 @@ pub fn Picture.scatter(edit self, color: Color, pattern: fn(Point) -> Char?) {
     for column in 0..@camera.columns {
       if not @is_blank(column, row) { continue }
       if pattern(@camera.middle_of(column, row)) is some(letter) {
-        @write(column, row, letter, color, false)
+        @write(column, row, letter, color, :filler)
       }
     }
   }
 }
 
-// Lights up the cell of a place and brackets it, without hiding a line or a symbol.
+// Lights up the cell of a place and brackets it, without hiding a line, a symbol or a name.
 pub fn Picture.highlight(edit self, place: Point, color: Color) {
   (column, row) = @camera.cell_of(place)
   for (side, bracket) in [(column - 1, '['), (column + 1, ']')] {
-    if @index_of(side, row) is some(next) and @cells[next].dots == 0 and not @cells[next].is_bold {
-      @write(side, row, bracket, color, true)
+    if @index_of(side, row) is some(next)
+        and @cells[next].dots == 0
+        and @cells[next].role is :filler {
+      @write(side, row, bracket, color, :symbol)
     }
   }
 
   index = @index_of(column, row) else return
   edit cell = @cells[index]
-  if cell.shown() == ' ' { cell.letter = '+' }
+  if cell.shown() == ' ' and cell.role is :filler { cell.letter = '+' }
 
   // Reversing the cell makes it show on a terminal that has no colors.
   (cell.color, cell.background, cell.is_reversed) = (color, :rgb(255, 255, 255), true)
@@ -215,7 +225,7 @@ pub fn Picture.paint(self, edit frame: Frame) {
     style = Style {
       color: cell.color,
       background: cell.background,
-      bold: cell.is_bold,
+      bold: cell.role is :symbol,
       reverse: cell.is_reversed,
     }
 

@@ -1,6 +1,6 @@
 // Plays the game by its keys. A Session runs the view with no terminal.
 import extra/term_ui as ui
-import extra/tui { Frame }
+import extra/tui { Frame, Style }
 import ./app { App }
 import ./surveyor
 import ./view
@@ -40,6 +40,21 @@ pub fn Player.dig_up(edit self) -> Text {
   across = if east > 0 { "L".repeat(east / 10) } else { "H".repeat(-east / 10) }
   down = if south > 0 { "j".repeat(south) } else { "k".repeat(-south) }
   @press("++++{across}{down}p")
+}
+
+pub data Glyph { letter: Char, style: Style }
+
+// The cells of the screen that show the map, row by row.
+pub fn Player.map_cells(edit self) -> List<List<Glyph>> {
+  rows = @look("").runs()
+  lens = @game.desk.camera
+  rows[1..1 + lens.rows].map(runs => {
+    var cells =
+      runs.flat_map(run => run.text.char_list().map(letter => Glyph { letter, style: run.style }))
+    cells.truncate(lens.columns)
+    cells.grow_to(lens.columns, Glyph { letter: ' ', style: Style {} })
+    cells
+  })
 }
 
 // The notebook's words, with its line breaks taken out.
