@@ -1,7 +1,7 @@
 // One disk with its directions and its two maps. A Survey can only be made by passing the checks
 // here, so whatever composes them needn't be trusted.
 import ./chart { Chart }
-import ./directions { Direction }
+import ./directions { Direction, Slack }
 import ./ground { Point, sheet_height, sheet_width }
 import ./traces { ModernMap, remains_of }
 
@@ -21,13 +21,13 @@ pub type Survey {
   claim @old_map.has_one_of_each() and @disk.is_on_sheet()
   // The directions were true on the old map.
   claim every direction in @directions { direction.fits(@disk, @old_map, 0) }
-  // They can still be followed to the disk, and to nowhere that's out of a probe's reach of it.
-  claim fits_all(@disk, surviving(@directions), @modern.guesses())
+  // They are as true of the traces, and lead nowhere that's out of a probe's reach of the disk.
+  claim fits_all(@disk, surviving(@directions), @modern.guesses(), 0)
   claim is_narrowed_to(@disk, surviving(@directions), @modern.guesses())
 
 // Whether a player could settle on this spot, by taking any look-alikes for the landmarks.
 pub spec fn Survey.is_plausible(self, spot: Point) -> Bool {
-  spot.is_on_sheet() and fits_all(spot, surviving(@directions), @modern.guesses())
+  spot.is_on_sheet() and fits_all(spot, surviving(@directions), @modern.guesses(), ruler_slack)
 }
 
 // Leaves out the directions that name something which, as the field guide says, leaves no trace.
@@ -35,8 +35,8 @@ pub fn surviving(written: [Direction]) -> List<Direction> {
   written.filter(direction => direction.sites().all(kind => remains_of(kind) is not none))
 }
 
-fn fits_all(spot: Point, usable: [Direction], guesses: Chart) -> Bool {
-  usable.all(direction => direction.fits(spot, guesses, ruler_slack))
+fn fits_all(spot: Point, usable: [Direction], guesses: Chart, slack: Slack) -> Bool {
+  usable.all(direction => direction.fits(spot, guesses, slack))
 }
 
 // Tries every pace of the sheet.
@@ -44,7 +44,7 @@ fn is_narrowed_to(disk: Point, usable: [Direction], guesses: Chart) -> Bool {
   every y in 0..sheet_height {
     every x in 0..sheet_width {
       spot = Point { x, y }
-      spot.is_within(probe_reach, disk) or not fits_all(spot, usable, guesses)
+      spot.is_within(probe_reach, disk) or not fits_all(spot, usable, guesses, ruler_slack)
     }
   }
 }
@@ -60,6 +60,7 @@ pub fn Survey.checked(
   if not written.all(direction => direction.fits(disk, old_map, 0)) { return none }
 
   (usable, guesses) = (surviving(written), modern.guesses())
-  if not (fits_all(disk, usable, guesses) and is_narrowed_to(disk, usable, guesses)) { return none }
+  if not fits_all(disk, usable, guesses, 0) { return none }
+  if not is_narrowed_to(disk, usable, guesses) { return none }
   Survey { old_map, modern, disk, directions: written }
 }

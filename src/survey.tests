@@ -44,6 +44,13 @@ test "a map on which the traces have vanished is refused" {
   expect Survey.checked(old_map(), ModernMap { ..modern(), traces: [] }, disk, written) is none
 }
 
+test "the disk has to fit the traces as exactly as the directions say" {
+  (end, is_fair) = each((192, true), (191, false))
+  hedge = Line { kind: :hedge, path: [Point { x: 0, y: 194 }, Point { x: end, y: 194 }] }
+  with_gap = ModernMap { ..modern(), lines: [hedge] }
+  expect (Survey.checked(old_map(), with_gap, disk, written) is not none) == is_fair
+}
+
 test "an old map with two schoolhouses is refused" {
   var doubled = old_map()
   doubled.sites.push(Site { kind: :schoolhouse, place: Point { x: 9, y: 9 } })

@@ -126,6 +126,8 @@ fn expect_true_and_fair(composed: Survey) {
   usable = composed.directions
     .map(direction => read_words(direction, guessed))
     .filter(reading => reading.named.all(shapes => not shapes.is_empty()))
+  expect usable.all(reading => reading.describes(disk, 0.000_001))
+
   var fitting = List<Spot>()
   for y in 0..480 {
     for x in 0..640 {
@@ -140,6 +142,11 @@ fn expect_true_and_fair(composed: Survey) {
 test "the printed directions were true, and lead only to the disk" {
   set_time_limit(120s)
   expect_true_and_fair(compose(u64(each(0..20)), each(1..=5)))
+}
+
+// These once put the disk by a gap in the hedges, more than 10 paces from what was left of them.
+test "the directions still fit where a hedge has been grubbed up" {
+  expect_true_and_fair(compose(each(181, 206, 256), 1))
 }
 
 test "any seed gives a survey that's true and fair" (seed: u64, number: DiskNumber) {
