@@ -23,6 +23,8 @@
   often, and no disk depends on a close look.
 - Precision is ±2 paces (±3 from 120 paces up), ±3° for a compass point, ±1° for a sighting, ±2
   paces for "in line between", and 10 paces for "beside".
+- At the closest zoom, the line that a disk lies "beside" is drawn within 12 paces of it, clear of
+  other routes. A wider zoom may hide it, but the row under the map still names it.
 - The cursor lands exactly on a trace when it steps into the trace's cell.
 - Laying a line takes the cursor to its end, if that's on the map. A line that's given only a
   bearing is 250 paces long. Typed sizes stop at 999 paces and 360°.

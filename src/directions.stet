@@ -28,7 +28,7 @@ pub type Direction =
 const compass_degrees = 3
 const sighting_degrees = 1
 const between_paces = 2
-const beside_paces = 10
+pub const beside_paces = 10
 
 fn pacing_error(paces: Paces) -> u8 {
   if paces < 120 { 2 } else { 3 }

@@ -1,10 +1,9 @@
 // These tests read the map off the screen, after every layer has been drawn over the others.
 import ./chart { RouteKind, SiteKind }
-import ./player { Glyph, Player, first_find }
+import ./player { Glyph, Player, first_find, text_of }
+import ./survey { Survey }
 import ./surveyor
 import ./traces { Remains }
-
-fn text_of(row: [Glyph]) -> Text { row.map(cell => "{cell.letter}").join("") }
 
 // The rows of the map that have writing left over, once every whole name is taken out.
 fn Player.garbled_rows(edit self) -> List<Text> {
@@ -67,4 +66,120 @@ test "the cursor passes over a name without spoiling it" {
     expect player.garbled_rows() == []
     expect player.map_cells().sum(row => row.count(cell => cell.style.reverse)) == 1
   }
+}
+
+// The rest of the field guide's row for a landmark.
+fn Player.guide_to(edit self, title: Str) -> List<Glyph> {
+  rows = @notebook_cells()
+  heading =
+    rows.find_where(row => text_of(row).starts_with("What to look for")) else panic("no guide")
+  entry = rows[heading..].first_where(row => text_of(row).starts_with("{title} "))
+    else panic("the field guide leaves out the {title}")
+  copy entry[12..]
+}
+
+// Puts the cursor exactly on a place, at the closest zoom.
+fn Player.stand_on(edit self, place: Point) {
+  _ = @press("++++")
+  for _ in 0..1000 {
+    (east, south) = (place.x - @game.desk.cursor.x, place.y - @game.desk.cursor.y)
+    if east == 0 and south.abs() <= 1 { break }
+    @game.perform(:step(i8(east.clamp(-9, 9)), i8((south / 2).clamp(-9, 9))))
+  }
+
+  // A row is two paces, so the last one has to be paced out.
+  if place.y < @game.desk.cursor.y { _ = @press("m1,0\rx") }
+  if place.y > @game.desk.cursor.y { _ = @press("m1,180\rx") }
+
+  // Zooming centers the map on the cursor.
+  _ = @press("-+")
+  expect @game.desk.cursor == place
+}
+
+// The column and row within a cell of each of a braille pattern's bits.
+const braille_dots = [(0, 0), (0, 1), (0, 2), (1, 0), (1, 1), (1, 2), (0, 3), (1, 3)]
+
+// How many paces it is from a place to the nearest dot on the map that has one of these colors.
+fn Player.paces_to_ink(edit self, place: Point, colors: [Color]) -> F64 {
+  cells = @map_cells()
+  (left, top) = @game.desk.camera.corner()
+  dot_size = F64(@game.desk.camera.scale()) / 2.0
+  var nearest = F64.infinity()
+  for row, line in cells {
+    for column, cell in line {
+      pattern = u8.of(Int(cell.letter) - 0x2800) else continue
+      if not colors.has(cell.style.color) { continue }
+      for bit, (across, down) in braille_dots {
+        if ((pattern >> bit) & 1) == 0 { continue }
+        east = F64(left - place.x) + (F64(2 * column + across) + 0.5) * dot_size - 0.5
+        south = F64(top - place.y) + (F64(4 * row + down) + 0.5) * dot_size - 0.5
+        nearest = min(nearest, east.hypot(south))
+      }
+    }
+  }
+
+  nearest
+}
+
+// Each landmark's trace has the symbol that the field guide gives it, and Tab stops there.
+fn Player.expect_landmarks_show(edit self, hidden: Survey) {
+  named = hidden.directions.flat_map(direction => direction.sites())
+  var stops = List<Point>()
+  for _ in 0..3 * named.size {
+    @game.perform(:next_lead)
+    stops.push(@game.desk.cursor)
+  }
+
+  for kind in named {
+    entry = @guide_to(kind.title)
+    place = hidden.old_map.places_of(kind)[0]
+    if kind is :flagstaff | :signal_post {
+      expect text_of(entry).starts_with("gone without trace")
+    } else {
+      expect @symbol_at(place) == entry[0].letter and stops.has(place)
+    }
+  }
+}
+
+// A line that the field guide gives for the route is drawn by the disk, and named from there.
+fn Player.expect_routes_show(edit self, hidden: Survey) {
+  for direction in hidden.directions {
+    :beside(kind) = direction else continue
+    @stand_on(hidden.disk)
+    entry = @guide_to(kind.title)
+    colors = entry.filter(cell => cell.letter != ' ').map(cell => cell.style.color)
+
+    // Past the ten, the survey's check allows a pace, and so do a line's dots and dashes.
+    expect @paces_to_ink(hidden.disk, colors) <= 12.0
+
+    screen = @press("")
+    expect text_of(entry)
+      .words()
+      .any(word => any paces in 1..=10 { screen.contains("{word}: within {paces} pace") })
+  }
+}
+
+fn expect_clues_show(seed: u64, disks: Size) {
+  var player = Player(seed)
+  for number in 1..=disks {
+    hidden = surveyor.compose(seed, number)
+    player.expect_landmarks_show(hidden)
+    player.expect_routes_show(hidden)
+    _ = player.press("++++lplplpn")
+  }
+}
+
+test "all that the directions depend on can be seen on the screen" {
+  set_time_limit(120s)
+  expect_clues_show(u64(each(0..12)), 5)
+}
+
+test "the clues can be seen in any season" (seed: u64) {
+  set_time_limit(120s)
+  expect_clues_show(seed, 2)
+}
+
+// These once ran a road over the hedge by the first disk, or left a gap in it there.
+test "the hedge by the disk isn't lost under another line" {
+  expect_clues_show(each(230, 644, 1276), 1)
 }

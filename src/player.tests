@@ -1,6 +1,6 @@
 // Plays the game by its keys. A Session runs the view with no terminal.
 import extra/term_ui as ui
-import extra/tui { Frame, Style }
+import extra/tui { Frame, Run, Style }
 import ./app { App }
 import ./surveyor
 import ./view
@@ -44,13 +44,25 @@ pub fn Player.dig_up(edit self) -> Text {
 
 pub data Glyph { letter: Char, style: Style }
 
+fn glyphs_of(runs: [Run]) -> List<Glyph> {
+  runs.flat_map(run => run.text.char_list().map(letter => Glyph { letter, style: run.style }))
+}
+
+pub fn text_of(row: [Glyph]) -> Text { row.map(cell => "{cell.letter}").join("") }
+
+// The rows of the notebook, without its margin.
+pub fn Player.notebook_cells(edit self) -> List<List<Glyph>> {
+  rows = @look("").runs().map(runs => glyphs_of(runs))
+  lens = @game.desk.camera
+  rows[1..1 + lens.rows].map(row => copy row[min(lens.columns + 1, row.size)..])
+}
+
 // The cells of the screen that show the map, row by row.
 pub fn Player.map_cells(edit self) -> List<List<Glyph>> {
   rows = @look("").runs()
   lens = @game.desk.camera
   rows[1..1 + lens.rows].map(runs => {
-    var cells =
-      runs.flat_map(run => run.text.char_list().map(letter => Glyph { letter, style: run.style }))
+    var cells = glyphs_of(runs)
     cells.truncate(lens.columns)
     cells.grow_to(lens.columns, Glyph { letter: ' ', style: Style {} })
     cells

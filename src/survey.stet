@@ -1,7 +1,7 @@
 // One disk with its directions and its two maps. A Survey can only be made by passing the checks
 // here, so whatever composes them needn't be trusted.
 import ./chart { Chart }
-import ./directions { Direction, Slack }
+import ./directions { Direction, Slack, beside_paces }
 import ./ground { Point, sheet_height, sheet_width }
 import ./traces { ModernMap, remains_of }
 
@@ -24,6 +24,7 @@ pub type Survey {
   // They are as true of the traces, and lead nowhere that's out of a probe's reach of the disk.
   claim fits_all(@disk, surviving(@directions), @modern.guesses(), 0)
   claim is_narrowed_to(@disk, surviving(@directions), @modern.guesses())
+  claim every direction in @directions { can_be_seen(direction, @disk, @modern) }
 
 // Whether a player could settle on this spot, by taking any look-alikes for the landmarks.
 pub spec fn Survey.is_plausible(self, spot: Point) -> Bool {
@@ -49,7 +50,19 @@ fn is_narrowed_to(disk: Point, usable: [Direction], guesses: Chart) -> Bool {
   }
 }
 
-// Returns none unless the directions are true, and narrow the search to a probe's reach.
+// A cell of the screen has one color, so a line can be lost under another that runs along it.
+fn can_be_seen(direction: Direction, disk: Point, modern: ModernMap) -> Bool {
+  :beside(kind) = direction else return true
+  any y in disk.y - beside_paces..=disk.y + beside_paces {
+    any x in disk.x - beside_paces..=disk.x + beside_paces {
+      spot = Point { x, y }
+      spot.is_within(beside_paces, disk) and modern.shows_route_at(kind, spot)
+    }
+  }
+}
+
+// Returns none unless the directions are true, can be followed from what's on the screen, and
+// narrow the search to a probe's reach.
 pub fn Survey.checked(
   old_map: Chart,
   modern: ModernMap,
@@ -61,6 +74,7 @@ pub fn Survey.checked(
 
   (usable, guesses) = (surviving(written), modern.guesses())
   if not fits_all(disk, usable, guesses, 0) { return none }
+  if not written.all(direction => can_be_seen(direction, disk, modern)) { return none }
   if not is_narrowed_to(disk, usable, guesses) { return none }
   Survey { old_map, modern, disk, directions: written }
 }

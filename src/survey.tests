@@ -51,6 +51,18 @@ test "the disk has to fit the traces as exactly as the directions say" {
   expect (Survey.checked(old_map(), with_gap, disk, written) is not none) == is_fair
 }
 
+test "a hedge that's lost under a road is refused, and one that's only crossed is not" {
+  (from, to, is_fair) = each(
+    (Point { x: 100, y: 196 }, Point { x: 300, y: 196 }, false),
+    (Point { x: 100, y: 191 }, Point { x: 300, y: 191 }, true),
+    (Point { x: 200, y: 100 }, Point { x: 200, y: 300 }, true),
+  )
+
+  var busier = modern()
+  busier.lines.push(Line { kind: :road, path: [from, to] })
+  expect (Survey.checked(old_map(), busier, disk, written) is not none) == is_fair
+}
+
 test "an old map with two schoolhouses is refused" {
   var doubled = old_map()
   doubled.sites.push(Site { kind: :schoolhouse, place: Point { x: 9, y: 9 } })

@@ -37,6 +37,17 @@ pub data Line { kind: LineKind, path: List<Point> }
 // All that the player can see. It doesn't record which of its traces were landmarks.
 pub data ModernMap { traces: List<Trace>, lines: List<Line> }
 
+// At the closest zoom, lines that are farther apart than this never share a cell.
+const line_clearance = 4
+
+// Whether a trace of this route passes through the spot, with no other line there to hide it.
+pub fn ModernMap.shows_route_at(self, kind: RouteKind, spot: Point) -> Bool {
+  @lines.any(line => line.kind.may_be == kind and spot.is_near_path(1, line.path))
+    and not @lines.any(
+      line => line.kind.may_be != kind and spot.is_near_path(line_clearance, line.path)
+    )
+}
+
 // Every landmark that anything on the map could be taken for, going by the field guide alone.
 pub fn ModernMap.guesses(self) -> Chart {
   var sites = List<Site>()
