@@ -27,7 +27,8 @@
   other routes. A wider zoom may hide it, but the row under the map still names it.
 - The cursor lands exactly on a trace when it steps into the trace's cell.
 - Laying a line takes the cursor to its end, if that's on the map. A line that's given only a
-  bearing is 250 paces long. Typed sizes stop at 999 paces and 360°.
+  bearing is 250 paces long. Typed sizes stop at 999 paces and 360°. README.md says how near a
+  typed line comes to its bearing.
 - `p` does nothing while a measurement is being made.
 - A name on the map is whole, or is left out if it has no room. The cursor's brackets give way to it.
 - Where symbols share a cell, the disk is on top. A probe's hole hides a trace until it's visited.

@@ -31,6 +31,11 @@ pegs. Type `m97,90` and Enter to walk 97 paces east, and press `p`.
 | `n` | After a search, go on to the next disk |
 | `?`, `q` | Help, quit |
 
+A typed line ends on a whole pace, less than a pace from the exact spot, and the ruler reads the line
+as it lies. Its length is always what you typed, and so is its bearing if it's over 80 paces long.
+From 27 to 80 paces the bearing may read 1° off (`m46,130` reads 131°), and a shorter line's may read
+more. For a sighting, type only the bearing (`m,130`), which makes a long line.
+
 ## What's proved
 - A search has three probes. It's lost only after three misses, and won exactly when a probe lands
   within 10 paces of the disk. A second probe at the same spot is free.

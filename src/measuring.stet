@@ -14,6 +14,7 @@ pub fn Measure.bearing(self) -> Degrees { @from.bearing_to(@to) }
 // The same measurement, made from another place.
 pub fn Measure.moved_to(self, start: Point) -> Measure {
   claim result.from == start and result.paces() == @paces()
+  claim result.tool == @tool and result.bearing() == @bearing()
 
   to = Point { x: start.x + @to.x - @from.x, y: start.y + @to.y - @from.y }
   Measure { tool: @tool, from: start, to }

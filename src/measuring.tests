@@ -34,3 +34,21 @@ test "numbers can be corrected, and can't grow too large" {
 }
 
 test "a circle has no bearing to type" { expect typed(:circle, "8,5").paces() == 85 }
+
+// A line ends on a whole pace, and a short one has fewer of those to choose from than there are
+// bearings. These are the limits that README.md gives.
+test "every line that can be typed is as long as typed, and as near the bearing as promised" {
+  set_time_limit(120s)
+  for paces in 1..=999 {
+    for bearing in 0..=360 {
+      line = typed(:line, "{paces},{bearing}")
+      (east, north) = (F64(line.to.x - start.x), F64(start.y - line.to.y))
+      angle = F64(bearing).to_radians()
+      expect line.paces() == paces
+      expect (east - F64(paces) * angle.sin()).hypot(north - F64(paces) * angle.cos()) < 0.8
+
+      misread = ((line.bearing() - bearing + 540) % 360 - 180).abs()
+      if paces > 80 { expect misread == 0 } else if paces >= 27 { expect misread <= 1 }
+    }
+  }
+}

@@ -64,6 +64,24 @@ test "sizes can be typed, and measurements repeated and taken up" {
   expect not player.press("rx").contains("line: ")
 }
 
+test "a short typed line reads the bearing that it really has" {
+  var player = Player(0)
+  expect player.press("m46,130\r").contains("line: 46 paces at 131°")
+  expect player.game.desk.cursor == Point { x: 355, y: 270 }
+}
+
+test "typing a first disk's directions, from the right barn, always finds it" (seed: u64) {
+  var player = Player(seed)
+  [:paced(_, paces, compass), ..] = player.game.search.directions() else panic("it isn't paced")
+  keys = "m{paces},{compass.degrees}\rp"
+  school = surveyor.compose(seed, 1).old_map.places_of(:schoolhouse)[0]
+  for _ in 0..3 {
+    if player.game.desk.cursor != school { _ = player.press("\t") }
+  }
+
+  expect player.press(keys).contains("Brass!")
+}
+
 test "escape puts the tool down and lays nothing" {
   var player = Player(0)
   _ = player.press("clll\x1b")
