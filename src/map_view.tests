@@ -21,16 +21,6 @@ fn Player.garbled_rows(edit self) -> List<Text> {
   })
 }
 
-fn Player.symbol_at(edit self, place: Point) -> Char {
-  (column, row) = @game.desk.camera.cell_of(place)
-  @map_cells()[row][column].letter
-}
-
-// Skips the animation.
-fn Player.finish_peeling(edit self) {
-  while @game.is_peeling() { @game.peel() }
-}
-
 test "README.md's example ends with the disk named on the old map" {
   var player = Player(0)
   _ = player.press(first_find)
@@ -96,31 +86,6 @@ fn Player.stand_on(edit self, place: Point) {
   expect @game.desk.cursor == place
 }
 
-// The column and row within a cell of each of a braille pattern's bits.
-const braille_dots = [(0, 0), (0, 1), (0, 2), (1, 0), (1, 1), (1, 2), (0, 3), (1, 3)]
-
-// How many paces it is from a place to the nearest dot on the map that has one of these colors.
-fn Player.paces_to_ink(edit self, place: Point, colors: [Color]) -> F64 {
-  cells = @map_cells()
-  (left, top) = @game.desk.camera.corner()
-  dot_size = F64(@game.desk.camera.scale()) / 2.0
-  var nearest = F64.infinity()
-  for row, line in cells {
-    for column, cell in line {
-      pattern = u8.of(Int(cell.letter) - 0x2800) else continue
-      if not colors.has(cell.style.color) { continue }
-      for bit, (across, down) in braille_dots {
-        if ((pattern >> bit) & 1) == 0 { continue }
-        east = F64(left - place.x) + (F64(2 * column + across) + 0.5) * dot_size - 0.5
-        south = F64(top - place.y) + (F64(4 * row + down) + 0.5) * dot_size - 0.5
-        nearest = min(nearest, east.hypot(south))
-      }
-    }
-  }
-
-  nearest
-}
-
 // Each landmark's trace has the symbol that the field guide gives it, and Tab stops there.
 fn Player.expect_landmarks_show(edit self, hidden: Survey) {
   named = hidden.directions.flat_map(direction => direction.sites())
@@ -182,4 +147,24 @@ test "the clues can be seen in any season" (seed: u64) {
 // These once ran a road over the hedge by the first disk, or left a gap in it there.
 test "the hedge by the disk isn't lost under another line" {
   expect_clues_show(each(230, 644, 1276), 1)
+}
+
+test "a circle and the scale bar agree with the ground at every zoom" {
+  (zooms, radius) = each((0, 200), (1, 100), (2, 60), (3, 30), (4, 15))
+  var player = Player(0)
+  screen = player.press("{"+".repeat(zooms)}c{radius}\r")
+  (center, lens) = (player.game.desk.cursor, player.game.desk.camera)
+
+  // No dot is nearer the center than the radius, and there's one at each point of the compass.
+  dot_size = F64(lens.scale()) / 2.0
+  expect (player.paces_to_ink(center, circle_colors) - F64(radius)).abs() <= dot_size
+  for (east, south) in [(radius, 0), (-radius, 0), (0, radius), (0, -radius)] {
+    rim = Point { x: center.x + east, y: center.y + south }
+    expect player.paces_to_ink(rim, circle_colors) <= 2.0 * dot_size
+  }
+
+  // The bar's ends are ten cells apart.
+  bar = 10 * lens.scale()
+  expect screen.contains("├─────────┤ {bar} paces")
+  expect lens.cell_of(Point { ..center, x: center.x + bar }).0 == lens.cell_of(center).0 + 10
 }

@@ -1,7 +1,8 @@
 // Plays the game by its keys. A Session runs the view with no terminal.
 import extra/term_ui as ui
-import extra/tui { Frame, Run, Style }
+import extra/tui { Color, Frame, Run, Style }
 import ./app { App }
+import ./ground { Point }
 import ./surveyor
 import ./view
 
@@ -67,6 +68,41 @@ pub fn Player.map_cells(edit self) -> List<List<Glyph>> {
     cells.grow_to(lens.columns, Glyph { letter: ' ', style: Style {} })
     cells
   })
+}
+
+pub fn Player.symbol_at(edit self, place: Point) -> Char {
+  (column, row) = @game.desk.camera.cell_of(place)
+  @map_cells()[row][column].letter
+}
+
+// Skips the animation.
+pub fn Player.finish_peeling(edit self) {
+  while @game.is_peeling() { @game.peel() }
+}
+
+// The column and row within a cell of each of a braille pattern's bits.
+const braille_dots = [(0, 0), (0, 1), (0, 2), (1, 0), (1, 1), (1, 2), (0, 3), (1, 3)]
+
+// How many paces it is from a place to the nearest dot on the map that has one of these colors.
+pub fn Player.paces_to_ink(edit self, place: Point, colors: [Color]) -> F64 {
+  cells = @map_cells()
+  (left, top) = @game.desk.camera.corner()
+  dot_size = F64(@game.desk.camera.scale()) / 2.0
+  var nearest = F64.infinity()
+  for row, line in cells {
+    for column, cell in line {
+      pattern = u8.of(Int(cell.letter) - 0x2800) else continue
+      if not colors.has(cell.style.color) { continue }
+      for bit, (across, down) in braille_dots {
+        if ((pattern >> bit) & 1) == 0 { continue }
+        east = F64(left - place.x) + (F64(2 * column + across) + 0.5) * dot_size - 0.5
+        south = F64(top - place.y) + (F64(4 * row + down) + 0.5) * dot_size - 0.5
+        nearest = min(nearest, east.hypot(south))
+      }
+    }
+  }
+
+  nearest
 }
 
 // The notebook's words, with its line breaks taken out.
