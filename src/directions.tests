@@ -29,6 +29,9 @@ test "a long distance is less precise" {
   expect not holds(far, 454, 200) and not holds(far, 300, 54)
 }
 
+expect Direction.distant(:chapel, 119).precision() == "±2 paces"
+expect Direction.distant(:chapel, 120).precision() == "±3 paces"
+
 test "a sighting is taken from the disk toward the landmark" {
   east = Direction.sighted(:chapel, 90)
   expect in_full(east) == "where the chapel bears 90° (±1°)"

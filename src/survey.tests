@@ -54,6 +54,7 @@ test "the disk has to fit the traces as exactly as the directions say" {
 test "a hedge that's lost under a road is refused, and one that's only crossed is not" {
   (from, to, is_fair) = each(
     (Point { x: 100, y: 196 }, Point { x: 300, y: 196 }, false),
+    (Point { x: 100, y: 192 }, Point { x: 300, y: 192 }, false),
     (Point { x: 100, y: 191 }, Point { x: 300, y: 191 }, true),
     (Point { x: 200, y: 100 }, Point { x: 200, y: 300 }, true),
   )

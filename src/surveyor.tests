@@ -154,6 +154,27 @@ test "any seed gives a survey that's true and fair" (seed: u64, number: DiskNumb
   expect_true_and_fair(compose(seed, number))
 }
 
+// This one does call the game's check, to compare the two along the edges of each direction.
+test "the game and the printed words agree on which spots fit, with and without slack" {
+  composed = compose(u64(each(0..6)), each(1..=5))
+  for direction in survey.surviving(composed.directions) {
+    reading = read_words(direction, guessed_features(composed.modern))
+    guesses = composed.modern.guesses()
+    for y in composed.disk.y - 15..=composed.disk.y + 15 {
+      for x in composed.disk.x - 15..=composed.disk.x + 15 {
+        for slack in u8(0)..=1 {
+          // A spot that's on the very edge may go either way in floats.
+          if direction.fits(Point { x, y }, guesses, slack) {
+            expect reading.describes((F64(x), F64(y)), F64(slack) + 0.000_001)
+          } else {
+            expect not reading.describes((F64(x), F64(y)), F64(slack) - 0.000_001)
+          }
+        }
+      }
+    }
+  }
+}
+
 test "the first disk is paced from the schoolhouse, beside the railway" {
   expect compose(u64(each(0..5)), 1).directions is [:paced(:schoolhouse, _, _), :beside(:railway)]
 }
