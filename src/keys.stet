@@ -14,6 +14,11 @@ table heading(key: Key) -> (i8, i8)? {
 }
 
 pub fn command_for(event: Event) -> Command? {
+  // No other key spends a probe, and the zoom keys do nothing else.
+  claim (result is some(:probe)) == (event is :key(:char('p'), :plain | :shift))
+  claim if event is :key(:char('+' | '='), :plain | :shift) { result is some(:zoom_in) }
+  claim if event is :key(:char('-' | '_'), :plain | :shift) { result is some(:zoom_out) }
+
   :key(key, mods) = event else return none
   if mods is not (:plain | :shift) { return none }
 

@@ -168,3 +168,22 @@ test "a circle and the scale bar agree with the ground at every zoom" {
   expect screen.contains("├─────────┤ {bar} paces")
   expect lens.cell_of(Point { ..center, x: center.x + bar }).0 == lens.cell_of(center).0 + 10
 }
+
+// The traces whose symbols are lit up.
+fn Player.lit_traces(edit self) -> List<Point> {
+  cells = @map_cells()
+  @game.search.modern().traces.map(trace => trace.place).filter(place => {
+    (column, row) = @game.desk.camera.cell_of(place)
+    cells[row][column].style.color == suspect_color
+  })
+}
+
+test "all the look-alikes are lit during a search, and only the landmark after three misses" {
+  var player = Player(0, (120, 36))
+  barns = player.game.search.modern().guesses().places_of(:schoolhouse)
+  expect player.press("\tjj").count("schoolhouse?") == 3 and player.lit_traces() == barns
+
+  _ = player.press("plplp")
+  expect player.lit_traces() == surveyor.compose(0, 1).old_map.places_of(:schoolhouse)
+  expect player.map_cells().count(row => text_of(row).contains("schoolhouse")) == 1
+}

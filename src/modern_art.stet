@@ -28,6 +28,15 @@ pub table pen_for(kind: LineKind) -> Pen {
   :reeds    => Pen { color: :rgb(96, 204, 196), dash: 2.0, gap: 1.0 }
 }
 
+// The field guide goes by symbol and color, so no two kinds may share one.
+claim every one: Remains {
+  every other: Remains { one == other or symbol_of(one) != symbol_of(other) }
+}
+
+claim every one: LineKind {
+  every other: LineKind { one == other or pen_for(one).color != pen_for(other).color }
+}
+
 pub fn draw_ground(camera: Camera, modern: ModernMap, view: Scenery) -> Picture {
   var drawing = Picture(camera, place => {
     if view.is_wooded(place, :now) { woodland } else { crops[view.crop(place)] }
