@@ -65,17 +65,15 @@ spec fn App.is_on_disk_of(self, before: App) -> Bool {
   @seed == before.seed and @earlier == before.earlier and @search.has_survey_of(before.search)
 }
 
+spec fn ending_of(hunt: Search) -> Outcome {
+  if hunt.status is :found { :found(hunt.probes.size) } else { :lost }
+}
+
 // The last search was over, and has gone on the record as it ended.
 spec fn App.is_on_disk_after(self, before: App) -> Bool {
-  ending: Outcome = if before.search.status is :found {
-    :found(before.search.probes.size)
-  } else {
-    :lost
-  }
-
   before.search.status is not :searching
     and @seed == before.seed
-    and @earlier == before.earlier + [ending]
+    and @earlier == before.earlier + [ending_of(before.search)]
     and @search.is_untouched()
 }
 
@@ -106,6 +104,9 @@ fn App.after(seed: Seed, take earlier: List<Outcome>) -> App {
 
 // How each of the season's finished searches ended.
 pub fn App.outcomes(self) -> List<Outcome> {
+  claim result
+    == if @search.status is :searching { @earlier } else { @earlier + [ending_of(@search)] }
+
   var outcomes = copy @earlier
   if Outcome.of(@search) is some(latest) { outcomes.push(latest) }
   outcomes
