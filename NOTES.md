@@ -6,6 +6,8 @@
 - It doesn't say what a player sees after three misses. Here she is shown the disk and the traces
   of its landmarks, but not the old map, which is the reward for a find.
 - It doesn't say how small "one small area" is. Here it is one probe's reach, 10 paces.
+- It doesn't say at what zoom a trace has to be visible. Here a landmark's shows at every zoom, and
+  a route's at least at the closest.
 
 ## Rules that must always hold
 1. The directions never lie. Each was true on the old map, within the precision that it states.
@@ -23,15 +25,16 @@
   often, and no disk depends on a close look.
 - Precision is ±2 paces (±3 from 120 paces up), ±3° for a compass point, ±1° for a sighting, ±2
   paces for "in line between", and 10 paces for "beside".
-- At the closest zoom, the line that a disk lies "beside" is drawn within 12 paces of it, clear of
-  other routes. A wider zoom may hide it, but the row under the map still names it.
+- At the closest zoom, the line that a disk lies "beside" is drawn within 12 paces of it. At a
+  wider zoom another line may hide it, and so may a measurement. The row under the map names the
+  lines within 20 paces of the cursor, nearest first, as far as it has room.
 - The cursor lands exactly on a trace when it steps into the trace's cell.
 - Laying a line takes the cursor to its end, if that's on the map. A line that's given only a
   bearing is 250 paces long. Typed sizes stop at 999 paces and 360°. README.md says how near a
   typed line comes to its bearing.
 - `p` does nothing while a measurement is being made.
 - A name on the map is whole, or is left out if it has no room. The cursor's brackets give way to it.
-- Where symbols share a cell, the disk is on top. A probe's hole hides a trace until it's visited.
+- Where symbols share a cell, the disk is on top. A probe's hole hides a trace that isn't lit up.
 - When a search ends, the map zooms out and the cursor goes to the disk.
 - After the report, Enter starts the season with the next number.
 - Nothing is saved. Quitting asks first, except from the report, and prints the season's tally.

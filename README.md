@@ -33,26 +33,53 @@ pegs. Type `m97,90` and Enter to walk 97 paces east, and press `p`.
 
 A typed line ends on a whole pace, less than a pace from the exact spot, and the ruler reads the line
 as it lies. Its length is always what you typed, and so is its bearing if it's over 80 paces long.
-From 27 to 80 paces the bearing may read 1° off (`m46,130` reads 131°), and a shorter line's may read
-more. For a sighting, type only the bearing (`m,130`), which makes a long line.
+From 27 to 80 paces the bearing may read 1° off (`m46,130` reads 131°), and a shorter line's may be
+further off. For a sighting, type only the bearing (`m,130`), which makes a long line.
 
 ## What's proved
-- A search has three probes. It's lost only after three misses, and won exactly when a probe lands
-  within 10 paces of the disk. A second probe at the same spot is free.
+These cover the game's state and every command that the keys can give it. They don't rule out a
+panic.
+- A search has three probes, each at the cursor. It's lost only after three misses, and won exactly
+  when a probe lands within 10 paces of the disk. A second probe at the same spot is free. A miss
+  murmurs exactly when it's within 25 paces.
+- Only a probe changes a search, and of the map's keys only `p` asks for one. A search can't be
+  skipped or restarted, and goes on the season's record as it ended. A new season waits for the end
+  of the fifth.
 - The search gives out the old map only after a find, and the disk's place only once it's over.
-- A distance is the true one to the nearest pace. Zooming and resizing change only the view, and
-  never the cursor or a measurement.
+  They are that disk's own, and the landmarks that come with them are just those that its directions
+  name.
+- During a search, two disks with the same modern map and directions can't be told apart, except by
+  what a probe finds. The map's symbols, names and colors, what the notebook is written from, the
+  rows under the map, and where each command takes the cursor are all the same. This stops short of
+  the code that lays those out on the terminal, the title bar and the dialogs. Nor does it say
+  that the modern map holds no hint, since a close look at a trace is meant to give one.
+- A distance is the true one to the nearest pace, and a repeated measurement keeps its length and
+  bearing. The zoom keys and resizing change nothing in the game but the view.
+- No two kinds of trace share a symbol, and no two kinds of line share a color.
+
+The compiler also keeps the drawing code from setting a disk again from its seed, from calling the
+search's own probe, and from starting a new game itself (package.stet).
 
 ## What's checked as each disk is set
-These are checked for every disk, on every pace of the map. It's proved that no disk can be played
-without passing, and that during a search a probe at any spot which fits the directions finds it.
+It's proved that no disk can be played without passing these, and that during a search a probe at
+any spot which fits the directions finds it.
 - Each direction was true on the old map, within its precision.
-- The directions whose landmarks left traces still fit the disk on the modern map. They fit nowhere
-  more than 10 paces from it, whichever look-alikes you take for the landmarks.
+- The directions whose landmarks left traces fit the disk on the modern map, within the same
+  precision.
+- They fit nowhere on the map more than 10 paces from it, whichever look-alikes you take for the
+  landmarks, even with a pace and a degree to spare.
+- If the disk lies beside a route, a trace of that route passes by it, clear of the other routes.
 
 ## What's only tested
 - That those checks mean what the printed directions and the field guide say. The tests read the
   directions' words and redo the geometry separately.
 - That every season has five disks which pass, and that a close look at a trace never misleads.
-- Bearings, the keys, and all that's drawn, including the ruler's reading and the size of its lines
-  and circles at each zoom.
+- That what the directions depend on can be seen. The tests find each landmark's trace on the
+  screen by the field guide's symbol, and each route's line by its color at the closest zoom.
+- That whole screens, with their colors, are the same for two disks with the same clues. This uses
+  one such pair, and random keys and window sizes.
+- That a find draws the old map, that the disk's symbol shows when a search ends, and that no name
+  on the map is overwritten.
+- Bearings, including the limits above for every line that can be typed.
+- The other keys, and the rest of what's drawn, including the wording of the messages, the ruler's
+  reading, the scale bar, and the size of lines and circles at each zoom.
