@@ -187,3 +187,11 @@ test "all the look-alikes are lit during a search, and only the landmark after t
   expect player.lit_traces() == surveyor.compose(0, 1).old_map.places_of(:schoolhouse)
   expect player.map_cells().count(row => text_of(row).contains("schoolhouse")) == 1
 }
+
+test "a probe beside a barn doesn't take it off the map" {
+  var player = Player(0)
+  school = surveyor.compose(0, 1).old_map.places_of(:schoolhouse)[0]
+  expect player.press("jjjjjlllll").contains("coat pegs")
+  expect player.press("m4,90\rxp").contains("Nothing but earth")
+  expect player.symbol_at(school) == '■'
+}
