@@ -1,6 +1,6 @@
 // These tests read the map off the screen, after every layer has been drawn over the others.
 import ./chart { RouteKind, SiteKind }
-import ./player { Glyph, Player, first_find, text_of }
+import ./player { Action, Glyph, Player, first_find, text_of }
 import ./survey { Survey }
 import ./surveyor
 import ./traces { Remains }
@@ -194,4 +194,29 @@ test "a probe beside a barn doesn't take it off the map" {
   expect player.press("jjjjjlllll").contains("coat pegs")
   expect player.press("m4,90\rxp").contains("Nothing but earth")
   expect player.symbol_at(school) == '■'
+}
+
+test "nothing that the player does at a trace hides it" (
+  which: u8,
+  zooms: u8,
+  actions: List<Action>,
+) {
+  set_time_limit(120s)
+  var player = Player(0)
+  modern = copy player.game.search.modern()
+  _ = player.press("+".repeat(zooms % 5))
+  player.walk_to(modern.traces[which % modern.traces.size].place)
+
+  // A line's end, a circle and a hole all go on top of it.
+  _ = player.press("m9,90\rc9\rm9,270\rp")
+  for action in actions.first_items(8) { _ = player.act(action) }
+  player.session.resize((80, 24))
+  _ = player.press("\x1b")
+  if player.game.number > 1 or player.game.search.status is not :searching { return }
+
+  (cells, lens) = (player.map_cells(), player.game.desk.camera)
+  for trace in modern.traces.filter(each_trace => lens.shows(each_trace.place)) {
+    (column, row) = lens.cell_of(trace.place)
+    expect cells[row][column].letter == modern_art.symbol_of(trace.remains)
+  }
 }

@@ -43,6 +43,18 @@ pub fn Player.dig_up(edit self) -> Text {
   @press("++++{across}{down}p")
 }
 
+// Steps a cell at a time, until the cursor is in the same cell as `goal`.
+pub fn Player.walk_to(edit self, goal: Point) {
+  for _ in 0..1000 {
+    lens = @game.desk.camera
+    (here, there) = (lens.cell_of(@game.desk.cursor), lens.cell_of(goal))
+    if here == there { return }
+    @game.perform(:step(i8((there.0 - here.0).sign()), i8((there.1 - here.1).sign())))
+  }
+
+  panic("the cursor never arrived")
+}
+
 pub data Glyph { letter: Char, style: Style }
 
 fn glyphs_of(runs: [Run]) -> List<Glyph> {
