@@ -34,7 +34,8 @@
   typed line comes to its bearing.
 - `p` does nothing while a measurement is being made.
 - A name on the map is whole, or is left out if it has no room. The cursor's brackets give way to it.
-- Where symbols share a cell, the disk is on top. A probe's hole hides a trace that isn't lit up.
+- Where symbols share a cell, the disk is on top, then a trace or an old landmark, then a probe's
+  hole, and last a line's end.
 - When a search ends, the map zooms out and the cursor goes to the disk.
 - After the report, Enter starts the season with the next number.
 - Nothing is saved. Quitting asks first, except from the report, and prints the season's tally.

@@ -64,8 +64,8 @@ fn draw_old(scene: Scene, old_map: Chart, answer: Answer) -> Picture {
 fn draw_modern(scene: Scene) -> Picture {
   var drawing = modern_art.draw_ground(scene.desk.camera, scene.modern, scene.land)
   draw_measures(edit drawing, scene.desk)
-  modern_art.draw_traces(edit drawing, scene.modern)
   draw_holes(edit drawing, scene.holes)
+  modern_art.draw_traces(edit drawing, scene.modern)
   match scene.answer {
     some(answer) => {
       light_up(edit drawing, answer.landmarks)
