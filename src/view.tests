@@ -95,6 +95,35 @@ test "following the directions finds the disk" {
   expect screen.contains("Brass!") and screen.contains("probes ●●○") and screen.contains("◉")
 }
 
+test "walking back to the end of the right line, and probing there, finds the disk" {
+  var player = Player(16)
+  [:paced(_, paces, compass), ..] = player.game.search.directions() else panic("it isn't paced")
+
+  // She measures from all three barns before she decides.
+  _ = player.press("\tm{paces},{compass.degrees}\r\tr\tr")
+  school = surveyor.compose(16, 1).old_map.places_of(:schoolhouse)[0]
+  end = player.game.desk.laid.first_where(line => line.from == school)?.to else panic("no line")
+  player.walk_to(end)
+  expect player.symbol_at(player.game.desk.cursor) == '•'
+  expect player.press("p").contains("Brass!")
+}
+
+test "a line from the schoolhouse to the disk is as long at every zoom" {
+  var player = Player(0)
+  _ = player.press("{first_find}x")
+  disk = player.game.desk.cursor
+  var readings = List<Int>()
+  for _ in 0..5 {
+    _ = player.press("\t\t\tm")
+    player.walk_to(disk)
+    readings.push(player.game.desk.drafted()?.paces() else panic("there's no line"))
+    _ = player.press("\x1b")
+    _ = player.press("+")
+  }
+
+  expect readings == List.filled(5, 98)
+}
+
 test "a near miss murmurs, and three misses show where the disk lay" {
   var player = Player(0)
   expect player.press("p").contains("Nothing but earth")
