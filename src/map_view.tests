@@ -220,3 +220,49 @@ test "nothing that the player does at a trace hides it" (
     expect cells[row][column].letter == modern_art.symbol_of(trace.remains)
   }
 }
+
+type Stage = searching | lost | on_old_map | on_new_map
+
+// Plays a first disk as far as this, leaving two holes and some lines behind.
+fn played_to(seed: u64, stage: Stage) -> Player {
+  var player = Player(seed)
+  _ = player.press("\tm33,20\rpm45,250\r\trm7,100\rpr")
+  if stage is :lost { _ = player.press("\tp") }
+  if stage is :on_old_map | :on_new_map { _ = player.dig_up() }
+  if stage is :on_new_map { _ = player.press("o") }
+  player.finish_peeling()
+  player
+}
+
+// Each place that has a symbol, with the symbols that it could be.
+fn Player.symbols(self) -> List<(Point, Text)> {
+  hidden = surveyor.compose(@game.seed, 1)
+  var placed: List<(Point, Text)> = @game.search.probes.map(hole => (hole, "×"))
+  if @game.search.status is not :searching { placed.push((hidden.disk, "◉")) }
+  if @game.peeled > 0 {
+    for site in hidden.old_map.sites { placed.push((site.place, "■†☼X▲○♣¶")) }
+  } else {
+    for trace in hidden.modern.traces { placed.push((trace.place, "■⌂#▲○¤")) }
+    for line in @game.desk.laid { placed.push((line.to, "•")) }
+  }
+
+  placed.filter(((place, _)) => place.is_on_sheet())
+}
+
+test "stepping onto any symbol puts the cursor exactly where that is, at any zoom" (
+  seed: u64,
+  stage: Stage,
+  zooms: u8,
+) {
+  set_time_limit(120s)
+  var player = played_to(seed, stage)
+  _ = player.press("+".repeat(zooms % 5))
+  placed = player.symbols()
+  for (goal, _) in placed {
+    // The cursor may be in that cell already, so take at least one step.
+    player.game.perform(:step(1, 0))
+    player.walk_to(goal)
+    (cursor, shown) = (player.game.desk.cursor, player.symbol_at(goal))
+    expect placed.any(((place, letters)) => place == cursor and letters.contains("{shown}"))
+  }
+}
