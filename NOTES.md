@@ -28,7 +28,8 @@
 - At the closest zoom, the line that a disk lies "beside" is drawn within 12 paces of it. At a
   wider zoom another line may hide it, and so may a measurement. The row under the map names the
   lines within 20 paces of the cursor, nearest first, as far as it has room.
-- The cursor lands exactly on a trace when it steps into the trace's cell.
+- When the cursor steps into a cell that shows a symbol, it lands exactly there: on a trace, an old
+  landmark, a line's end, a hole or the disk. Of several ends or holes, it takes the latest.
 - Laying a line takes the cursor to its end, if that's on the map. A line that's given only a
   bearing is 250 paces long. Typed sizes stop at 999 paces and 360°. README.md says how near a
   typed line comes to its bearing.

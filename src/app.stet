@@ -1,6 +1,7 @@
 // The state of the game, and what the player can do to it. It knows nothing about keys or colors.
 import ./chart { Site }
 import ./desk { Desk }
+import ./ground { Point }
 import ./measuring { Digit, Tool }
 import ./scenery { Era }
 import ./search { Probed, Search }
@@ -158,6 +159,21 @@ fn App.visit_lead(edit self, is_forward: Bool) {
   @desk.go_to(all_leads[index].place)
 }
 
+fn App.wants_old_map(self) -> Bool { @search.status is :found and @era is :then }
+
+// Each place that has a symbol on the map. Where two share a cell, the one that shows comes first.
+fn App.marks(self) -> List<Point> {
+  var places = List<Point>()
+  if @search.answer() is some(answer) { places.push(answer.disk) }
+
+  holes = @search.probes.reversed()
+  if @wants_old_map() {
+    places + @search.known_sites().map(site => site.place) + holes
+  } else {
+    places + @search.modern().traces.map(trace => trace.place) + holes + @desk.line_ends()
+  }
+}
+
 // A typed line ends away from the cursor until it's laid, so a probe then would be wasted.
 fn App.probe(edit self) {
   if @desk.draft is not none { return }
@@ -168,7 +184,7 @@ fn App.probe(edit self) {
 }
 
 fn App.peel_goal(self) -> u16 {
-  if @search.status is :found and @era is :then { fully_peeled } else { 0 }
+  if @wants_old_map() { fully_peeled } else { 0 }
 }
 
 pub fn App.is_peeling(self) -> Bool { @peeled != @peel_goal() }
@@ -225,8 +241,8 @@ pub fn App.perform(edit self, command: Command) {
 
   if command is not (:zoom_in | :zoom_out) { @probed = none }
   match command {
-    :step(columns, rows) => @desk.step(columns, rows, @search.modern().traces)
-    :pan(columns, rows) => @desk.pan(columns, rows, @search.modern().traces)
+    :step(columns, rows) => @desk.step(columns, rows, @marks())
+    :pan(columns, rows) => @desk.pan(columns, rows, @marks())
     :zoom_in => @desk.zoom_in()
     :zoom_out => @desk.zoom_out()
     :next_lead => @visit_lead(true)

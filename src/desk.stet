@@ -3,7 +3,6 @@
 import ./camera { Camera }
 import ./ground { Point, sheet_center }
 import ./measuring { Draft, Measure, Tool }
-import ./traces { Trace }
 
 pub type Desk {
   pub readonly camera: Camera = Camera.new(),
@@ -51,18 +50,18 @@ pub fn Desk.step_back(edit self, place: Point) {
   @go_to(place)
 }
 
-// The cursor lands exactly on a trace that shares its new cell, so that measuring from the trace
-// gives the same answer however coarse the zoom.
-pub fn Desk.step(edit self, columns: i8, rows: i8, nearby: [Trace]) {
+// The cursor lands exactly on the first of `marks` that shares its new cell, so that measuring or
+// probing there gives the same answer however coarse the zoom.
+pub fn Desk.step(edit self, columns: i8, rows: i8, marks: [Point]) {
   place = @camera.shifted(@cursor, columns, rows)
   cell = @camera.cell_of(place)
-  @go_to(nearby.first_where(trace => @camera.cell_of(trace.place) == cell)?.place else place)
+  @go_to(marks.first_where(mark => @camera.cell_of(mark) == cell) else place)
 }
 
 // Slides the map, and takes the cursor along.
-pub fn Desk.pan(edit self, columns: i8, rows: i8, nearby: [Trace]) {
+pub fn Desk.pan(edit self, columns: i8, rows: i8, marks: [Point]) {
   @camera.pan(columns, rows)
-  @step(columns, rows, nearby)
+  @step(columns, rows, marks)
 }
 
 // Starts measuring from the cursor, or finishes if this tool is already in hand.
@@ -81,6 +80,13 @@ pub fn Desk.drafted(self) -> Measure? { @draft.map(draft => draft.measure(@curso
 pub fn Desk.lay_draft(edit self) {
   measure = @drafted() else return
   @lay(measure)
+}
+
+// Where on the sheet the lines that were laid end, the latest first.
+pub fn Desk.line_ends(self) -> List<Point> {
+  @laid.reversed().filter_map(measure => {
+    if measure.tool is :line and measure.to.is_on_sheet() { measure.to } else { none }
+  })
 }
 
 // Makes the last measurement again, from the cursor.

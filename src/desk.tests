@@ -1,5 +1,7 @@
 import ./example { modern, other_barn, school }
 
+const marks: List<Point> = modern().traces.map(trace => trace.place)
+
 fn zoomed(times: Size) -> Desk {
   var desk = Desk()
   desk.resize(47, 20)
@@ -12,7 +14,7 @@ fn Desk.walk_to(edit self, goal: Point) {
   for _ in 0..1000 {
     (here, there) = (@camera.cell_of(@cursor), @camera.cell_of(goal))
     if here == there { return }
-    @step(i8((there.0 - here.0).sign()), i8((there.1 - here.1).sign()), modern().traces)
+    @step(i8((there.0 - here.0).sign()), i8((there.1 - here.1).sign()), marks)
   }
 
   panic("the cursor never arrived")
@@ -22,7 +24,7 @@ test "the cursor lands exactly on a trace at every zoom, and can leave it" {
   var desk = zoomed(each(0..5))
   desk.walk_to(school)
   expect desk.cursor == school
-  desk.step(1, 0, modern().traces)
+  desk.step(1, 0, marks)
   expect desk.cursor == Point { x: school.x + desk.camera.scale(), y: school.y }
 }
 

@@ -131,9 +131,7 @@ fn draw_measures(edit drawing: Picture, work: Desk) {
   }
 
   if work.drafted() is some(measure) { draw_measure(edit drawing, measure, draft_color) }
-  for measure in work.laid {
-    if measure.tool is :line { drawing.stamp(measure.to, '•', line_color) }
-  }
+  for end in work.line_ends() { drawing.stamp(end, '•', line_color) }
 }
 
 fn label_measures(edit drawing: Picture, laid: [Measure]) {
