@@ -138,6 +138,13 @@ test "a near miss murmurs, and three misses show where the disk lay" {
   expect player.press("\x1b[Z").contains("schoolhouse: now a barn")
 }
 
+test "the disk isn't called a well that's 21 paces away" {
+  var player = Player(673)
+  screen = player.dig_up()
+  expect screen.contains("Brass!") and player.symbol_at(player.game.desk.cursor) == '◉'
+  expect screen.lines()[21].starts_with("hedge: within")
+}
+
 test "the detector's news outlasts a zoom, but not a step" {
   var player = Player(0)
   expect player.press("\tm80,90\rp++-").contains("the detector murmurs")
