@@ -122,7 +122,7 @@ fn App.start_new_season(edit self) {
   if @outcomes().size == disks_per_season { self = App(@seed +% 1) }
 }
 
-spec fn App.differs_only_in_view(self, before: App) -> Bool {
+pub spec fn App.differs_only_in_view(self, before: App) -> Bool {
   identical(self, App { ..before, desk: @desk }) and @desk.differs_only_in_view(before.desk)
 }
 

@@ -74,6 +74,14 @@ fn scale_bar(lens: Camera) -> Text {
   "N↑ ├{"─".repeat(scale_bar_columns - 1)}┤ {scale_bar_columns * lens.scale()} paces"
 }
 
+// What the player is told about a spot or a measurement doesn't depend on the zoom or the window.
+pub proof fn words_ignore_the_view(one: App, other: App) {
+  require one.differs_only_in_view(other)
+
+  claim identical(under_cursor(one), under_cursor(other))
+  claim identical(news(one), news(other))
+}
+
 fn under_cursor(game: App) -> List<Run> {
   (modern, cursor) = (game.search.modern(), game.desk.cursor)
   lens = game.desk.camera
