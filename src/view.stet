@@ -84,9 +84,7 @@ pub proof fn words_ignore_the_view(one: App, other: App) {
 
 fn under_cursor(game: App) -> List<Run> {
   (modern, cursor) = (game.search.modern(), game.desk.cursor)
-  lens = game.desk.camera
-  if game.search.known_sites().first_where(site => lens.cell_of(site.place) == lens.cell_of(cursor))
-      is some(site) {
+  if game.search.known_sites().first_where(site => site.place == cursor) is some(site) {
     fate = remains_of(site.kind).map(remains => "now a {remains.title}") else "gone without trace"
     return [Run { text: "{site.kind.title}: ", style: strong }, Run { text: fate }]
   }
