@@ -108,6 +108,12 @@ test "walking back to the end of the right line, and probing there, finds the di
   expect player.press("p").contains("Brass!")
 }
 
+test "measuring from the barn that the cursor starts on finds the disk" {
+  var player = Player(538)
+  expect player.press("").contains("[■]")
+  expect player.press("m92,225\rp").contains("Brass!")
+}
+
 test "a line from the schoolhouse to the disk is as long at every zoom" {
   var player = Player(0)
   _ = player.press("{first_find}x")
