@@ -44,6 +44,22 @@ test "each disk is the one that its season and number name" {
   expect game.search.answer()?.disk == surveyor.compose(7, 2).disk
 }
 
+test "a search never opens with the cursor in a trace's cell but off the trace" (
+  seed: u64,
+  number: DiskNumber,
+) {
+  set_time_limit(120s)
+  var game = App.after(seed, List.filled(number - 1, Outcome.lost))
+  for scale in 1..=16 {
+    game.resize_map(640.ceil_div(scale), 240)
+    (lens, cursor) = (game.desk.camera, game.desk.cursor)
+    expect lens.scale() == scale
+    for trace in game.search.modern().traces {
+      expect trace.place == cursor or lens.cell_of(trace.place) != lens.cell_of(cursor)
+    }
+  }
+}
+
 // A game on one of two surveys that have the same modern map and directions. The disk is midway
 // between two barns, so either can have been the school. The two disks are in different cells at
 // every zoom, and the two old maps share only the great oak.
