@@ -28,6 +28,7 @@
 - At the closest zoom, the line that a disk lies "beside" is drawn within 12 paces of it. At a
   wider zoom another line may hide it, and so may a measurement. The row under the map names the
   lines within 20 paces of the cursor, nearest first, as far as it has room.
+- The cursor starts in the middle of the map, or on a trace if one is within 40 paces of there.
 - When the cursor steps into a cell that shows a symbol, it lands exactly there: on a trace, an old
   landmark, a line's end, a hole or the disk. Of several ends or holes, it takes the latest.
 - Laying a line takes the cursor to its end, if that's on the map. A line that's given only a

@@ -1,12 +1,13 @@
 // The state of the game, and what the player can do to it. It knows nothing about keys or colors.
 import ./chart { Site }
 import ./desk { Desk }
-import ./ground { Point }
+import ./ground { Point, sheet_center }
 import ./measuring { Digit, Tool }
 import ./scenery { Era }
 import ./search { Probed, Search }
 import ./season { Outcome, Seed }
 import ./surveyor { DiskNumber, disks_per_season }
+import ./valley { site_spacing }
 
 pub type Command =
   | step(i8, i8)
@@ -100,7 +101,15 @@ pub fn App.new(seed: Seed) -> App {
 // Starts on the disk that comes after these.
 fn App.after(seed: Seed, take earlier: List<Outcome>) -> App {
   number = DiskNumber(earlier.size + 1)
-  App { seed, number, earlier, search: Search(surveyor.compose(seed, number)) }
+  hunt = Search(surveyor.compose(seed, number))
+
+  // The middle of the sheet may share a cell with a trace, and the cursor would seem to be on it.
+  var work = Desk()
+  for trace in hunt.modern().traces {
+    if trace.place.is_within(site_spacing, sheet_center) { work.go_to(trace.place) }
+  }
+
+  App { seed, number, earlier, search: hunt, desk: work }
 }
 
 // How each of the season's finished searches ended.
