@@ -251,11 +251,10 @@ fn Player.symbols(self) -> List<(Point, Text)> {
 
 test "stepping onto any symbol puts the cursor exactly where that is, at any zoom" (
   seed: u64,
-  stage: Stage,
   zooms: u8,
 ) {
   set_time_limit(120s)
-  var player = played_to(seed, stage)
+  var player = played_to(seed, each(Stage.all))
   _ = player.press("+".repeat(zooms % 5))
   placed = player.symbols()
   for (goal, _) in placed {

@@ -64,6 +64,18 @@ test "sizes can be typed, and measurements repeated and taken up" {
   expect not player.press("rx").contains("line: ")
 }
 
+test "the ruler's back bearing points the opposite way" {
+  (bearing, back) = each((0, 180), (179, 359), (180, 0), (300, 120))
+  var player = Player(0)
+  expect player.press("m,{bearing}").contains("at {bearing}° (back {back}°)")
+}
+
+test "a line that ends just off the sheet doesn't keep the cursor out of the last column" {
+  var player = Player(0)
+  _ = player.press("m321,90\r{"l".repeat(30)}")
+  expect player.game.desk.cursor.x == 639
+}
+
 test "a short typed line reads the bearing that it really has" {
   var player = Player(0)
   expect player.press("m46,130\r").contains("line: 46 paces at 131°")
