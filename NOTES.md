@@ -7,7 +7,20 @@
   of its landmarks, but not the old map, which is the reward for a find.
 - It doesn't say how small "one small area" is. Here it is one probe's reach, 10 paces.
 - It doesn't say at what zoom a trace has to be visible. Here a landmark's shows at every zoom, and
-  a route's at least at the closest.
+  a route's at least at the closest. The lines that the directions name could be drawn on top.
+- Should zooming out move the cursor onto a symbol that comes to share its cell? It doesn't here, and
+  nor does laying a line, so the cursor can seem to be on a trace that's up to 30 paces away. The
+  only sign is that the row under the map doesn't name the trace. The row could give its distance.
+- Should the end of a search always name the disk and the true landmarks? At 80 by 24 a name often
+  has no room (season 8, disk 1), and with 16 colors nothing else then marks the true trace until
+  she visits it or zooms in. Those names could be allowed to cover a line.
+- Should Backspace after a comma take back only the comma? Here it also erases a digit, so `m97,`
+  Backspace `,90` is a line of 9 paces.
+- Should a number that's too large be refused? Here its last digit is ignored, so `m40,370` is a
+  line at 37°, as the ruler shows.
+- Should the map remember which probes murmured? Here all holes look alike, and the next key, even a
+  second `p`, wipes the message.
+- Should measurements be laid on the old map? Here one shows there, with its reading, only until Enter.
 
 ## Rules that must always hold
 1. The directions never lie. Each was true on the old map, within the precision that it states.
@@ -32,9 +45,10 @@
 - When the cursor steps into a cell that shows a symbol, it lands exactly there: on a trace, an old
   landmark, a line's end, a hole or the disk. Of several ends or holes, it takes the latest.
 - Laying a line takes the cursor to its end, if that's on the map. A line that's given only a
-  bearing is 250 paces long. Typed sizes stop at 999 paces and 360°. README.md says how near a
-  typed line comes to its bearing.
-- `p` does nothing while a measurement is being made.
+  bearing is 250 paces long, or as long as the cursor has stretched it. Typed sizes go up to 999
+  paces and 360°. README.md says how near a typed line comes to its bearing.
+- `p` does nothing while a measurement is being made. Repeating the last one, or taking the other
+  tool, drops it.
 - A name on the map is whole, or is left out if it has no room. The cursor's brackets give way to it.
 - Where symbols share a cell, the disk is on top, then a trace or an old landmark, then a probe's
   hole, and last a line's end.

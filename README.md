@@ -13,14 +13,15 @@ to show the old one. A season is five disks, each in a new valley and harder tha
     tmp/main        # a random season
     tmp/main 0      # season 0, which is the same every time
 
-It needs a terminal of at least 80 by 24 with braille characters, and looks best in full color.
+It needs a terminal of at least 80 by 24 with braille characters, and looks best in full color. With
+fewer than 256 colors, a trace that's lit up looks like any other.
 
 To find the first disk of season 0, press Tab, which takes you to a barn with a row of low coat
 pegs. Type `m97,90` and Enter to walk 97 paces east, and press `p`.
 
 | Key | What it does |
 |-|-|
-| arrows or `hjkl` | Move the cursor. With Shift, pan the map |
+| arrows or `hjkl` | Move the cursor, which lands exactly on any symbol that it steps onto. With Shift, pan the map |
 | `+` `-` | Zoom |
 | Tab, Shift-Tab | Visit the traces that could be a landmark, and look at each closely |
 | `m`, `c` | Start a line or a circle at the cursor. Move, or type the paces (and for a line `,` and a bearing), and then press Enter. Esc cancels |
@@ -54,8 +55,9 @@ panic.
   the code that lays those out on the terminal, the title bar and the dialogs. Nor does it say
   that the modern map holds no hint, since a close look at a trace is meant to give one.
 - A distance is the true one to the nearest pace, and a repeated measurement keeps its length and
-  bearing. The zoom keys and resizing change nothing in the game but the view.
-- No two kinds of trace share a symbol, and no two kinds of line share a color.
+  bearing. The zoom keys and resizing change nothing in the game but the view, and neither the
+  ruler's reading nor what's said to be under the cursor depends on the view.
+- No two kinds of trace share a symbol, and in full color no two kinds of line share a color.
 
 The compiler also keeps the drawing code from setting a disk again from its seed, from calling the
 search's own probe, and from starting a new game itself (package.stet).
@@ -68,7 +70,8 @@ any spot which fits the directions finds it.
   precision.
 - They fit nowhere on the map more than 10 paces from it, whichever look-alikes you take for the
   landmarks, even with a pace and a degree to spare.
-- If the disk lies beside a route, a trace of that route passes by it, clear of the other routes.
+- If the disk lies beside a route, a line that could be that route passes by it, clear of the other
+  routes. It may be a look-alike, such as a field's hedge that crosses a gap in the railway's.
 
 ## What's only tested
 - That those checks mean what the printed directions and the field guide say. The tests read the
@@ -76,6 +79,8 @@ any spot which fits the directions finds it.
 - That every season has five disks which pass, and that a close look at a trace never misleads.
 - That what the directions depend on can be seen. The tests find each landmark's trace on the
   screen by the field guide's symbol, and each route's line by its color at the closest zoom.
+- That the cursor lands exactly on a symbol that it steps onto or starts on, so that a line between
+  two symbols is as long at every zoom, and that no probe or measurement hides a trace.
 - That whole screens, with their colors, are the same for two disks with the same clues. This uses
   one such pair, and random keys and window sizes.
 - That a find draws the old map, that the disk's symbol shows when a search ends, and that no name
