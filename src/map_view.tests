@@ -149,6 +149,15 @@ test "the hedge by the disk isn't lost under another line" {
   expect_clues_show(each(230, 644, 1276), 1)
 }
 
+test "the opening map shows the hedge by season 20's first disk" {
+  var player = Player(20)
+  (column, row) = player.game.desk.camera.cell_of(surveyor.compose(20, 1).disk)
+  hedge = modern_art.pen_for(:hedge).color
+  expect player.map_cells()[row - 1..=row + 1].any(cells => {
+    cells[column - 2..=column + 2].any(cell => cell.style.color == hedge)
+  })
+}
+
 test "a circle and the scale bar agree with the ground at every zoom" {
   (zooms, radius) = each((0, 200), (1, 100), (2, 60), (3, 30), (4, 15))
   var player = Player(0)
