@@ -158,6 +158,38 @@ test "the opening map shows the hedge by season 20's first disk" {
   })
 }
 
+test "only a symbol hides a line that could be a route in the directions, at any zoom" (seed: u64) {
+  set_time_limit(120s)
+  var player = Player(seed, if seed % 3 == 1 { (120, 36) } else { (80, 24) })
+
+  // The first three disks are beside a railway, a turnpike or a brook.
+  for _ in 0..3 {
+    lines = copy player.game.search.modern().lines
+    for direction in copy player.game.search.directions() {
+      :beside(kind) = direction else continue
+      colors = player.guide_to(kind.title).map(cell => cell.style.color)
+      for zoom in "\t++++".chars {
+        _ = player.press("{zoom}")
+        along = player.cells_along(
+          (edit alone) => for line in lines {
+            if line.kind.may_be == kind {
+              alone.draw_path(line.path, modern_art.pen_for(line.kind))
+            }
+          }
+        )
+
+        expect along.all(cell => if cell.is_line() {
+          colors.has(cell.style.color) or cell.style.reverse
+        } else {
+          "■⌂#▲○¤".contains("{cell.letter}")
+        })
+      }
+    }
+
+    _ = player.press("++++lplplpn")
+  }
+}
+
 test "a circle and the scale bar agree with the ground at every zoom" {
   (zooms, radius) = each((0, 200), (1, 100), (2, 60), (3, 30), (4, 15))
   var player = Player(0)

@@ -21,3 +21,18 @@ test "a find shows every landmark and route of the old map, each in its place" {
     }
   }
 }
+
+test "no other line hides the route that the directions name, at any zoom" {
+  var player = Player(u64(each(0..4)))
+  railway = surveyor.compose(player.game.seed, 1).old_map.routes
+      .first_where(route => route.kind is :railway)
+    else panic("every valley has one")
+  _ = player.dig_up()
+  player.finish_peeling()
+  for _ in 0..5 {
+    along = player.cells_along((edit alone) => draw_route(edit alone, :railway, railway.path))
+    expect not along.is_empty()
+    expect along.all(cell => not cell.is_line() or cell.style.color == ink or cell.style.reverse)
+    _ = player.press("+")
+  }
+}

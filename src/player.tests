@@ -3,6 +3,7 @@ import extra/term_ui as ui
 import extra/tui { Color, Frame, Run, Style }
 import ./app { App }
 import ./ground { Point }
+import ./picture { Picture }
 import ./surveyor
 import ./view
 
@@ -57,6 +58,8 @@ pub fn Player.walk_to(edit self, goal: Point) {
 
 pub data Glyph { letter: Char, style: Style }
 
+pub fn Glyph.is_line(self) -> Bool { @letter is '⠁'..='⣿' }
+
 fn glyphs_of(runs: [Run]) -> List<Glyph> {
   runs.flat_map(run => run.text.char_list().map(letter => Glyph { letter, style: run.style }))
 }
@@ -85,6 +88,24 @@ pub fn Player.map_cells(edit self) -> List<List<Glyph>> {
 pub fn Player.symbol_at(edit self, place: Point) -> Char {
   (column, row) = @game.desk.camera.cell_of(place)
   @map_cells()[row][column].letter
+}
+
+// The map's cells in which these strokes would leave a dot, if nothing else were drawn.
+pub fn Player.cells_along(edit self, strokes: fn(edit Picture)) -> List<Glyph> {
+  lens = @game.desk.camera
+  var alone = Picture(lens, _ => :black), frame = Frame.new((lens.columns, lens.rows))
+  strokes(edit alone)
+  alone.paint(edit frame)
+
+  cells = @map_cells()
+  var along = List<Glyph>()
+  for row, runs in frame.runs() {
+    for column, cell in glyphs_of(runs) {
+      if cell.is_line() { along.push(cells[row][column]) }
+    }
+  }
+
+  along
 }
 
 // Skips the animation.
