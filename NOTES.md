@@ -6,8 +6,6 @@
 - It doesn't say what a player sees after three misses. Here she is shown the disk and the traces
   of its landmarks, but not the old map, which is the reward for a find.
 - It doesn't say how small "one small area" is. Here it is one probe's reach, 10 paces.
-- It doesn't say at what zoom a trace has to be visible. Here a landmark's shows at every zoom, and
-  a route's at least at the closest. The lines that the directions name could be drawn on top.
 - Should zooming out move the cursor onto a symbol that comes to share its cell? It doesn't here, and
   nor does laying a line, so the cursor can seem to be on a trace that's up to 30 paces away. The
   only sign is that the row under the map doesn't name the trace. The row could give its distance.
@@ -38,9 +36,11 @@
   often, and no disk depends on a close look.
 - Precision is ±2 paces (±3 from 120 paces up), ±3° for a compass point, ±1° for a sighting, ±2
   paces for "in line between", and 10 paces for "beside".
-- At the closest zoom, the line that a disk lies "beside" is drawn within 12 paces of it. At a
-  wider zoom another line may hide it, and so may a measurement. The row under the map names the
-  lines within 20 paces of the cursor, nearest first, as far as it has room.
+- The lines that could be a route in the directions are drawn over the other routes, on either map
+  and at every zoom. Symbols and measurements may cover them. At the closest zoom, one is drawn
+  within 12 paces of the disk.
+- The row under the map names the lines within 20 paces of the cursor, nearest first, as far as it
+  has room.
 - The cursor starts in the middle of the map, or on a trace if one is within 40 paces of there.
 - When the cursor steps into a cell that shows a symbol, it lands exactly there: on a trace, an old
   landmark, a line's end, a hole or the disk. Of several ends or holes, it takes the latest.

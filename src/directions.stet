@@ -77,6 +77,10 @@ pub fn Direction.sites(self) -> List<SiteKind> {
   }
 }
 
+pub fn routes_in(written: [Direction]) -> List<RouteKind> {
+  written.filter_map(direction => if direction is :beside(kind) { kind } else { none })
+}
+
 pub fn Direction.wording(self) -> Text {
   match self {
     :paced(kind, paces, compass) => "{paces} paces {compass.title} of the {kind.title}"

@@ -1,8 +1,9 @@
 // Puts the map together from its layers.
 import extra/tui { Color }
 import ./app { App }
-import ./chart { Chart, Site }
+import ./chart { Chart, RouteKind, Site }
 import ./desk { Desk }
+import ./directions
 import ./ground { Point }
 import ./measuring { Measure }
 import ./modern_art
@@ -24,6 +25,7 @@ type Scene {
   desk: read Desk,
   land: Scenery,
   modern: read ModernMap,
+  named_routes: List<RouteKind>,
   suspects: List<Site>,
   holes: [Point],
   answer: Answer?,
@@ -34,6 +36,7 @@ pub fn draw(game: App) -> Picture {
     desk: game.desk,
     land: Scenery { seed: u16.wrap(game.seed *% 7 +% u64(game.number) * 12_345) },
     modern: game.search.modern(),
+    named_routes: directions.routes_in(game.search.directions()),
     suspects: game.suspects(),
     holes: game.search.probes,
     answer: game.search.answer(),
@@ -50,7 +53,7 @@ pub fn draw(game: App) -> Picture {
 
 // The measurements that were laid belong to the modern map, and are left off this one.
 fn draw_old(scene: Scene, old_map: Chart, answer: Answer) -> Picture {
-  var drawing = old_art.draw_ground(scene.desk.camera, old_map, scene.land)
+  var drawing = old_art.draw_ground(scene.desk.camera, old_map, scene.named_routes, scene.land)
   if scene.desk.drafted() is some(measure) { draw_measure(edit drawing, measure, old_art.red_ink) }
   named = answer.landmarks.map(site => site.kind)
   draw_holes(edit drawing, scene.holes)
@@ -62,7 +65,8 @@ fn draw_old(scene: Scene, old_map: Chart, answer: Answer) -> Picture {
 }
 
 fn draw_modern(scene: Scene) -> Picture {
-  var drawing = modern_art.draw_ground(scene.desk.camera, scene.modern, scene.land)
+  var drawing =
+    modern_art.draw_ground(scene.desk.camera, scene.modern, scene.named_routes, scene.land)
   draw_measures(edit drawing, scene.desk)
   draw_holes(edit drawing, scene.holes)
   modern_art.draw_traces(edit drawing, scene.modern)

@@ -1,6 +1,7 @@
 // How the modern map looks.
 import extra/tui { Color }
 import ./camera { Camera }
+import ./chart { RouteKind }
 import ./picture { Pen, Picture }
 import ./scenery { Scenery }
 import ./traces { LineKind, ModernMap, Remains }
@@ -37,12 +38,21 @@ claim every one: LineKind {
   every other: LineKind { one == other or pen_for(one).color != pen_for(other).color }
 }
 
-pub fn draw_ground(camera: Camera, modern: ModernMap, view: Scenery) -> Picture {
+// The lines that could be a route that the directions `named` go on top.
+pub fn draw_ground(
+  camera: Camera,
+  modern: ModernMap,
+  named: [RouteKind],
+  view: Scenery,
+) -> Picture {
   var drawing = Picture(camera, place => {
     if view.is_wooded(place, :now) { woodland } else { crops[view.crop(place)] }
   })
 
-  for line in modern.lines { drawing.draw_path(line.path, pen_for(line.kind)) }
+  for line in modern.lines.sorted_by(each_line => named.has(each_line.kind.may_be)) {
+    drawing.draw_path(line.path, pen_for(line.kind))
+  }
+
   drawing
 }
 

@@ -39,10 +39,14 @@ fn draw_route(edit drawing: Picture, kind: RouteKind, path: [Point]) {
   }
 }
 
-pub fn draw_ground(camera: Camera, old_map: Chart, view: Scenery) -> Picture {
+// The routes that the directions `named` go on top.
+pub fn draw_ground(camera: Camera, old_map: Chart, named: [RouteKind], view: Scenery) -> Picture {
   var drawing =
     Picture(camera, place => if view.is_wooded(place, :then) { green_wash } else { paper })
-  for route in old_map.routes { draw_route(edit drawing, route.kind, route.path) }
+  for route in old_map.routes.sorted_by(each_route => named.has(each_route.kind)) {
+    draw_route(edit drawing, route.kind, route.path)
+  }
+
   drawing
 }
 

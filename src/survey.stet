@@ -50,7 +50,8 @@ fn is_narrowed_to(disk: Point, usable: [Direction], guesses: Chart) -> Bool {
   }
 }
 
-// A cell of the screen has one color, so a line can be lost under another that runs along it.
+// The line by the disk has to run clear of the other routes somewhere. Dropping this check would
+// change which disks a season has.
 fn can_be_seen(direction: Direction, disk: Point, modern: ModernMap) -> Bool {
   :beside(kind) = direction else return true
   any y in disk.y - beside_paces..=disk.y + beside_paces {
