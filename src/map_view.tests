@@ -306,3 +306,12 @@ test "stepping onto any symbol puts the cursor exactly where that is, at any zoo
     expect placed.any(((place, letters)) => place == cursor and letters.contains("{shown}"))
   }
 }
+
+test "losing season 8's first disk names it and the schoolhouse, and hides no symbol" {
+  var player = Player(8)
+  expect player.press("hhphhphhp").contains("That was your last probe")
+  map = player.map_cells().map(row => text_of(row)).join("\n")
+  expect map.contains("the disk") and map.contains("schoolhouse")
+  for symbol in "■⌂#▲○¤×".chars { expect map.count("{symbol}") == 3 }
+  expect map.contains("◉")
+}
