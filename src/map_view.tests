@@ -277,14 +277,16 @@ fn played_to(seed: u64, stage: Stage) -> Player {
 
 // Each place that has a symbol, with the symbols that it could be.
 fn Player.symbols(self) -> List<(Point, Text)> {
-  hidden = surveyor.compose(@game.seed, 1)
+  hidden = surveyor.compose(@game.seed, @game.number)
   var placed: List<(Point, Text)> = @game.search.probes.map(hole => (hole, "×"))
   if @game.search.status is not :searching { placed.push((hidden.disk, "◉")) }
   if @game.peeled > 0 {
     for site in hidden.old_map.sites { placed.push((site.place, "■†☼X▲○♣¶")) }
   } else {
     for trace in hidden.modern.traces { placed.push((trace.place, "■⌂#▲○¤")) }
-    for line in @game.desk.laid { placed.push((line.to, "•")) }
+    for line in @game.desk.laid {
+      if line.tool is :line { placed.push((line.to, "•")) }
+    }
   }
 
   placed.filter(((place, _)) => place.is_on_sheet())
@@ -314,4 +316,63 @@ test "losing season 8's first disk names it and the schoolhouse, and hides no sy
   expect map.contains("the disk") and map.contains("schoolhouse")
   for symbol in "■⌂#▲○¤×".chars { expect map.count("{symbol}") == 3 }
   expect map.contains("◉")
+}
+
+// Whether the name is whole, and no more than a space or a row from the cell.
+fn is_named(cells: [List<Glyph>], column: Int, row: Int, name: Str) -> Bool {
+  reach = name.size + 1
+  cells[max(row - 1, 0)..min(row + 2, cells.size)].any(line => {
+    text_of(line[max(column - reach, 0)..min(column + reach + 1, line.size)]).contains(name)
+  })
+}
+
+// `placed` is what `symbols` returns for the map that's showing.
+fn Player.expect_answer_named(edit self, placed: [(Point, Text)]) {
+  (cells, lens) = (@map_cells(), @game.desk.camera)
+  answer = @game.search.answer() else panic("the search is still on")
+  var names: List<(Point, Text)> = [(answer.disk, "the disk")]
+  for site in answer.landmarks {
+    has_symbol = @game.peeled > 0 or site.kind is not (:flagstaff | :signal_post)
+    if has_symbol { names.push((site.place, site.kind.title)) }
+  }
+
+  for (place, name) in names {
+    (column, row) = lens.cell_of(place)
+    if lens.shows(place) { expect is_named(cells, column, row, name) }
+  }
+
+  for (place, _) in placed {
+    (column, row) = lens.cell_of(place)
+    if not lens.shows(place) { continue }
+    expect placed.any(((other, letters)) => {
+      lens.cell_of(other) == (column, row) and letters.contains("{cells[row][column].letter}")
+    })
+  }
+}
+
+test "the end of any search names the disk and its landmarks, and hides no symbol" (
+  seed: u64,
+  wins: [Bool; 5],
+) {
+  set_time_limit(120s)
+  var player = Player(seed)
+  for is_won in wins {
+    _ = player.press("\tc60\r\tm45,200\r")
+    if is_won { _ = player.dig_up() }
+    while player.game.search.status is :searching { _ = player.press("lp") }
+
+    // After a find, this sees one map and then the other.
+    for _ in 0..if player.game.search.status is :found { 2 } else { 1 } {
+      player.finish_peeling()
+      placed = player.symbols()
+      for keys in ["", "+", "H", "+", "\t", "----"] {
+        _ = player.press(keys)
+        player.expect_answer_named(placed)
+      }
+
+      _ = player.press("o")
+    }
+
+    _ = player.press("n")
+  }
 }
