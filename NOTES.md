@@ -9,9 +9,6 @@
 - Should zooming out move the cursor onto a symbol that comes to share its cell? It doesn't here, and
   nor does laying a line, so the cursor can seem to be on a trace that's up to 30 paces away. The
   only sign is that the row under the map doesn't name the trace. The row could give its distance.
-- Should the end of a search always name the disk and the true landmarks? At 80 by 24 a name often
-  has no room (season 8, disk 1), and with 16 colors nothing else then marks the true trace until
-  she visits it or zooms in. Those names could be allowed to cover a line.
 - Should Backspace after a comma take back only the comma? Here it also erases a digit, so `m97,`
   Backspace `,90` is a line of 9 paces.
 - Should a number that's too large be refused? Here its last digit is ignored, so `m40,370` is a
@@ -50,6 +47,9 @@
 - `p` does nothing while a measurement is being made. Repeating the last one, or taking the other
   tool, drops it.
 - A name on the map is whole, or is left out if it has no room. The cursor's brackets give way to it.
+- Once a search ends, the disk and each of its landmarks that has a symbol in the window are named,
+  on either map. With no clear room these names cover lines, but never a symbol or each other. One
+  is left out only if it can't fit even so, in its symbol's row or the one above or below.
 - Where symbols share a cell, the disk is on top, then a trace or an old landmark, then a probe's
   hole, and last a line's end.
 - When a search ends, the map zooms out and the cursor goes to the disk.

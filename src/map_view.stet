@@ -58,8 +58,7 @@ fn draw_old(scene: Scene, old_map: Chart, answer: Answer) -> Picture {
   named = answer.landmarks.map(site => site.kind)
   draw_holes(edit drawing, scene.holes)
   old_art.draw_sites(edit drawing, old_map, named)
-  draw_disk(edit drawing, answer.disk, old_art.red_ink)
-  old_art.label_landmarks(edit drawing, old_map, named)
+  draw_answer(edit drawing, answer.disk, answer.landmarks, old_art.red_ink)
   old_art.fill_in(edit drawing, old_map, scene.modern, scene.land)
   drawing
 }
@@ -73,12 +72,14 @@ fn draw_modern(scene: Scene) -> Picture {
   match scene.answer {
     some(answer) => {
       light_up(edit drawing, answer.landmarks)
-      draw_disk(edit drawing, answer.disk, suspect_color)
-      label_traces(edit drawing, answer.landmarks, "")
+      standing = answer.landmarks.filter(site => traces.remains_of(site.kind) is not none)
+      draw_answer(edit drawing, answer.disk, standing, suspect_color)
     }
     none => {
       light_up(edit drawing, scene.suspects)
-      label_traces(edit drawing, scene.suspects, "?")
+      for site in scene.suspects {
+        drawing.label(site.place, "{site.kind.title}?", suspect_color)
+      }
     }
   }
 
@@ -91,25 +92,19 @@ fn draw_holes(edit drawing: Picture, holes: [Point]) {
   for hole in holes { drawing.stamp(hole, '×', hole_color) }
 }
 
-// Draw this after the other symbols and before the other names. A name keeps clear only of what's
-// already there.
-fn draw_disk(edit drawing: Picture, disk: Point, color: Color) {
+// Marks the disk, and names it and its landmarks. Draw this after the other symbols and before the
+// other names. A name keeps clear only of what's already there.
+fn draw_answer(edit drawing: Picture, disk: Point, landmarks: [Site], color: Color) {
   drawing.stamp(disk, '◉', color)
-  drawing.label(disk, "the disk", color, may_stray: true)
+  var names: List<(Point, Text)> = [(disk, "the disk")]
+  for site in landmarks { names.push((site.place, site.kind.title)) }
+  drawing.label_over_lines(names, color)
 }
 
 fn light_up(edit drawing: Picture, sites: [Site]) {
   for site in sites {
     remains = traces.remains_of(site.kind) else continue
     drawing.stamp(site.place, modern_art.symbol_of(remains), suspect_color)
-  }
-}
-
-// Gives the traces of these landmarks their old names.
-fn label_traces(edit drawing: Picture, sites: [Site], suffix: Str) {
-  for site in sites {
-    if traces.remains_of(site.kind) is none { continue }
-    drawing.label(site.place, "{site.kind.title}{suffix}", suspect_color)
   }
 }
 

@@ -326,6 +326,20 @@ fn is_named(cells: [List<Glyph>], column: Int, row: Int, name: Str) -> Bool {
   })
 }
 
+// Whether the name would fit there, on the sheet and between the symbols.
+fn has_room(cells: [List<Glyph>], column: Int, row: Int, name: Str) -> Bool {
+  reach = name.size + 1
+  cells[max(row - 1, 0)..min(row + 2, cells.size)].any(line => {
+    line[max(column - reach, 0)..min(column + reach + 1, line.size)]
+      .map(cell => {
+        is_symbol = cell.style.bold and cell.letter is not ('[' | ']')
+        if is_symbol or cell.style.background is :usual { "#" } else { "." }
+      })
+      .join("")
+      .contains(".".repeat(name.size))
+  })
+}
+
 // `placed` is what `symbols` returns for the map that's showing.
 fn Player.expect_answer_named(edit self, placed: [(Point, Text)]) {
   (cells, lens) = (@map_cells(), @game.desk.camera)
@@ -338,7 +352,9 @@ fn Player.expect_answer_named(edit self, placed: [(Point, Text)]) {
 
   for (place, name) in names {
     (column, row) = lens.cell_of(place)
-    if lens.shows(place) { expect is_named(cells, column, row, name) }
+    if lens.shows(place) and has_room(cells, column, row, name) {
+      expect is_named(cells, column, row, name)
+    }
   }
 
   for (place, _) in placed {
@@ -375,4 +391,21 @@ test "the end of any search names the disk and its landmarks, and hides no symbo
 
     _ = player.press("n")
   }
+}
+
+test "the disk's name doesn't take the only room that the schoolhouse has" {
+  var player = Player(77)
+  _ = player.dig_up()
+  player.finish_peeling()
+  map = player.map_cells().map(row => text_of(row)).join("\n")
+  expect map.contains("the disk") and map.contains("schoolhouse")
+}
+
+test "a name that's hemmed in by symbols is left out, and the others still show" {
+  var player = Player(226)
+  _ = player.press("++++lplplpn++++lplplpn\tm45,200\rlplplp")
+  map = player.map_cells().map(row => text_of(row)).join("\n")
+  expect ["the disk", "inn", "lime kiln"].all(name => map.contains(name))
+  expect not map.contains("school")
+  player.expect_answer_named(player.symbols())
 }

@@ -61,13 +61,6 @@ pub fn draw_sites(edit drawing: Picture, old_map: Chart, named: [SiteKind]) {
   }
 }
 
-// They also get their pick of room for a name before the rest.
-pub fn label_landmarks(edit drawing: Picture, old_map: Chart, named: [SiteKind]) {
-  for site in old_map.sites {
-    if named.has(site.kind) { drawing.label(site.place, site.kind.title, red_ink) }
-  }
-}
-
 // Names, the modern lines and trees go wherever there's still room, so draw them last.
 pub fn fill_in(edit drawing: Picture, old_map: Chart, modern: ModernMap, view: Scenery) {
   for site in old_map.sites { drawing.label(site.place, site.kind.title, ink) }

@@ -141,32 +141,107 @@ fn Picture.is_blank(self, column: Int, row: Int) -> Bool {
 
 pub fn Picture.has_label(self, place: Point) -> Bool { @labeled.has(place) }
 
-// Writes a name next to a place, if it has none yet and there's room. It never hides a line or a
-// symbol. One that `may_stray` can also go off a corner of the place's cell.
-pub fn Picture.label(edit self, place: Point, name: Str, color: Color, may_stray: Bool = false) {
-  if not @camera.shows(place) or @has_label(place) { return }
+// The cells that a name would take, starting at `column`.
+type Slot { column: Int, row: Int, width: Int }
 
-  (column, row) = @camera.cell_of(place)
-  width = name.char_count()
+// Two names in a row need a space between them.
+fn Slot.meets(self, other: Slot) -> Bool {
+  @row == other.row and @column <= other.column + other.width and other.column <= @column + @width
+}
+
+// The places for a name that look best: beside a cell, or squarely above or below it.
+fn usual_slots(column: Int, row: Int, width: Int) -> List<Slot> {
   var starts: List<(Int, Int)> = [(column + 2, row), (column - 1 - width, row)]
   for x in [column - width / 2, column, column + 1 - width] {
     starts.extend([(x, row + 1), (x, row - 1)])
   }
 
-  if may_stray {
-    for x in [column + 2, column - 1 - width] { starts.extend([(x, row + 1), (x, row - 1)]) }
-  }
+  starts.map(((x, y)) => Slot { column: x, row: y, width })
+}
 
-  (first, line) = starts.first_where(((x, y)) => every i in -1..=width {
-    @is_blank(x + i, y) or (x + i, y) == (column, row)
-  }) else return
+// Whether the slot is blank, and so is the cell at each end.
+fn Picture.is_clear(self, slot: Slot) -> Bool {
+  every i in -1..=slot.width { @is_blank(slot.column + i, slot.row) }
+}
 
+fn Picture.write_name(edit self, place: Point, name: Str, slot: Slot, color: Color) {
   @labeled.push(place)
+  for i, letter in name.char_list() { @write(slot.column + i, slot.row, letter, color, :name) }
 
   // The spaces keep trees away from the name.
-  for i, letter in " {name} ".char_list() {
-    role: Role = if 1 <= i <= width { :name } else { :filler }
-    if @is_blank(first - 1 + i, line) { @write(first - 1 + i, line, letter, color, role) }
+  for end in [slot.column - 1, slot.column + slot.width] {
+    if @is_blank(end, slot.row) { @write(end, slot.row, ' ', color, :filler) }
+  }
+}
+
+// Writes a name next to a place, if it has none yet and there's room. It never hides a line or a
+// symbol.
+pub fn Picture.label(edit self, place: Point, name: Str, color: Color) {
+  if not @camera.shows(place) or @has_label(place) { return }
+
+  (column, row) = @camera.cell_of(place)
+  slot = usual_slots(column, row, name.char_count()).first_where(each_slot => @is_clear(each_slot))
+    else return
+  @write_name(place, name, slot, color)
+}
+
+fn Picture.has_writing(self, column: Int, row: Int) -> Bool {
+  @index_of(column, row) is some(index) and @cells[index].letter is not none
+}
+
+// A slot that doesn't fit in the window has none.
+fn Picture.cells_in(self, slot: Slot) -> [Cell] {
+  first = @index_of(slot.column, slot.row) else return []
+  last = @index_of(slot.column + slot.width - 1, slot.row) else return []
+  @cells[first..=last]
+}
+
+// Every slot next to a place that hides nothing but lines, the best first.
+fn Picture.slots_over_lines(self, place: Point, width: Int) -> List<Slot> {
+  if not @camera.shows(place) { return [] }
+
+  (column, row) = @camera.cell_of(place)
+  var slots = usual_slots(column, row, width)
+  for x in column - 1 - width..=column + 2 {
+    for y in [row + 1, row - 1, row] { slots.push_unique(Slot { column: x, row: y, width }) }
+  }
+
+  slots.retain(slot => {
+    @cells_in(slot).count(cell => cell.background is not :usual and cell.letter is none) == width
+  })
+
+  // A name that touches a symbol is hard to read, and may seem to belong to the wrong one.
+  slots.sorted_by(
+    slot => (
+      @has_writing(slot.column - 1, slot.row) or @has_writing(slot.column + width, slot.row),
+      @cells_in(slot).count(cell => cell.dots != 0),
+      not @is_clear(slot),
+    )
+  )
+}
+
+// Picks a slot for as many names as can have one. Each name takes the first of its `choices` that
+// doesn't crowd out a later name.
+fn share_out(choices: [List<Slot>]) -> List<Slot?> {
+  if choices.is_empty() { return [] }
+
+  without_first = share_out(choices[1..])
+  for slot in choices[0] {
+    others = share_out(choices[1..].map(slots => slots.filter(other => not other.meets(slot))))
+    if others.count(pick => pick is none) == without_first.count(pick => pick is none) {
+      return [some(slot)] + others
+    }
+  }
+
+  [none] + without_first
+}
+
+// Writes names that mustn't be left out. Where there's no clear room they cover lines, but never a
+// symbol or each other. Call this before `label`, which would take their room.
+pub fn Picture.label_over_lines(edit self, names: [(Point, Text)], color: Color) {
+  choices = names.map(((place, name)) => @slots_over_lines(place, name.char_count()))
+  for i, choice in share_out(choices) {
+    if choice is some(slot) { @write_name(names[i].0, names[i].1, slot, color) }
   }
 }
 

@@ -63,6 +63,22 @@ test "a label steps aside for a symbol" {
   expect picture.text().contains("barn a  b")
 }
 
+test "a name that mustn't be left out covers a line only if it has no clear room" {
+  var picture = blank(0)
+
+  // These lines fill the symbol's row and the one below it, and then the one above too.
+  rows = [240, 248, 232].first_items(each(2, 3))
+  for y in rows {
+    picture.draw_path([Point { x: 0, y }, Point { x: 639, y }], Pen { color: :red })
+  }
+
+  picture.stamp(sheet_center, 'a', :red)
+  dots = picture.inked()
+  picture.label_over_lines([(sheet_center, "well")], :red)
+  expect picture.text().contains("well") and picture.text().contains("a")
+  expect (picture.inked() == dots) == (rows.size == 2)
+}
+
 test "measurements that cross keep all of their dots" {
   var picture = blank(0)
   picture.draw_circle(sheet_center, 50, Pen { color: :red, mixes: true })
