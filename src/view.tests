@@ -64,6 +64,27 @@ test "sizes can be typed, and measurements repeated and taken up" {
   expect not player.press("rx").contains("line: ")
 }
 
+test "backspace after the comma takes back only the comma" {
+  var player = Player(0)
+  expect player.press("\tm97,\x7f,90").contains("line: 97 paces at 90° (back 270°)")
+  expect player.press("\rp").contains("Brass!")
+}
+
+test "a number that's too large shows as typed, and can't be laid until it's corrected" {
+  var player = Player(0)
+  _ = player.press("\tm")
+  undrawn = player.map_cells()
+  for keys in ["40,370", "5", "\r", "m"] {
+    ruler = player.press(keys).lines()[22]
+    expect ruler.starts_with("too large: 360° at most") and ruler.contains("bearing: 370_")
+    expect player.game.desk.laid.is_empty() and player.map_cells() == undrawn
+  }
+
+  expect player.press("\x7f").contains("line: 40 paces at 37° (back 217°)")
+  expect player.press("\x1bc1000").contains("too large: 999 paces at most")
+  expect not player.press("\x1b").contains("too large") and player.game.desk.draft is none
+}
+
 test "the ruler's back bearing points the opposite way" {
   (bearing, back) = each((0, 180), (179, 359), (180, 0), (300, 120))
   var player = Player(0)
