@@ -85,6 +85,51 @@ test "a number that's too large shows as typed, and can't be laid until it's cor
   expect not player.press("\x1b").contains("too large") and player.game.desk.draft is none
 }
 
+// The paces and the bearing in what was typed. In a line, each comma goes from one to the other.
+fn numbers_in(typed: Str, is_line: Bool) -> [Text; 2] {
+  var numbers: [Text; 2] = ["", ""]
+  for i, piece in typed.split(',').list() {
+    numbers[if is_line { i % 2 } else { 0 }].add(piece)
+  }
+
+  numbers
+}
+
+fn is_over(limit: Int, digits: Str) -> Bool { digits.to_int() is some(number) and number > limit }
+
+test "whatever is typed and taken back, what's laid has just the numbers that are left" (
+  is_line: Bool,
+  keys: List<u8>,
+) {
+  set_time_limit(120s)
+  var player = Player(0), typed = ""
+  _ = player.press(if is_line { "m" } else { "c" })
+  for key in keys.first_items(24).map(choice => "0369,,<1".char_list()[choice % 8]) {
+    field = if is_line { typed.count(",") % 2 } else { 0 }
+    if key == '<' {
+      _ = typed.pop()
+    } else if key == ',' or not is_over([999, 360][field], numbers_in(typed, is_line)[field]) {
+      typed.push_char(key)
+    }
+
+    ruler = player.press(if key == '<' { "\x7f" } else { "{key}" }).lines()[22]
+    var laying = copy player.game
+    laying.perform(:lay_draft)
+
+    [paces, bearing] = numbers_in(typed, is_line)
+    if is_over(999, paces) or is_over(360, bearing) {
+      limit = if is_over(999, paces) { "999 paces" } else { "360°" }
+      expect ruler.starts_with("too large: {limit} at most") and laying.desk == player.game.desk
+      expect not is_over(999, paces) or ruler.contains("paces: {paces}")
+      expect not is_over(360, bearing) or ruler.contains("bearing: {bearing}")
+    } else {
+      length = paces.to_int() else if bearing.is_empty() { 0 } else { 250 }
+      end = ground.sheet_center.toward((bearing.to_int() else 0) % 360, u16(length))
+      expect laying.desk.laid.map(measure => measure.to) == [end].filter(_ => length > 0)
+    }
+  }
+}
+
 test "the ruler's back bearing points the opposite way" {
   (bearing, back) = each((0, 180), (179, 359), (180, 0), (300, 120))
   var player = Player(0)
