@@ -9,10 +9,6 @@
 - Should zooming out move the cursor onto a symbol that comes to share its cell? It doesn't here, and
   nor does laying a line, so the cursor can seem to be on a trace that's up to 30 paces away. The
   only sign is that the row under the map doesn't name the trace. The row could give its distance.
-- Should Backspace after a comma take back only the comma? Here it also erases a digit, so `m97,`
-  Backspace `,90` is a line of 9 paces.
-- Should a number that's too large be refused? Here its last digit is ignored, so `m40,370` is a
-  line at 37°, as the ruler shows.
 - Should the map remember which probes murmured? Here all holes look alike, and the next key, even a
   second `p`, wipes the message.
 - Should measurements be laid on the old map? Here one shows there, with its reading, only until Enter.
@@ -24,6 +20,7 @@
 3. A distance is the same at every zoom, and zooming never moves my cursor or my measurements.
 4. I get three probes for each disk, no more and no fewer, and one that is in reach finds it.
 5. A find shows me the old map, and nothing shows me it or the disk while I am still searching.
+6. No measurement is laid from a number other than the one that I typed.
 
 ## Other rules
 - A miss within 25 paces of the disk makes the detector murmur. A farther one says nothing. What
@@ -42,8 +39,13 @@
 - When the cursor steps into a cell that shows a symbol, it lands exactly there: on a trace, an old
   landmark, a line's end, a hole or the disk. Of several ends or holes, it takes the latest.
 - Laying a line takes the cursor to its end, if that's on the map. A line that's given only a
-  bearing is 250 paces long, or as long as the cursor has stretched it. Typed sizes go up to 999
-  paces and 360°. README.md says how near a typed line comes to its bearing.
+  bearing is 250 paces long, or as long as the cursor has stretched it. README.md says how near
+  a typed line comes to its bearing.
+- Each comma switches between a line's paces and its bearing, and does nothing in a circle. Backspace
+  takes back the last digit or comma, and only that.
+- A number over 999 paces or 360° shows as typed, and takes no more digits. The ruler then says
+  `too large: 999 paces at most` or `too large: 360° at most` (the paces, if both are). That
+  measurement isn't drawn and can't be laid until it's corrected. Esc cancels it.
 - `p` does nothing while a measurement is being made. Repeating the last one, or taking the other
   tool, drops it.
 - A name on the map is whole, or is left out if it has no room. The cursor's brackets give way to it.

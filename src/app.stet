@@ -18,7 +18,7 @@ pub type Command =
   | previous_lead
   | use_tool(Tool)
   | type_digit(Digit)
-  | erase_digit
+  | backspace
   | switch_field
   | lay_draft
   | drop_draft
@@ -258,7 +258,7 @@ pub fn App.perform(edit self, command: Command) {
     :previous_lead => @visit_lead(false)
     :use_tool(tool) => @desk.use_tool(tool)
     :type_digit(digit) => @desk.edit_draft((edit draft) => draft.type_digit(digit))
-    :erase_digit => @desk.edit_draft((edit draft) => draft.erase_digit())
+    :backspace => @desk.edit_draft((edit draft) => draft.backspace())
     :switch_field => @desk.edit_draft((edit draft) => draft.switch_field())
     :lay_draft => @desk.lay_draft()
     :drop_draft => @desk.drop_draft()

@@ -75,7 +75,7 @@ pub fn Desk.edit_draft(edit self, change: fn(edit Draft)) {
 
 pub fn Desk.drop_draft(edit self) { @draft = none }
 
-pub fn Desk.drafted(self) -> Measure? { @draft.map(draft => draft.measure(@cursor)) }
+pub fn Desk.drafted(self) -> Measure? { (try @draft).measure(@cursor) }
 
 pub fn Desk.lay_draft(edit self) {
   measure = @drafted() else return

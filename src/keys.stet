@@ -34,7 +34,7 @@ pub fn command_for(event: Event) -> Command? {
     :char('m') => :use_tool(:line)
     :char('c') => :use_tool(:circle)
     :char(letter) if letter is '0'..='9' => :type_digit(u8(Int(letter) - '0'))
-    :backspace => :erase_digit
+    :backspace => :backspace
     :char(',') => :switch_field
     :enter => :lay_draft
     :escape => :drop_draft

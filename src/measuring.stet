@@ -20,46 +20,64 @@ pub fn Measure.moved_to(self, start: Point) -> Measure {
   Measure { tool: @tool, from: start, to }
 }
 
-const max_typed_paces = 999
 const full_turn = 360
+
+// The two numbers that can be typed.
+pub table Field | most: Int | unit: Str {
+  paces         | 999       | " paces"
+  bearing       | full_turn | "°"
+}
+
+type Keystroke = digit(Field, Digit) | comma
 
 // A line that's given only a bearing is long enough for any sighting.
 const sighting_paces = 250
 
 // A measurement that's still being made. It follows the cursor, except in what has been typed.
-pub type Draft {
-  pub readonly tool: Tool,
-  pub readonly anchor: Point,
-  pub readonly typed_paces: u16? = none,
-  pub readonly typed_bearing: u16? = none,
-  pub readonly is_typing_bearing: Bool = false,
-}
+pub type Draft { pub readonly tool: Tool, pub readonly anchor: Point, typed: List<Keystroke> = [] }
 
 pub fn Draft.new(tool: Tool, anchor: Point) -> Draft { Draft { tool, anchor } }
 
-pub fn Draft.switch_field(edit self) {
-  @is_typing_bearing = @tool is :line and not @is_typing_bearing
+// Where the next digit goes. Each comma switches to the other number, but a circle has no bearing.
+pub fn Draft.field(self) -> Field {
+  if @tool is :line and @typed.count(key => key is :comma) % 2 == 1 { :bearing } else { :paces }
 }
 
-// A digit that would make the number too large is ignored.
+pub fn Draft.digits(self, field: Field) -> Text {
+  var text = ""
+  for key in @typed {
+    if key is :digit(owner, digit) and owner == field { text.add_int(digit) }
+  }
+
+  text
+}
+
+fn Draft.number(self, field: Field) -> Int? { @digits(field).to_int() }
+
+pub fn Draft.is_too_large(self, field: Field) -> Bool {
+  @number(field) is some(number) and number > field.most
+}
+
+pub fn Draft.switch_field(edit self) { @typed.push(:comma) }
+
+// A number that's too large takes no more digits.
 pub fn Draft.type_digit(edit self, digit: Digit) {
-  limit = if @is_typing_bearing { full_turn } else { max_typed_paces }
-  edit field = if @is_typing_bearing { @typed_bearing } else { @typed_paces }
-  longer = Int(field else 0) * 10 + digit
-  if longer <= limit { field = u16(longer) }
+  field = @field()
+  if not @is_too_large(field) { @typed.push(:digit(field, digit)) }
 }
 
-pub fn Draft.erase_digit(edit self) {
-  if @typed_bearing is none { @is_typing_bearing = false }
-  edit field = if @is_typing_bearing { @typed_bearing } else { @typed_paces }
-  field = if field is some(number) and number >= 10 { number / 10 } else { none }
-}
+// Takes back the last digit or comma.
+pub fn Draft.backspace(edit self) { _ = @typed.pop() }
 
-pub fn Draft.measure(self, cursor: Point) -> Measure {
+// Returns none while a number is too large.
+pub fn Draft.measure(self, cursor: Point) -> Measure? {
+  if @is_too_large(:paces) or @is_too_large(:bearing) { return none }
+
+  (typed_paces, typed_bearing) = (@number(:paces), @number(:bearing))
   by_eye = Measure { tool: @tool, from: @anchor, to: cursor }
-  if @typed_paces is none and @typed_bearing is none { return by_eye }
+  if typed_paces is none and typed_bearing is none { return by_eye }
 
-  paces = @typed_paces else if cursor == @anchor { sighting_paces } else { u16(by_eye.paces()) }
-  bearing = @typed_bearing.map(degrees => Int(degrees) % full_turn) else by_eye.bearing()
-  Measure { ..by_eye, to: @anchor.toward(bearing, paces) }
+  paces = typed_paces else if cursor == @anchor { sighting_paces } else { by_eye.paces() }
+  bearing = typed_bearing.map(degrees => degrees % full_turn) else by_eye.bearing()
+  Measure { ..by_eye, to: @anchor.toward(bearing, u16(paces)) }
 }

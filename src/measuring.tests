@@ -1,16 +1,20 @@
 const start = Point { x: 100, y: 100 }
 
-fn typed(tool: Tool, keys: Str, cursor: Point = start) -> Measure {
+fn drafted(tool: Tool, keys: Str) -> Draft {
   var draft = Draft(tool, start)
   for key in keys.bytes {
     match key {
       ',' => draft.switch_field()
-      '<' => draft.erase_digit()
+      '<' => draft.backspace()
       else => draft.type_digit(key - '0')
     }
   }
 
-  draft.measure(cursor)
+  draft
+}
+
+fn typed(tool: Tool, keys: Str, cursor: Point = start) -> Measure {
+  drafted(tool, keys).measure(cursor) else panic("a number is too large")
 }
 
 test "a line follows the cursor in whatever hasn't been typed" {
@@ -25,12 +29,25 @@ test "a bearing alone makes a long line, and 360 is north" {
   expect typed(:line, ",360").to == Point { x: 100, y: -150 }
 }
 
-test "numbers can be corrected, and can't grow too large" {
+test "numbers can be corrected" {
   expect typed(:circle, "858<").paces() == 85
-  expect typed(:circle, "99999").paces() == 999
-  expect typed(:line, "500,905").bearing() == 90
-  expect typed(:line, "45,9<<").paces() == 4
+  expect typed(:line, "45,9<<").paces() == 45
+  expect typed(:line, "45,9<<<").paces() == 4
   expect typed(:circle, "7<").paces() == 0
+}
+
+test "backspace takes back any comma, and a leading zero counts as a digit" {
+  expect typed(:circle, "3,<").paces() == 3
+  expect typed(:line, "97,90,<") == typed(:line, "97,90")
+  expect typed(:line, "40,09<", Point { x: 130, y: 100 }).bearing() == 0
+  expect typed(:circle, "{"0".repeat(40)}7").paces() == 7
+}
+
+test "a number that's too large makes no measurement, and takes no more digits" {
+  (tool, keys) = each((Tool.circle, "99999"), (Tool.line, "500,905"), (Tool.line, "1000,90"))
+  expect drafted(tool, keys).measure(start) is none
+  expect typed(:circle, "99999<").paces() == 999
+  expect typed(:line, "500,9055<").bearing() == 90
 }
 
 test "a circle has no bearing to type" { expect typed(:circle, "8,5").paces() == 85 }

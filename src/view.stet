@@ -10,7 +10,7 @@ import ./dialogs
 import ./ground { Point }
 import ./keys
 import ./map_view
-import ./measuring { Draft, Measure }
+import ./measuring { Draft, Field, Measure }
 import ./notebook
 import ./search { Search, murmur_reach }
 import ./surveyor { disks_per_season }
@@ -131,8 +131,8 @@ fn news(game: App) -> List<Run> {
 
 fn ruler_reading(work: Desk) -> List<Run> {
   if work.draft is some(draft) {
-    text = "{reading_of(draft.measure(work.cursor))}   "
-    return [Run { text, style: strong }, Run { text: typed_so_far(draft) }]
+    reading = draft.measure(work.cursor).map(reading_of) else too_large(draft)
+    return [Run { text: "{reading}   ", style: strong }, Run { text: typed_so_far(draft) }]
   }
 
   last = work.laid.last() else return []
@@ -147,10 +147,17 @@ fn reading_of(measure: Measure) -> Text {
   }
 }
 
+fn too_large(draft: Draft) -> Text {
+  field: Field = if draft.is_too_large(:paces) { :paces } else { :bearing }
+  "too large: {field.most}{field.unit} at most"
+}
+
+// The number that's being typed, and the other one too if that needs correcting.
 fn typed_so_far(draft: Draft) -> Text {
-  paces = draft.typed_paces.map(number => "{number}") else ""
-  bearing = draft.typed_bearing.map(number => "{number}") else ""
-  if draft.is_typing_bearing { "type the bearing: {bearing}_" } else { "type the paces: {paces}_" }
+  current = draft.field()
+  other: Field = if current is :paces { :bearing } else { :paces }
+  prompt = "type the {current.name}: {draft.digits(current)}_"
+  if draft.is_too_large(other) { "{other.name}: {draft.digits(other)}   {prompt}" } else { prompt }
 }
 
 fn bindings_for(game: App) -> List<(Str, Str)> {

@@ -81,7 +81,9 @@ test "a number that's too large shows as typed, and can't be laid until it's cor
   }
 
   expect player.press("\x7f").contains("line: 40 paces at 37° (back 217°)")
-  expect player.press("\x1bc1000").contains("too large: 999 paces at most")
+
+  player = Player(0)
+  expect player.press("c1000").contains("too large: 999 paces at most")
   expect not player.press("\x1b").contains("too large") and player.game.desk.draft is none
 }
 
