@@ -320,6 +320,19 @@ test "every kind of line near the cursor is named, the nearest first" {
   expect text.trim() == "hedge: within 3 paces   road: within 8 paces"
 }
 
+test "the row under the map says how far off a barn is, at every zoom" {
+  (line, row) = each(
+    ("10,90", "barn: 10 paces away"),
+    ("1,90", "barn: 1 pace away"),
+    ("35,270", "barn: 35 paces away"),
+    ("36,270", "open country"),
+  )
+
+  var player = Player(0)
+  _ = player.press("\tm{line}\r")
+  for zoom in "++++----".chars { expect player.press("{zoom}").lines()[21].trim() == row }
+}
+
 test "no keys or window size crash the game, lose the cursor or give the disk away" (
   actions: List<Action>,
 ) {
