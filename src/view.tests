@@ -333,6 +333,63 @@ test "the row under the map says how far off a barn is, at every zoom" {
   for zoom in "++++----".chars { expect player.press("{zoom}").lines()[21].trim() == row }
 }
 
+// What the row under the map has to say during a search, off any trace. Ties may go either way.
+fn Player.expect_surroundings(edit self) {
+  (modern, cursor) = (copy @game.search.modern(), @game.desk.cursor)
+  var parts = @press("").lines()[21].trim().split_text("   ").map(part => "{part}")
+  away =
+    modern.traces.map(trace => F64(trace.place.x - cursor.x).hypot(F64(trace.place.y - cursor.y)))
+  least = away.min() else panic("a map has traces")
+  if least <= 35.0 {
+    first = parts.remove(0)
+    expect any i, trace in modern.traces {
+      away[i] == least and first.starts_with("{trace.remains.title}: {least.round()} pace")
+    }
+
+    expect first.ends_with(" away")
+  }
+
+  // Each kind of line within 20 paces, with whether it's unwanted and how near it comes.
+  var lines = List<(Bool, u8, Text)>()
+  for kind in LineKind.all {
+    for paces in u8(1)..=20 {
+      if modern.lines.any(line => line.kind == kind and cursor.is_near_path(paces, line.path)) {
+        is_unwanted = not @game.search.directions().has(:beside(kind.may_be))
+        lines.push((is_unwanted, paces, "{kind.title}: within {paces} pace"))
+        break
+      }
+    }
+  }
+
+  if least > 35.0 and lines.is_empty() {
+    expect parts == ["open country"]
+  } else {
+    told = parts.filter_map(part => lines.first_where(line => part.starts_with(line.2)))
+    expect parts.size == lines.size and Set.of(told).size == lines.size
+    expect told.map(line => (line.0, line.1)).is_sorted()
+  }
+}
+
+test "off a trace, the row gives the nearest one, then the lines in the directions, then the rest" (
+  seed: u64,
+  bearing: u16,
+) {
+  set_time_limit(120s)
+
+  // This window is wide enough for all that the row can say.
+  var player = Player(seed, (160, 24))
+  for _ in 0..3 {
+    for i, trace in copy player.game.search.modern().traces {
+      player.game.perform(:step(1, 0))
+      player.walk_to(trace.place)
+      _ = player.press("m{2 * i + 2},{(Int(bearing) + 100 * i) % 360}\rx")
+      if player.game.desk.cursor != trace.place { player.expect_surroundings() }
+    }
+
+    _ = player.press("++++lplplpn")
+  }
+}
+
 test "no keys or window size crash the game, lose the cursor or give the disk away" (
   actions: List<Action>,
 ) {
