@@ -6,9 +6,6 @@
 - It doesn't say what a player sees after three misses. Here she is shown the disk and the traces
   of its landmarks, but not the old map, which is the reward for a find.
 - It doesn't say how small "one small area" is. Here it is one probe's reach, 10 paces.
-- Should zooming out move the cursor onto a symbol that comes to share its cell? It doesn't here, and
-  nor does laying a line, so the cursor can seem to be on a trace that's up to 30 paces away. The
-  only sign is that the row under the map doesn't name the trace. The row could give its distance.
 - Should the map remember which probes murmured? Here all holes look alike, and the next key, even a
   second `p`, wipes the message.
 - Should measurements be laid on the old map? Here one shows there, with its reading, only until Enter.
@@ -33,8 +30,10 @@
 - The lines that could be a route in the directions are drawn over the other routes, on either map
   and at every zoom. Symbols and measurements may cover them. At the closest zoom, one is drawn
   within 12 paces of the disk.
-- The row under the map names the lines within 20 paces of the cursor, nearest first, as far as it
-  has room.
+- During a search, off a trace, the row under the map begins with the nearest trace within 35 paces
+  (before rounding), as in `barn: 10 paces away`. The lines within 20 paces follow, as far as it has
+  room: those that could be a route in the directions and then the others, each group nearest first.
+  After a search it gives only the lines, nearest first. With nothing to say, it says `open country`.
 - The cursor starts in the middle of the map, or on a trace if one is within 40 paces of there.
 - When the cursor steps into a cell that shows a symbol, it lands exactly there: on a trace, an old
   landmark, a line's end, a hole or the disk. Of several ends or holes, it takes the latest.

@@ -7,6 +7,7 @@ import ./app { App, Command }
 import ./camera { Camera }
 import ./desk { Desk }
 import ./dialogs
+import ./directions
 import ./ground { Point }
 import ./keys
 import ./map_view
@@ -14,7 +15,7 @@ import ./measuring { Draft, Field, Measure }
 import ./notebook
 import ./search { Search, murmur_reach }
 import ./surveyor { disks_per_season }
-import ./traces { Line, LineKind, remains_of }
+import ./traces { Line, LineKind, Trace, remains_of }
 
 const brass = Color.rgb(232, 184, 80)
 const plain = Style {}
@@ -28,6 +29,9 @@ const scale_bar_columns = 10
 
 // A line's name is shown when the cursor is this many paces from it.
 const line_notice_paces = 20
+
+// Any trace that shares the cursor's cell is this near, even at the widest zoom.
+const trace_notice_paces = 35
 
 // This runs again after every key or timer, so the game changes only inside a handler.
 pub fn show(edit game: App) {
@@ -93,8 +97,25 @@ fn under_cursor(game: App) -> List<Run> {
     return [Run { text: "{trace.remains.title}: ", style: strong }, Run { text: trace.note }]
   }
 
-  nearby = lines_near(cursor, modern.lines)
+  nearby = if game.search.status is :searching {
+    named = directions.routes_in(game.search.directions())
+    trace_near(cursor, modern.traces)
+      + lines_near(cursor, modern.lines.filter(line => named.has(line.kind.may_be)))
+      + lines_near(cursor, modern.lines.filter(line => not named.has(line.kind.may_be)))
+  } else {
+    lines_near(cursor, modern.lines)
+  }
+
   if nearby.is_empty() { [Run { text: "open country", style: muted }] } else { nearby }
+}
+
+// Says how far off the nearest trace is, since the cursor may seem to be on it.
+fn trace_near(cursor: Point, standing: [Trace]) -> List<Run> {
+  nearest = standing.min_by(trace => cursor.squared_distance(trace.place)) else return []
+  if not cursor.is_within(trace_notice_paces, nearest.place) { return [] }
+
+  distance = cursor.paces_to(nearest.place).with_noun("pace", "paces")
+  [Run { text: "{nearest.remains.title}: ", style: strong }, Run { text: "{distance} away   " }]
 }
 
 // Names every kind of line that's close by, since one may run on top of another on the screen.
