@@ -1,14 +1,7 @@
 # Notes
 
 ## Open questions
-- SPEC.md doesn't say whether disks share a map. Each disk has a valley of its own here, so that a
-  find can reveal the whole old map without giving the next disk away.
-- It doesn't say what a player sees after three misses. Here she is shown the disk and the traces
-  of its landmarks, but not the old map, which is the reward for a find.
-- It doesn't say how small "one small area" is. Here it is one probe's reach, 10 paces.
-- Should the map remember which probes murmured? Here all holes look alike, and the next key, even a
-  second `p`, wipes the message.
-- Should measurements be laid on the old map? Here one shows there, with its reading, only until Enter.
+None.
 
 ## Rules that must always hold
 1. The directions never lie. Each was true on the old map, within the precision that it states.
@@ -16,12 +9,19 @@
    probe at any spot that fits them finds the disk, whichever look-alikes I took for the landmarks.
 3. A distance is the same at every zoom, and zooming never moves my cursor or my measurements.
 4. I get three probes for each disk, no more and no fewer, and one that is in reach finds it.
-5. A find shows me the old map, and nothing shows me it or the disk while I am still searching.
+5. A find shows me the old map. While I am still searching, nothing gives away it or the disk, beyond
+   what my own probes told me.
 6. No measurement is laid from a number other than the one that I typed.
+7. Every season keeps its valleys, directions and disks.
 
 ## Other rules
+- Each disk has a valley of its own, so that a find can reveal the whole old map.
+- After three misses the player is shown the disk and the traces of its landmarks, but not the old map.
+- SPEC.md's "one small area" is one probe's reach, 10 paces.
 - A miss within 25 paces of the disk makes the detector murmur. A farther one says nothing. What
   it said stays on the screen until the next command other than a zoom.
+- A hole that murmured is drawn as `*`, and any other as `×` (the find's too), on both maps. The help
+  explains them. Probing a hole again adds `The detector murmured.` or `The detector was silent.`
 - Each kind of trace appears three times. Timber landmarks leave none, and the notebook says so.
 - A close look at a trace may confirm it, rule it out or say nothing. Later disks say nothing more
   often, and no disk depends on a close look.
@@ -40,6 +40,8 @@
 - Laying a line takes the cursor to its end, if that's on the map. A line that's given only a
   bearing is 250 paces long, or as long as the cursor has stretched it. README.md says how near
   a typed line comes to its bearing.
+- The reading of a line that ends off the map ends with `, ends off the map`, while it's being made
+  and once it's laid or repeated.
 - Each comma switches between a line's paces and its bearing, and does nothing in a circle. Backspace
   takes back the last digit or comma, and only that.
 - A number over 999 paces or 360° shows as typed, and takes no more digits. The ruler then says
@@ -54,5 +56,9 @@
 - Where symbols share a cell, the disk is on top, then a trace or an old landmark, then a probe's
   hole, and last a line's end.
 - When a search ends, the map zooms out and the cursor goes to the disk.
+- Measurements laid after a find show on both maps, and the cursor lands on their ends on both. Those
+  laid during the search stay off the old map, unless the same one is laid again.
+- After any search, laying a measurement replaces the closing message with the ruler's reading. The
+  message comes back if all those laid since the search are taken up.
 - After the report, Enter starts the season with the next number.
 - Nothing is saved. Quitting asks first, except from the report, and prints the season's tally.
