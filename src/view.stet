@@ -164,7 +164,10 @@ fn reading_of(measure: Measure) -> Text {
   length = measure.paces().with_noun("pace", "paces")
   match measure.tool {
     :circle => "circle: radius {length}"
-    :line => "line: {length} at {measure.bearing()}° (back {(measure.bearing() + 180) % 360}°)"
+    :line => {
+      warning = if measure.to.is_on_sheet() { "" } else { ", ends off the map" }
+      "line: {length} at {measure.bearing()}° (back {(measure.bearing() + 180) % 360}°){warning}"
+    }
   }
 }
 

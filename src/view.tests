@@ -144,6 +144,31 @@ test "a line that ends just off the sheet doesn't keep the cursor out of the las
   expect player.game.desk.cursor.x == 639
 }
 
+test "a line says that it ends off the map as it's typed, and once it's laid" {
+  var player = Player(0)
+  reading = "line: 97 paces at 90° (back 270°), ends off the map"
+  _ = player.press("\t\t\t")
+  barn = player.game.desk.cursor
+  expect player.press("m97,90").lines()[22].trim() == "{reading}   type the bearing: 90_"
+  expect player.press("\r").lines()[22].trim() == reading and player.game.desk.cursor == barn
+}
+
+test "a repeated line says so only from where it leaves the map" {
+  var player = Player(0)
+  expect not player.press("\tm97,90\r").contains("off the map")
+  expect player.press("\t\tr").contains("(back 270°), ends off the map")
+  expect not player.press("\tr").contains("off the map")
+}
+
+test "a line is off the map from one pace past any edge, and a circle never is" {
+  (last, bearing) = each((240, 0), (319, 90), (239, 180), (320, 270))
+  var player = Player(0)
+  expect not player.press("m{last},{bearing}").contains("off the map")
+  expect not player.press("c{last + 1}").contains("off the map")
+  expect player.press("m{last + 1},{bearing}")
+    .contains("off the map   type the bearing: {bearing}_")
+}
+
 test "a short typed line reads the bearing that it really has" {
   var player = Player(0)
   expect player.press("m46,130\r").contains("line: 46 paces at 131°")
