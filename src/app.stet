@@ -246,6 +246,10 @@ pub fn App.perform(edit self, command: Command) {
     @probed == if before.search.would_hear(spot) { Probed.murmur } else { :silence }
   }
 
+  claim if digs and before.search.probes.has(spot) {
+    @probed == Probed.already_tried(before.search.would_hear(spot))
+  }
+
   claim if command is :zoom_in | :zoom_out { @differs_only_in_view(before) }
 
   if command is not (:zoom_in | :zoom_out) { @probed = none }

@@ -120,9 +120,9 @@ test "no keys or window size tell two such disks apart" (actions: List<Action>) 
   for action in actions.first_items(40) {
     (first, second) = (one.act(action), other.act(action))
 
-    // The end of a search, or a probe that one disk could hear, may rightly tell them apart.
+    // The end of a search, or a probe that only one disk heard, may rightly tell them apart.
     if one.game.search.status is not :searching or one.game.number > 1 { return }
-    if one.game.search.probes.any(hole => hole.is_within(30, Point { x: 196, y: 196 })) { return }
+    if one.game.search.murmurs != other.game.search.murmurs { return }
     expect first.runs() == second.runs() and first.cursor == second.cursor
   }
 }

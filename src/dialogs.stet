@@ -15,7 +15,8 @@ const key_list = [
   ("", "or type its size: m 40,90 enter goes 40 paces east"),
   ("r", "repeat the last measurement from the cursor"),
   ("u  x", "take up the last measurement, or all of them"),
-  ("p", "probe at the cursor"),
+  ("p", "probe at the cursor. The hole is drawn as * if the detector"),
+  ("", "murmured (the disk is within 25 paces), and otherwise as ×"),
   ("o  n", "after a search: old or new map, next disk"),
 ]
 

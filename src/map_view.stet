@@ -28,6 +28,7 @@ type Scene {
   named_routes: List<RouteKind>,
   suspects: List<Site>,
   holes: [Point],
+  murmurs: [Point],
   answer: Answer?,
 }
 
@@ -39,6 +40,7 @@ pub fn draw(game: App) -> Picture {
     named_routes: directions.routes_in(game.search.directions()),
     suspects: game.suspects(),
     holes: game.search.probes,
+    murmurs: game.search.murmurs,
     answer: game.search.answer(),
   }
 
@@ -56,7 +58,7 @@ fn draw_old(scene: Scene, old_map: Chart, answer: Answer) -> Picture {
   var drawing = old_art.draw_ground(scene.desk.camera, old_map, scene.named_routes, scene.land)
   if scene.desk.drafted() is some(measure) { draw_measure(edit drawing, measure, old_art.red_ink) }
   named = answer.landmarks.map(site => site.kind)
-  draw_holes(edit drawing, scene.holes)
+  draw_holes(edit drawing, scene)
   old_art.draw_sites(edit drawing, old_map, named)
   draw_answer(edit drawing, answer.disk, answer.landmarks, old_art.red_ink)
   old_art.fill_in(edit drawing, old_map, scene.modern, scene.land)
@@ -67,7 +69,7 @@ fn draw_modern(scene: Scene) -> Picture {
   var drawing =
     modern_art.draw_ground(scene.desk.camera, scene.modern, scene.named_routes, scene.land)
   draw_measures(edit drawing, scene.desk)
-  draw_holes(edit drawing, scene.holes)
+  draw_holes(edit drawing, scene)
   modern_art.draw_traces(edit drawing, scene.modern)
   match scene.answer {
     some(answer) => {
@@ -88,8 +90,10 @@ fn draw_modern(scene: Scene) -> Picture {
   drawing
 }
 
-fn draw_holes(edit drawing: Picture, holes: [Point]) {
-  for hole in holes { drawing.stamp(hole, '×', hole_color) }
+fn draw_holes(edit drawing: Picture, scene: Scene) {
+  for hole in scene.holes {
+    drawing.stamp(hole, if scene.murmurs.has(hole) { '*' } else { '×' }, hole_color)
+  }
 }
 
 // Marks the disk, and names it and its landmarks. Draw this after the other symbols and before the

@@ -278,7 +278,11 @@ fn played_to(seed: u64, stage: Stage) -> Player {
 // Each place that has a symbol, with the symbols that it could be.
 fn Player.symbols(self) -> List<(Point, Text)> {
   hidden = surveyor.compose(@game.seed, @game.number)
-  var placed: List<(Point, Text)> = @game.search.probes.map(hole => (hole, "×"))
+  var placed: List<(Point, Text)> = @game.search.probes.map(hole => {
+    is_near_miss = 10 * 10 < hole.squared_distance(hidden.disk) <= 25 * 25
+    (hole, if is_near_miss { "*" } else { "×" })
+  })
+
   if @game.search.status is not :searching { placed.push((hidden.disk, "◉")) }
   if @game.peeled > 0 {
     for site in hidden.old_map.sites { placed.push((site.place, "■†☼X▲○♣¶")) }

@@ -14,17 +14,25 @@ pub const murmur_reach = 25
 pub type Status = searching | found | lost
 
 // Only the first three use up a probe.
-pub type Probed = found | murmur | silence | already_tried | too_late
+pub type Probed = found | murmur | silence | already_tried(murmured: Bool) | too_late
 
 pub type Search {
   survey: Frozen<Survey>,
   pub readonly probes: List<Point> = [],
+  // The probes at which the detector murmured.
+  pub readonly murmurs: List<Point> = [],
   pub readonly status: Status = :searching,
 }
   claim @probes.size <= 3
   claim (@status is :found) == @probes.any(spot => is_in_reach(spot, @survey.disk))
   claim if @status is :searching { @probes.size < 3 }
   claim if @status is :lost { @probes.size == 3 }
+  claim every spot: Point {
+    @murmurs.has(spot)
+      == (@probes.has(spot)
+        and is_in_earshot(spot, @survey.disk)
+        and not is_in_reach(spot, @survey.disk))
+  }
 
 // The two reaches as NOTES.md states them.
 spec fn is_in_reach(spot: Point, disk: Point) -> Bool {
@@ -46,11 +54,13 @@ pub spec fn Search.fits_directions(self, spot: Point) -> Bool { @survey.is_plaus
 
 pub spec fn Search.is_untouched(self) -> Bool { @status is :searching and @probes.is_empty() }
 
-// Both searches are still on, and they differ at most in their disks and their old maps.
+// Both searches are still on, their probes were told the same, and they differ at most in their
+// disks and their old maps.
 pub spec fn Search.differs_only_in_secrets(self, other: Search) -> Bool {
   @status is :searching
     and other.status is :searching
     and identical(@probes, other.probes)
+    and identical(@murmurs, other.murmurs)
     and identical(@survey.modern, other.survey.modern)
     and identical(@survey.directions, other.survey.directions)
 }
@@ -76,11 +86,14 @@ pub fn Search.probe(edit self, spot: Point) -> Probed {
   claim (result is :silence) == (is_miss and not is_in_earshot(spot, @survey.disk))
   claim (result is :too_late) == not was_open
 
+  // It says the same again at an old hole.
+  claim if was_open and not counts { result == :already_tried(is_in_earshot(spot, @survey.disk)) }
+
   // Nobody follows the directions correctly and comes away with nothing.
   claim if was_open and (old @survey).is_plausible(spot) { @status is :found }
 
   if @status is not :searching { return :too_late }
-  if @probes.has(spot) { return :already_tried }
+  if @probes.has(spot) { return :already_tried(@murmurs.has(spot)) }
 
   @probes.push(spot)
   if spot.is_within(probe_reach, @survey.disk) {
@@ -89,7 +102,10 @@ pub fn Search.probe(edit self, spot: Point) -> Probed {
   }
 
   if @probes.size == probes_per_disk { @status = :lost }
-  if spot.is_within(murmur_reach, @survey.disk) { :murmur } else { :silence }
+  if not spot.is_within(murmur_reach, @survey.disk) { return :silence }
+
+  @murmurs.push(spot)
+  :murmur
 }
 
 pub fn Search.probes_left(self) -> Size {

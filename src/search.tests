@@ -34,7 +34,18 @@ test "the detector murmurs out to 25 paces exactly, whichever way" {
 test "a held key doesn't spend a second probe on the same hole" {
   var hunt = Search(example_survey())
   _ = hunt.probe(school)
-  expect hunt.probe(school) is :already_tried and hunt.probes_left() == 2
+  expect hunt.probe(school) is :already_tried(false) and hunt.probes_left() == 2
+}
+
+test "a murmur is remembered, even from the last probe, but a find isn't one" {
+  var hunt = Search(example_survey())
+  (near, last) = (east_of_disk(25), east_of_disk(each(10, 11)))
+  _ = hunt.probe(near)
+  _ = hunt.probe(east_of_disk(26))
+  expect hunt.probe(near) is :already_tried(true) and hunt.murmurs == [near]
+  is_found = hunt.probe(last) is :found
+  expect hunt.murmurs.size == if is_found { 1 } else { 2 }
+  expect hunt.murmurs.has(last) != is_found
 }
 
 test "a find can't be spoiled by probing again" {

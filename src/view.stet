@@ -142,7 +142,10 @@ fn news(game: App) -> List<Run> {
     (_, some(:murmur)) =>
       "No disk here, but the detector murmurs: it's within {murmur_reach} paces."
     (_, some(:silence)) => "Nothing but earth, and not a murmur from the detector."
-    (_, some(:already_tried)) => "You have already probed this very spot."
+    (_, some(:already_tried(murmured))) => {
+      heard = if murmured { "murmured" } else { "was silent" }
+      "You have already probed this very spot. The detector {heard}."
+    }
     _ if game.number == 1 and game.desk.laid.is_empty() => first_hint
     else => return ruler_reading(game.desk)
   }

@@ -262,6 +262,26 @@ test "the detector's news outlasts a zoom, but not a step" {
   expect not player.press("l").contains("the detector murmurs")
 }
 
+test "the map remembers which holes murmured, and probing one again says so" {
+  var player = Player(0)
+  _ = player.press("\tm80,90\rp\x1b[Z\tm40,90\rp")
+  holes = copy player.game.search.probes
+  expect holes.map(hole => player.symbol_at(hole)) == ['*', '×']
+  expect player.press("p")
+    .contains("You have already probed this very spot. The detector was silent.")
+  screen = player.press("llp")
+  expect screen.contains("You have already probed this very spot. The detector murmured.")
+  expect screen.contains("probes ●○○")
+
+  // The probe that finds the disk gets no murmur. It needs a closer zoom to show beside the disk.
+  expect player.press("m10,90\rp++").contains("Brass!")
+  for _ in 0..2 {
+    player.finish_peeling()
+    expect (copy player.game.search.probes).map(hole => player.symbol_at(hole)) == ['*', '×', '×']
+    _ = player.press("o")
+  }
+}
+
 test "no probe is spent while a line is still being typed" {
   var player = Player(0)
   expect player.press("\tm97,90p").contains("probes ●●●")
@@ -323,6 +343,8 @@ test "the help fits on the screen, and no key acts behind it" {
   var player = Player(0)
   screen = player.press("?p")
   expect screen.contains("three probes") and screen.contains("measure 120° from the landmark")
+  expect screen.contains("drawn as * if the detector") and screen.contains("otherwise as ×")
+  expect screen.contains("escape back")
   expect player.press("\x1b").contains("probes ●●●") and player.game.dialog is none
 }
 
