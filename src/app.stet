@@ -2,7 +2,7 @@
 import ./chart { Site }
 import ./desk { Desk }
 import ./ground { Point, sheet_center }
-import ./measuring { Digit, Tool }
+import ./measuring { Digit, Tool, line_ends }
 import ./scenery { Era }
 import ./search { Probed, Search }
 import ./season { Outcome, Seed }
@@ -177,9 +177,12 @@ fn App.marks(self) -> List<Point> {
 
   holes = @search.probes.reversed()
   if @wants_old_map() {
-    places + @search.known_sites().map(site => site.place) + holes
+    places
+      + @search.known_sites().map(site => site.place)
+      + holes
+      + line_ends(@desk.laid_since_search())
   } else {
-    places + @search.modern().traces.map(trace => trace.place) + holes + @desk.line_ends()
+    places + @search.modern().traces.map(trace => trace.place) + holes + line_ends(@desk.laid)
   }
 }
 
@@ -189,7 +192,7 @@ fn App.probe(edit self) {
 
   was_searching = @search.status is :searching
   @probed = @search.probe(@desk.cursor)
-  if was_searching and @search.answer() is some(answer) { @desk.step_back(answer.disk) }
+  if was_searching and @search.answer() is some(answer) { @desk.end_search(answer.disk) }
 }
 
 fn App.peel_goal(self) -> u16 {

@@ -9,6 +9,8 @@ pub type Desk {
   pub readonly cursor: Point = sheet_center,
   pub readonly laid: List<Measure> = [],
   pub readonly draft: Draft? = none,
+  // Once the search is over: what was laid during it, and hasn't been laid again since.
+  from_search: List<Measure>? = none,
 }
   claim @cursor.is_on_sheet()
 
@@ -44,10 +46,16 @@ pub fn Desk.go_to(edit self, place: Point) {
   @camera.follow(place)
 }
 
-// Shows the whole sheet, with the cursor on one place.
-pub fn Desk.step_back(edit self, place: Point) {
+// Shows the whole sheet, with the cursor on the disk.
+pub fn Desk.end_search(edit self, disk: Point) {
+  @from_search = @laid
   @camera.zoom_out_fully()
-  @go_to(place)
+  @go_to(disk)
+}
+
+pub fn Desk.laid_since_search(self) -> List<Measure> {
+  earlier = @from_search else return []
+  @laid.filter(measure => not earlier.has(measure))
 }
 
 // The cursor lands exactly on the first of `marks` that shares its new cell, so that measuring or
@@ -82,13 +90,6 @@ pub fn Desk.lay_draft(edit self) {
   @lay(measure)
 }
 
-// Where on the sheet the lines that were laid end, the latest first.
-pub fn Desk.line_ends(self) -> List<Point> {
-  @laid.reversed().filter_map(measure => {
-    if measure.tool is :line and measure.to.is_on_sheet() { measure.to } else { none }
-  })
-}
-
 // Makes the last measurement again, from the cursor.
 pub fn Desk.repeat_last(edit self) {
   last = @laid.last() else return
@@ -102,6 +103,7 @@ fn Desk.lay(edit self, measure: Measure) {
 
   @laid.retain(other => other != measure)
   @laid.push(measure)
+  if edit @from_search is some(earlier) { earlier.retain(other => other != measure) }
   if measure.tool is :line { @go_to(measure.to) }
 }
 

@@ -5,7 +5,7 @@ import ./chart { Chart, RouteKind, Site }
 import ./desk { Desk }
 import ./directions
 import ./ground { Point }
-import ./measuring { Measure }
+import ./measuring { Measure, line_ends }
 import ./modern_art
 import ./old_art
 import ./picture { Pen, Picture }
@@ -53,14 +53,19 @@ pub fn draw(game: App) -> Picture {
   drawing
 }
 
-// The measurements that were laid belong to the modern map, and are left off this one.
+// The measurements that were laid during the search belong to the modern map, and are left off this
+// one.
 fn draw_old(scene: Scene, old_map: Chart, answer: Answer) -> Picture {
   var drawing = old_art.draw_ground(scene.desk.camera, old_map, scene.named_routes, scene.land)
+  laid = scene.desk.laid_since_search()
+  for measure in laid { draw_measure(edit drawing, measure, old_art.red_ink) }
   if scene.desk.drafted() is some(measure) { draw_measure(edit drawing, measure, old_art.red_ink) }
+  draw_line_ends(edit drawing, laid, old_art.red_ink)
   named = answer.landmarks.map(site => site.kind)
   draw_holes(edit drawing, scene)
   old_art.draw_sites(edit drawing, old_map, named)
   draw_answer(edit drawing, answer.disk, answer.landmarks, old_art.red_ink)
+  for measure in laid { label_measure(edit drawing, measure, old_art.red_ink) }
   old_art.fill_in(edit drawing, old_map, scene.modern, scene.land)
   drawing
 }
@@ -85,7 +90,10 @@ fn draw_modern(scene: Scene) -> Picture {
     }
   }
 
-  label_measures(edit drawing, scene.desk.laid)
+  for measure in scene.desk.laid {
+    label_measure(edit drawing, measure, color_of(measure, scene.desk.laid))
+  }
+
   modern_art.fill_in(edit drawing, scene.modern, scene.land)
   drawing
 }
@@ -134,19 +142,21 @@ fn draw_measures(edit drawing: Picture, work: Desk) {
   }
 
   if work.drafted() is some(measure) { draw_measure(edit drawing, measure, draft_color) }
-  for end in work.line_ends() { drawing.stamp(end, '•', line_color) }
+  draw_line_ends(edit drawing, work.laid, line_color)
 }
 
-fn label_measures(edit drawing: Picture, laid: [Measure]) {
-  for measure in laid {
-    place = match measure.tool {
-      :line => Point {
-        x: (measure.from.x + measure.to.x) / 2,
-        y: (measure.from.y + measure.to.y) / 2,
-      }
-      :circle => measure.to
-    }
+fn draw_line_ends(edit drawing: Picture, laid: [Measure], color: Color) {
+  for end in line_ends(laid) { drawing.stamp(end, '•', color) }
+}
 
-    drawing.label(place, "{measure.paces()}", color_of(measure, laid))
+fn label_measure(edit drawing: Picture, measure: Measure, color: Color) {
+  place = match measure.tool {
+    :line => Point {
+      x: (measure.from.x + measure.to.x) / 2,
+      y: (measure.from.y + measure.to.y) / 2,
+    }
+    :circle => measure.to
   }
+
+  drawing.label(place, "{measure.paces()}", color)
 }

@@ -264,12 +264,14 @@ test "nothing that the player does at a trace hides it" (
 
 type Stage = searching | lost | on_old_map | on_new_map
 
-// Plays a first disk as far as this, leaving two holes and some lines behind.
+// Plays a first disk as far as this, leaving two holes and some lines behind, and two more lines
+// after it.
 fn played_to(seed: u64, stage: Stage) -> Player {
   var player = Player(seed)
   _ = player.press("\tm33,20\rpm45,250\r\trm7,100\rpr")
   if stage is :lost { _ = player.press("\tp") }
   if stage is :on_old_map | :on_new_map { _ = player.dig_up() }
+  if stage is not :searching { _ = player.press("m50,0\rm41,130\r") }
   if stage is :on_new_map { _ = player.press("o") }
   player.finish_peeling()
   player
@@ -286,6 +288,7 @@ fn Player.symbols(self) -> List<(Point, Text)> {
   if @game.search.status is not :searching { placed.push((hidden.disk, "◉")) }
   if @game.peeled > 0 {
     for site in hidden.old_map.sites { placed.push((site.place, "■†☼X▲○♣¶")) }
+    for line in @game.desk.laid_since_search() { placed.push((line.to, "•")) }
   } else {
     for trace in hidden.modern.traces { placed.push((trace.place, "■⌂#▲○¤")) }
     for line in @game.desk.laid {
@@ -412,4 +415,59 @@ test "a name that's hemmed in by symbols is left out, and the others still show"
   expect ["the disk", "inn", "lime kiln"].all(name => map.contains(name))
   expect not map.contains("school")
   player.expect_answer_named(player.symbols())
+}
+
+fn Player.count_on_map(edit self, symbol: Char) -> Int {
+  @map_cells().sum(row => row.count(cell => cell.letter == symbol))
+}
+
+test "a line laid after a find is on both maps, and one from the search only on the new" {
+  var player = Player(0)
+  _ = player.press(first_find)
+  player.finish_peeling()
+  first = player.game.desk.laid[0]
+  along_first = Point { ..first.from, x: first.from.x + 30 }
+  expect player.paces_to_ink(along_first, [old_art.red_ink, line_color]) > 1000.0
+
+  expect player.press("m50,0\r").lines()[22].trim() == "line: 50 paces at 0° (back 180°)"
+  end = player.game.desk.cursor
+  along_second = Point { ..end, y: end.y + 25 }
+  expect player.symbol_at(end) == '•' and player.count_on_map('•') == 1
+  expect player.paces_to_ink(along_second, [old_art.red_ink]) <= 14.0
+  expect player.paces_to_ink(along_first, [old_art.red_ink, line_color]) > 50.0
+
+  _ = player.press("oll")
+  player.finish_peeling()
+  expect player.symbol_at(end) == '•'
+  for place in [along_first, along_second] {
+    expect player.paces_to_ink(place, [line_color]) <= 14.0
+  }
+}
+
+test "a circle laid after a find is on the old map" {
+  var player = Player(0)
+  _ = player.press("{first_find}c100\r")
+  player.finish_peeling()
+  expect (player.paces_to_ink(player.game.desk.cursor, [old_art.red_ink]) - 100.0).abs() <= 7.0
+}
+
+test "the old map gets whatever is laid after the find, whatever was taken up or laid before" {
+  var player = Player(0)
+  _ = player.press("\tm60,0\r\t\t\tm97,90\rp")
+  player.finish_peeling()
+  expect player.count_on_map('•') == 0
+
+  // This is the search's first line again.
+  _ = player.press("{each("", "u", "uu", "x")}\t\t\tm60,0\r")
+  expect player.count_on_map('•') == 1
+  _ = player.press("u")
+  expect player.count_on_map('•') == 0
+}
+
+test "on the old map, the cursor doesn't land on the end of a line from the search" {
+  var player = Player(0)
+  _ = player.press("\tm60,0\r\t\t\tm97,90\rp")
+  end = player.game.desk.laid[0].to
+  player.walk_to(end)
+  expect player.game.desk.cursor != end
 }

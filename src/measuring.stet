@@ -20,6 +20,13 @@ pub fn Measure.moved_to(self, start: Point) -> Measure {
   Measure { tool: @tool, from: start, to }
 }
 
+// Where on the sheet the lines that were laid end, the latest first.
+pub fn line_ends(laid: [Measure]) -> List<Point> {
+  laid.reversed().filter_map(measure => {
+    if measure.tool is :line and measure.to.is_on_sheet() { measure.to } else { none }
+  })
+}
+
 const full_turn = 360
 
 // The two numbers that can be typed.

@@ -134,7 +134,9 @@ fn lines_near(cursor: Point, lines: [Line]) -> List<Run> {
 }
 
 fn news(game: App) -> List<Run> {
-  if game.desk.draft is not none { return ruler_reading(game.desk) }
+  if game.desk.draft is not none or not game.desk.laid_since_search().is_empty() {
+    return ruler_reading(game.desk)
+  }
 
   text = match (game.search.status, game.probed) {
     (:found, _) => "Brass! You brush the earth from the disk, and the old map shows through."

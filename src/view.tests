@@ -300,6 +300,15 @@ test "a find peels back the new map, and o switches between the two" {
   expect player.press("\t\x1b[Z").contains("schoolhouse: now a barn")
 }
 
+test "after any search, laying a measurement replaces the closing message with its reading" {
+  (ending, message) = each((first_find, "Brass!"), ("m30,0\rplplp", "That was your last probe."))
+  var player = Player(0)
+  expect player.press("{ending}l").lines()[22].starts_with(message)
+  expect player.press(each("c40\r", "m40,0\r", "r")).lines()[22].contains(" paces")
+  expect not player.press("l+").contains(message)
+  expect player.press("u").lines()[22].starts_with(message)
+}
+
 test "the old map stays hidden during a search, and after three misses" {
   var player = Player(0, (120, 36))
   _ = player.press(each("o", "oo", "plplp", "plplpo"))
