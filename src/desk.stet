@@ -86,6 +86,12 @@ pub fn Desk.drop_draft(edit self) { @draft = none }
 pub fn Desk.drafted(self) -> Measure? { (try @draft).measure(@cursor) }
 
 pub fn Desk.lay_draft(edit self) {
+  // What's laid is just what was drafted, and a draft that makes no measurement changes nothing.
+  spec wanted = (old self).drafted()
+  claim if wanted is none { identical(self, old self) }
+  claim every measure in @laid { (old @laid).has(measure) or wanted == measure }
+  claim if wanted is some(made) and made.paces() > 0 { @laid.last() == made }
+
   measure = @drafted() else return
   @lay(measure)
 }

@@ -78,6 +78,12 @@ pub fn Draft.backspace(edit self) { _ = @typed.pop() }
 
 // Returns none while a number is too large.
 pub fn Draft.measure(self, cursor: Point) -> Measure? {
+  spec too_long = @number(:paces) is some(typed) and typed > 999
+  spec too_wide = @number(:bearing) is some(typed) and typed > 360
+  claim (result is none) == (too_long or too_wide)
+  claim if result is some(made) { made.tool == @tool and made.from == @anchor }
+  claim if result is some(made) and @number(:paces) is some(typed) { made.paces() == typed }
+
   if @is_too_large(:paces) or @is_too_large(:bearing) { return none }
 
   (typed_paces, typed_bearing) = (@number(:paces), @number(:bearing))
