@@ -1,4 +1,5 @@
-// Plays README.md's example in the built program, PROGRAM, on a small terminal and a huge one.
+// Plays README.md's example in the built program, PROGRAM, on a small terminal and a huge one. It
+// corrects a slip on the way, and lays the largest measurements on the old map.
 import exec
 import net
 import settings
@@ -9,9 +10,11 @@ import extra/tui
 const steps = [
   ("", "97 paces east of the"),
   ("\t", "coat pegs"),
-  ("m97,90\r", "line: 97 paces at 90°"),
+  ("m97,\x7f,900", "too large: 360° at most"),
+  ("\x7f\r", "line: 97 paces at 90°"),
   ("++++p", "Brass!"),
   ("", "X windmill"),
+  ("c999\rm999,90\r", "(back 270°), ends off the map"),
   ("n", "disk 2 of 5"),
 ]
 
