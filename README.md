@@ -24,25 +24,27 @@ pegs. Type `m97,90` and Enter to walk 97 paces east, and press `p`.
 | arrows or `hjkl` | Move the cursor, which lands exactly on any symbol that it steps onto. With Shift, pan the map |
 | `+` `-` | Zoom |
 | Tab, Shift-Tab | Visit the traces that could be a landmark, and look at each closely |
-| `m`, `c` | Start a line or a circle at the cursor. Move, or type the paces (and for a line `,` and a bearing), and then press Enter. Esc cancels |
+| `m`, `c` | Start a line or a circle at the cursor. Move, or type the paces (and for a line `,` and a bearing), and then press Enter. Backspace takes back a digit or a comma, and Esc cancels |
 | `r` | Repeat the last measurement from the cursor |
 | `u`, `x` | Take up the last measurement, or all of them |
-| `p` | Probe |
-| `o` | After a find, switch between the old map and the new |
+| `p` | Probe. The hole is `*` if the detector murmured, which means that the disk is within 25 paces, and otherwise `×` |
+| `o` | After a find, switch between the old map and the new. What you measure after the find shows on both |
 | `n` | After a search, go on to the next disk |
 | `?`, `q` | Help, quit |
 
 A typed line ends on a whole pace, less than a pace from the exact spot, and the ruler reads the line
 as it lies. Its length is always what you typed, and so is its bearing if it's over 80 paces long.
 From 27 to 80 paces the bearing may read 1° off (`m46,130` reads 131°), and a shorter line's may be
-further off. For a sighting, type only the bearing (`m,130`), which makes a long line.
+further off. For a sighting, type only the bearing (`m,130`), which makes a long line. A number
+over 999 paces or 360° has to be corrected before the measurement can be laid.
 
 ## What's proved
 These cover the game's state and every command that the keys can give it. They don't rule out a
 panic.
 - A search has three probes, each at the cursor. It's lost only after three misses, and won exactly
   when a probe lands within 10 paces of the disk. A second probe at the same spot is free. A miss
-  murmurs exactly when it's within 25 paces.
+  murmurs exactly when it's within 25 paces. The search remembers just those probes as murmurs, and
+  the detector gives the same answer at an old hole.
 - Only a probe changes a search, and of the map's keys only `p` asks for one. A search can't be
   skipped or restarted, and goes on the season's record as it ended. A new season waits for the end
   of the fifth.
@@ -50,13 +52,16 @@ panic.
   They are that disk's own, and the landmarks that come with them are just those that its directions
   name.
 - During a search, two disks with the same modern map and directions can't be told apart, except by
-  what a probe finds. The map's symbols, names and colors, what the notebook is written from, the
+  what a probe finds or hears. The map's symbols, names and colors, what the notebook is written from, the
   rows under the map, and where each command takes the cursor are all the same. This stops short of
   the code that lays those out on the terminal, the title bar and the dialogs. Nor does it say
   that the modern map holds no hint, since a close look at a trace is meant to give one.
 - A distance is the true one to the nearest pace, and a repeated measurement keeps its length and
   bearing. The zoom keys and resizing change nothing in the game but the view, and neither the
   ruler's reading nor what's said to be under the cursor depends on the view.
+- A measurement that's being made can't be laid while its paces are over 999 or its bearing is over
+  360. Otherwise, if paces were typed, it's exactly that long, and laying it adds no other. Reading
+  those numbers from the keys is only tested.
 - No two kinds of trace share a symbol, and in full color no two kinds of line share a color.
 
 The compiler also keeps the drawing code from setting a disk again from its seed, from calling the
@@ -78,13 +83,16 @@ any spot which fits the directions finds it.
   directions' words and redo the geometry separately.
 - That every season has five disks which pass, and that a close look at a trace never misleads.
 - That what the directions depend on can be seen. The tests find each landmark's trace on the
-  screen by the field guide's symbol, and each route's line by its color at the closest zoom.
+  screen by the field guide's symbol, and each route's line by its color. No other route hides it
+  at any zoom.
 - That the cursor lands exactly on a symbol that it steps onto or starts on, so that a line between
   two symbols is as long at every zoom, and that no probe or measurement hides a trace.
 - That whole screens, with their colors, are the same for two disks with the same clues. This uses
   one such pair, and random keys and window sizes.
-- That a find draws the old map, that the disk's symbol shows when a search ends, and that no name
-  on the map is overwritten.
+- That a find draws the old map, with only the measurements laid since. That the disk's symbol shows
+  when a search ends, that it and its landmarks are named where there's room, and that no name hides
+  a symbol or is overwritten.
+- That digits, commas and Backspace leave just the numbers that you typed.
 - Bearings, including the limits above for every line that can be typed.
 - The other keys, and the rest of what's drawn, including the wording of the messages, the ruler's
-  reading, the scale bar, and the size of lines and circles at each zoom.
+  reading, the row under the map, the holes' symbols, the scale bar, and the size of lines and circles at each zoom.
