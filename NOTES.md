@@ -13,6 +13,10 @@ None.
    what my own probes told me.
 6. No measurement is laid from a number other than the one that I typed.
 7. Every season keeps its valleys, directions and disks.
+8. A guess never loses a measurement. Each returns exactly as I laid it, in its place in the order.
+9. Guessing costs no probe, and until the search ends a right guess is treated exactly like a wrong
+   one.
+10. `g` lands within one pace of both measurements, on the same spot at every zoom.
 
 ## Other rules
 - Each disk has a valley of its own, so that a find can reveal the whole old map.
@@ -28,8 +32,8 @@ None.
 - Precision is ±2 paces (±3 from 120 paces up), ±3° for a compass point, ±1° for a sighting, ±2
   paces for "in line between", and 10 paces for "beside".
 - The lines that could be a route in the directions are drawn over the other routes, on either map
-  and at every zoom. Symbols and measurements may cover them. At the closest zoom, one is drawn
-  within 12 paces of the disk.
+  and at every zoom. Symbols, measurements and the names that go over lines may cover them. At the
+  closest zoom, one is drawn within 12 paces of the disk.
 - During a search, off a trace, the row under the map begins with the nearest trace within 35 paces
   (before rounding), as in `barn: 10 paces away`. The lines within 20 paces follow, as far as it has
   room: those that could be a route in the directions and then the others, each group nearest first.
@@ -60,5 +64,47 @@ None.
   laid during the search stay off the old map, unless the same one is laid again.
 - After any search, laying a measurement replaces the closing message with the ruler's reading. The
   message comes back if all those laid since the search are taken up.
+- After any search, Tab visits only the directions' true landmarks, in their order, starting from the
+  first (Shift-Tab from the last). On the modern map it skips those that left no trace. Switching
+  maps keeps its place in the order.
 - After the report, Enter starts the season with the next number.
 - Nothing is saved. Quitting asks first, except from the report, and prints the season's tally.
+
+### Guesses
+- With the cursor exactly on a trace that could be a landmark in the directions, `s` strikes it out
+  for that landmark or restores it, and `y` restores it and strikes out the others. `e` erases all
+  guesses from anywhere. None of them acts while a measurement is being made or after the search, and
+  each disk starts with no guesses.
+- A landmark's only remaining trace is *chosen*, and `s` there just says `It has to be one of them.`
+- Each landmark has its own guesses, so one trace can be chosen for two, and then has both names. On
+  a trace that could be two, the keys apply to the landmark that Tab last visited, or if that's
+  neither, to the first in the directions.
+- Tab and Shift-Tab skip a trace that's struck for the landmark in turn. It isn't lit or named as that
+  landmark, but keeps its symbol and its close look, and the cursor still lands on it.
+- A landmark's line in the field guide gains `, 2 left` or `, chosen`. After the search, `, chosen`
+  becomes `, right` or `, wrong`, and `, 2 left` is dropped.
+- The trace that Tab last visited, unless struck, and each chosen one are lit, and are named as in
+  `schoolhouse?`. These names go over lines if need be, as the answer's do.
+- A trace that's struck for every landmark in the directions that it could be is *out*. It's drawn
+  gray, under the cursor too.
+- A measurement that starts on a trace that's out, or a line that ends on one, is *put away* until
+  none of its traces is out. It isn't drawn or landed on, and `u`, `g` and the ruler pass over it. The
+  other circles keep their colors.
+- `r` repeats the last measurement even if it's put away, and `x` takes up everything. Laying one that
+  would be put away restores its out traces for every landmark.
+- After the search no trace is out, so everything returns, and measuring changes no guess.
+
+### Crossings
+- `g` goes to the nearest crossing of two laid measurements that show on the map in view. Pressed
+  again with only zooms between, it goes to the next nearest from where it was first pressed, and so
+  round again. Any other command ends the round, even one that has nothing to do.
+- Nearness is the exact distance to the rounded crossing. Ties go north first, then west. One that
+  the cursor started on comes last.
+- While a measurement is being made, `g` stretches it as Tab does. That one makes no crossings.
+- A crossing is rounded to the nearest whole pace, and a half goes east or south. Those that round to
+  one spot count once, and those that round to a spot off the map don't count.
+- A line reaches only to its ends, and a circle's radius is its reading. Touching counts, but parallel
+  lines never cross, even end to end, nor do circles with one center.
+- With no crossing, the cursor stays and the game says `No measurements cross on the map.` That and
+  `It has to be one of them.` take the place of the ruler or the closing message, until the next
+  command other than a zoom.
