@@ -1,12 +1,14 @@
 // The state of the game, and what the player can do to it. It knows nothing about keys or colors.
 import ./chart { Site }
 import ./desk { Desk }
+import ./directions
 import ./ground { Point, sheet_center }
 import ./measuring { Digit, Tool, line_ends }
 import ./scenery { Era }
 import ./search { Probed, Search }
 import ./season { Outcome, Seed }
 import ./surveyor { DiskNumber, disks_per_season }
+import ./traces { remains_of }
 import ./valley { site_spacing }
 
 pub type Command =
@@ -141,20 +143,22 @@ pub fn App.resize_map(edit self, columns: Size, rows: Size) {
   @desk.resize(columns, rows)
 }
 
-// Each trace that could be a landmark in the directions, in the order that they name them.
+// Each trace that could be a landmark in the directions, or after the search each true landmark.
 fn App.leads(self) -> List<Site> {
-  guesses = @search.modern().guesses()
-  @search.directions()
-    .flat_map(direction => direction.sites())
-    .flat_map(kind => guesses.sites.filter(site => site.kind == kind))
+  sites = @search.answer()?.landmarks else @search.modern().guesses().sites
+  directions.sites_named(@search.directions(), sites)
 }
+
+pub fn App.visited(self) -> Site? { @leads()[try @lead_index] }
 
 // The last lead that was visited, and the other traces that could be the same landmark.
 pub fn App.suspects(self) -> List<Site> {
-  index = @lead_index else return []
-  all_leads = @leads()
-  all_leads.filter(site => site.kind == all_leads[index].kind)
+  last = @visited() else return []
+  @leads().filter(site => site.kind == last.kind)
 }
+
+// A landmark that left no trace has a symbol only on the old map.
+fn App.stops_at(self, lead: Site) -> Bool { @wants_old_map() or remains_of(lead.kind) is not none }
 
 fn App.visit_lead(edit self, is_forward: Bool) {
   all_leads = @leads()
@@ -163,9 +167,14 @@ fn App.visit_lead(edit self, is_forward: Bool) {
     none => if is_forward { 0 } else { -1 }
   }
 
-  index = wanted.floor_mod(all_leads.size)
-  @lead_index = index
-  @desk.go_to(all_leads[index].place)
+  for skipped in 0..all_leads.size {
+    index = (if is_forward { wanted + skipped } else { wanted - skipped }).floor_mod(all_leads.size)
+    if @stops_at(all_leads[index]) {
+      @lead_index = index
+      @desk.go_to(all_leads[index].place)
+      return
+    }
+  }
 }
 
 fn App.wants_old_map(self) -> Bool { @search.status is :found and @era is :then }
@@ -192,7 +201,10 @@ fn App.probe(edit self) {
 
   was_searching = @search.status is :searching
   @probed = @search.probe(@desk.cursor)
-  if was_searching and @search.answer() is some(answer) { @desk.end_search(answer.disk) }
+  if was_searching and @search.answer() is some(answer) {
+    @desk.end_search(answer.disk)
+    @lead_index = none
+  }
 }
 
 fn App.peel_goal(self) -> u16 {

@@ -1,5 +1,5 @@
 // What the old surveyor wrote down about a disk, and which spots agree with it.
-import ./chart { Chart, RouteKind, SiteKind }
+import ./chart { Chart, RouteKind, Site, SiteKind }
 import ./ground { Degrees, Point }
 
 pub table Compass | degrees: Degrees | title: Str {
@@ -75,6 +75,13 @@ pub fn Direction.sites(self) -> List<SiteKind> {
     :between(one, other) => [one, other]
     :beside(_) => []
   }
+}
+
+// Those of `sites` whose kind the directions name, in the order that they name them.
+pub fn sites_named(written: [Direction], sites: [Site]) -> List<Site> {
+  written
+    .flat_map(direction => direction.sites())
+    .flat_map(kind => sites.filter(site => site.kind == kind))
 }
 
 pub fn routes_in(written: [Direction]) -> List<RouteKind> {

@@ -25,7 +25,7 @@ table line_sample(kind: LineKind) -> Str {
 pub type Page { written: [Direction], visited: SiteKind? }
 
 pub fn Page.of(game: App) -> Page {
-  Page { written: game.search.directions(), visited: game.suspects().first()?.kind }
+  Page { written: game.search.directions(), visited: game.visited()?.kind }
 }
 
 pub fn show(page: Page) {
@@ -67,7 +67,11 @@ fn field_guide(page: Page) {
 
 fn site_entry(kind: SiteKind, is_visited: Bool) {
   name = kind.title.pad_end(name_width)
-  remains = remains_of(kind) else return ui.label("{name}gone without trace", style: heading)
+  remains = remains_of(kind) else {
+    style = if is_visited { being_visited } else { heading }
+    return ui.label("{name}gone without trace", style: style)
+  }
+
   style = if is_visited { being_visited } else { Style {} }
   ui.label("{name}{symbol_of(remains)} {remains.title}", style: style)
 }

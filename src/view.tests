@@ -460,3 +460,37 @@ test "no keys or window size crash the game, lose the cursor or give the disk aw
     }
   }
 }
+
+test "after any search, tab visits the true landmarks that the map in view shows, in order" (
+  seed: u64,
+  wins: [Bool; 5],
+  tabs: u8,
+) {
+  set_time_limit(120s)
+  var player = Player(seed)
+  for is_won in wins {
+    hidden = surveyor.compose(seed, player.game.number)
+    _ = player.press("\t".repeat(tabs % 4))
+    if is_won { _ = player.dig_up() }
+    while player.game.search.status is :searching { _ = player.press("++++jplp") }
+
+    // Each round ends on the last landmark, so the next begins with the first.
+    for is_old_map in [player.game.search.status is :found, false] {
+      stops = hidden.directions
+        .flat_map(direction => direction.sites())
+        .filter(kind => is_old_map or kind is not (:flagstaff | :signal_post))
+      for kind in stops + stops {
+        expect player.press("\t").lines()[21].starts_with("{kind.title}: ")
+        expect [player.game.desk.cursor] == hidden.old_map.places_of(kind)
+      }
+
+      for kind in stops.reversed()[1..] + [stops[stops.size - 1]] {
+        expect player.press("\x1b[Z").lines()[21].starts_with("{kind.title}: ")
+      }
+
+      _ = player.press("o")
+    }
+
+    _ = player.press("n")
+  }
+}
