@@ -157,6 +157,9 @@ pub fn App.suspects(self) -> List<Site> {
   @leads().filter(site => site.kind == last.kind)
 }
 
+// The traces that have to be named on the map.
+pub fn App.favorites(self) -> List<Site> { [@visited() else return []] }
+
 // A landmark that left no trace has a symbol only on the old map.
 fn App.stops_at(self, lead: Site) -> Bool { @wants_old_map() or remains_of(lead.kind) is not none }
 

@@ -27,6 +27,8 @@ type Scene {
   modern: read ModernMap,
   named_routes: List<RouteKind>,
   suspects: List<Site>,
+  // The traces that are named even if that covers a line.
+  favorites: List<Site>,
   holes: [Point],
   murmurs: [Point],
   answer: Answer?,
@@ -39,6 +41,7 @@ pub fn draw(game: App) -> Picture {
     modern: game.search.modern(),
     named_routes: directions.routes_in(game.search.directions()),
     suspects: game.suspects(),
+    favorites: game.favorites(),
     holes: game.search.probes,
     murmurs: game.search.murmurs,
     answer: game.search.answer(),
@@ -82,12 +85,7 @@ fn draw_modern(scene: Scene) -> Picture {
       standing = answer.landmarks.filter(site => traces.remains_of(site.kind) is not none)
       draw_answer(edit drawing, answer.disk, standing, suspect_color)
     }
-    none => {
-      light_up(edit drawing, scene.suspects)
-      for site in scene.suspects {
-        drawing.label(site.place, "{site.kind.title}?", suspect_color)
-      }
-    }
+    none => draw_suspects(edit drawing, scene)
   }
 
   for measure in scene.desk.laid {
@@ -112,6 +110,15 @@ fn draw_answer(edit drawing: Picture, disk: Point, landmarks: [Site], color: Col
   for site in landmarks { names.push((site.place, site.kind.title)) }
   drawing.label_over_lines(names, color)
 }
+
+fn draw_suspects(edit drawing: Picture, scene: Scene) {
+  light_up(edit drawing, scene.suspects)
+  names = scene.favorites.map(site => (site.place, suspect_name(site)))
+  drawing.label_over_lines(names, suspect_color)
+  for site in scene.suspects { drawing.label(site.place, suspect_name(site), suspect_color) }
+}
+
+fn suspect_name(site: Site) -> Text { "{site.kind.title}?" }
 
 fn light_up(edit drawing: Picture, sites: [Site]) {
   for site in sites {

@@ -158,7 +158,9 @@ test "the opening map shows the hedge by season 20's first disk" {
   })
 }
 
-test "only a symbol hides a line that could be a route in the directions, at any zoom" (seed: u64) {
+test "only a symbol or the visited trace's name hides a route in the directions, at any zoom" (
+  seed: u64,
+) {
   set_time_limit(120s)
   var player = Player(seed, if seed % 3 == 1 { (120, 36) } else { (80, 24) })
 
@@ -178,11 +180,22 @@ test "only a symbol hides a line that could be a route in the directions, at any
           }
         )
 
-        expect along.all(cell => if cell.is_line() {
-          colors.has(cell.style.color) or cell.style.reverse
+        covered = along.filter(cell => if cell.is_line() {
+          not (colors.has(cell.style.color) or cell.style.reverse)
         } else {
-          "■⌂#▲○¤".contains("{cell.letter}")
+          not "■⌂#▲○¤".contains("{cell.letter}")
         })
+
+        // What covers them is letters of that one name, in order.
+        visited = player.game.visited() else panic("tab was pressed")
+        var rest = "{visited.kind.title}?".char_list()
+        for cell in covered {
+          rest.remove_range(
+            0,
+            1 + (rest.find(cell.letter) else panic("{cell.letter} hides a line")),
+          )
+          expect cell.style.color == suspect_color or cell.style.reverse
+        }
       }
     }
 
@@ -349,7 +362,6 @@ fn has_room(cells: [List<Glyph>], column: Int, row: Int, name: Str) -> Bool {
 
 // `placed` is what `symbols` returns for the map that's showing.
 fn Player.expect_answer_named(edit self, placed: [(Point, Text)]) {
-  (cells, lens) = (@map_cells(), @game.desk.camera)
   answer = @game.search.answer() else panic("the search is still on")
   var names: List<(Point, Text)> = [(answer.disk, "the disk")]
   for site in answer.landmarks {
@@ -357,6 +369,11 @@ fn Player.expect_answer_named(edit self, placed: [(Point, Text)]) {
     if has_symbol { names.push((site.place, site.kind.title)) }
   }
 
+  @expect_named(names, placed)
+}
+
+fn Player.expect_named(edit self, names: [(Point, Text)], placed: [(Point, Text)]) {
+  (cells, lens) = (@map_cells(), @game.desk.camera)
   for (place, name) in names {
     (column, row) = lens.cell_of(place)
     if lens.shows(place) and has_room(cells, column, row, name) {
@@ -470,4 +487,31 @@ test "on the old map, the cursor doesn't land on the end of a line from the sear
   end = player.game.desk.laid[0].to
   player.walk_to(end)
   expect player.game.desk.cursor != end
+}
+
+test "season 0's first barn is named when tab visits it" {
+  var player = Player(0)
+  _ = player.press("\t")
+  (column, row) = player.game.desk.camera.cell_of(player.game.desk.cursor)
+  expect is_named(player.map_cells(), column, row, "schoolhouse?")
+}
+
+test "the trace that tab visits is named wherever there's room, and no symbol is hidden" (
+  seed: u64,
+  zooms: u8,
+) {
+  set_time_limit(120s)
+  var player = Player(seed)
+  for _ in 0..3 {
+    _ = player.press("c60\rm45,200\r{"+".repeat(zooms % 5)}")
+    placed = player.symbols()
+    for kind in player.game.search.directions().flat_map(direction => direction.sites()) {
+      for place in player.game.search.modern().guesses().places_of(kind) {
+        _ = player.press("\t")
+        player.expect_named([(place, "{kind.title}?")], placed)
+      }
+    }
+
+    _ = player.press("++++lplplpn")
+  }
 }
