@@ -18,6 +18,7 @@ pub type Command =
   | zoom_out
   | next_lead
   | previous_lead
+  | guess(Guess)
   | use_tool(Tool)
   | type_digit(Digit)
   | backspace
@@ -34,6 +35,11 @@ pub type Command =
   | close_dialog
   | start_new_season
 
+pub type Guess = strike_or_restore | choose | erase_all
+
+// Why a command had nothing to do.
+pub type Refusal = last_trace
+
 pub type Dialog = help | quit | report
 
 // The new map peels back from a found disk this many paces at a time, until it's past the corners.
@@ -47,11 +53,13 @@ pub type App {
   earlier: List<Outcome>,
   pub readonly dialog: Dialog? = none,
   pub readonly search: Search,
-  pub readonly desk: Desk = Desk(),
+  pub readonly desk: Desk,
   // Which of the leads the player visited last.
   lead_index: Size? = none,
   // What came of the last command other than a zoom, if that was a probe.
   pub readonly probed: Probed? = none,
+  // Why the last command other than a zoom did nothing, if the player should be told.
+  pub readonly refusal: Refusal? = none,
   // After a find: which map the player wants to see, and how far from the disk the old one shows.
   pub readonly era: Era = :then,
   pub readonly peeled: u16 = 0,
@@ -104,14 +112,18 @@ pub fn App.new(seed: Seed) -> App {
 fn App.after(seed: Seed, take earlier: List<Outcome>) -> App {
   number = DiskNumber(earlier.size + 1)
   hunt = Search(surveyor.compose(seed, number))
+  App { seed, number, earlier, desk: desk_for(hunt), search: hunt }
+}
+
+fn desk_for(hunt: Search) -> Desk {
+  var work = Desk(directions.sites_named(hunt.directions(), hunt.modern().guesses().sites))
 
   // The middle of the sheet may share a cell with a trace, and the cursor would seem to be on it.
-  var work = Desk()
   for trace in hunt.modern().traces {
     if trace.place.is_within(site_spacing, sheet_center) { work.go_to(trace.place) }
   }
 
-  App { seed, number, earlier, search: hunt, desk: work }
+  work
 }
 
 // How each of the season's finished searches ended.
@@ -145,23 +157,31 @@ pub fn App.resize_map(edit self, columns: Size, rows: Size) {
 
 // Each trace that could be a landmark in the directions, or after the search each true landmark.
 fn App.leads(self) -> List<Site> {
-  sites = @search.answer()?.landmarks else @search.modern().guesses().sites
-  directions.sites_named(@search.directions(), sites)
+  answer = @search.answer() else return @desk.guesses.leads
+  directions.sites_named(@search.directions(), answer.landmarks)
 }
 
 pub fn App.visited(self) -> Site? { @leads()[try @lead_index] }
 
-// The last lead that was visited, and the other traces that could be the same landmark.
+// The remaining traces of the landmark that was visited last.
 pub fn App.suspects(self) -> List<Site> {
   last = @visited() else return []
-  @leads().filter(site => site.kind == last.kind)
+  @desk.guesses.remaining(last.kind)
 }
 
 // The traces that have to be named on the map.
-pub fn App.favorites(self) -> List<Site> { [@visited() else return []] }
+pub fn App.favorites(self) -> List<Site> {
+  var sites = @desk.guesses.chosen()
+  if @visited() is some(last) and not @desk.guesses.is_struck(last) { sites.push_unique(last) }
+  sites
+}
 
-// A landmark that left no trace has a symbol only on the old map.
-fn App.stops_at(self, lead: Site) -> Bool { @wants_old_map() or remains_of(lead.kind) is not none }
+fn App.stops_at(self, lead: Site) -> Bool {
+  if @search.status is :searching { return not @desk.guesses.is_struck(lead) }
+
+  // A landmark that left no trace has a symbol only on the old map.
+  @wants_old_map() or remains_of(lead.kind) is not none
+}
 
 fn App.visit_lead(edit self, is_forward: Bool) {
   all_leads = @leads()
@@ -177,6 +197,19 @@ fn App.visit_lead(edit self, is_forward: Bool) {
       @desk.go_to(all_leads[index].place)
       return
     }
+  }
+}
+
+fn App.guess(edit self, guess: Guess) {
+  if @search.status is not :searching or @desk.draft is not none { return }
+  if guess is :erase_all { return @desk.edit_guesses((edit guesses) => guesses.erase()) }
+
+  lead = @desk.guesses.lead_at(@desk.cursor, @visited()?.kind) else return
+  if guess is :choose {
+    @desk.edit_guesses((edit guesses) => guesses.choose(lead))
+  } else {
+    if @desk.guesses.is_chosen(lead) { @refusal = :last_trace }
+    @desk.edit_guesses((edit guesses) => guesses.strike_or_restore(lead))
   }
 }
 
@@ -270,7 +303,7 @@ pub fn App.perform(edit self, command: Command) {
 
   claim if command is :zoom_in | :zoom_out { @differs_only_in_view(before) }
 
-  if command is not (:zoom_in | :zoom_out) { @probed = none }
+  if command is not (:zoom_in | :zoom_out) { (@probed, @refusal) = (none, none) }
   match command {
     :step(columns, rows) => @desk.step(columns, rows, @marks())
     :pan(columns, rows) => @desk.pan(columns, rows, @marks())
@@ -278,6 +311,7 @@ pub fn App.perform(edit self, command: Command) {
     :zoom_out => @desk.zoom_out()
     :next_lead => @visit_lead(true)
     :previous_lead => @visit_lead(false)
+    :guess(guess) => @guess(guess)
     :use_tool(tool) => @desk.use_tool(tool)
     :type_digit(digit) => @desk.edit_draft((edit draft) => draft.type_digit(digit))
     :backspace => @desk.edit_draft((edit draft) => draft.backspace())

@@ -98,7 +98,8 @@ fn twin(is_first: Bool) -> App {
     :beside(:railway),
   ])
 
-  App { seed: 0, number: 1, earlier: [], search: Search(fair else panic("each twin is fair")) }
+  hunt = Search(fair else panic("each twin is fair"))
+  App { seed: 0, number: 1, earlier: [], desk: desk_for(hunt), search: hunt }
 }
 
 test "two disks with the same clues look the same at every zoom, until a find" {
@@ -112,6 +113,17 @@ test "two disks with the same clues look the same at every zoom, until a find" {
 
   (first, second) = (one.press("p"), other.press("p"))
   expect first.contains("Brass!") and second.contains("Brass!") and first != second
+}
+
+test "a right guess looks just like a wrong one, until the search ends" {
+  var one = Player.of(twin(true)), other = Player.of(twin(false))
+  for key in "\tc40\rs\tsye\t\ty\tm100,270\r".chars {
+    expect one.look("{key}").runs() == other.look("{key}").runs()
+  }
+
+  endings = [one.press("\tplplp"), other.press("\tplplp")]
+  expect endings.count(screen => screen.contains("■ barn, right")) == 1
+  expect endings.count(screen => screen.contains("■ barn, wrong")) == 1
 }
 
 test "no keys or window size tell two such disks apart" (actions: List<Action>) {

@@ -1,7 +1,9 @@
-// The player's cursor, her measurements and her view of the map. The cursor is a place on the
-// ground and not a cell of the screen, so the zoom has no say in where it is.
+// The player's cursor, her measurements, her guesses and her view of the map. The cursor is a place
+// on the ground and not a cell of the screen, so the zoom has no say in where it is.
 import ./camera { Camera }
+import ./chart { Site }
 import ./ground { Point, sheet_center }
+import ./guesses { Guesses }
 import ./measuring { Draft, Measure, Tool }
 
 pub type Desk {
@@ -9,12 +11,13 @@ pub type Desk {
   pub readonly cursor: Point = sheet_center,
   pub readonly laid: List<Measure> = [],
   pub readonly draft: Draft? = none,
+  pub readonly guesses: Guesses,
   // Once the search is over: what was laid during it, and hasn't been laid again since.
   from_search: List<Measure>? = none,
 }
   claim @cursor.is_on_sheet()
 
-pub fn Desk.new() -> Desk { Desk {} }
+pub fn Desk.new(take leads: List<Site> = []) -> Desk { Desk { guesses: Guesses(leads) } }
 
 pub spec fn Desk.differs_only_in_view(self, before: Desk) -> Bool {
   identical(self, Desk { ..before, camera: @camera })
@@ -71,6 +74,8 @@ pub fn Desk.pan(edit self, columns: i8, rows: i8, marks: [Point]) {
   @camera.pan(columns, rows)
   @step(columns, rows, marks)
 }
+
+pub fn Desk.edit_guesses(edit self, change: fn(edit Guesses)) { change(edit @guesses) }
 
 // Starts measuring from the cursor, or finishes if this tool is already in hand.
 pub fn Desk.use_tool(edit self, tool: Tool) {

@@ -31,6 +31,9 @@ pub fn command_for(event: Event) -> Command? {
     :char('+' | '=') => :zoom_in
     :char('-' | '_') => :zoom_out
     :tab => if mods is :shift { :previous_lead } else { :next_lead }
+    :char('s') => :guess(:strike_or_restore)
+    :char('y') => :guess(:choose)
+    :char('e') => :guess(:erase_all)
     :char('m') => :use_tool(:line)
     :char('c') => :use_tool(:circle)
     :char(letter) if letter is '0'..='9' => :type_digit(u8(Int(letter) - '0'))

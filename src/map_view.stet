@@ -112,7 +112,7 @@ fn draw_answer(edit drawing: Picture, disk: Point, landmarks: [Site], color: Col
 }
 
 fn draw_suspects(edit drawing: Picture, scene: Scene) {
-  light_up(edit drawing, scene.suspects)
+  light_up(edit drawing, scene.suspects + scene.favorites)
   names = scene.favorites.map(site => (site.place, suspect_name(site)))
   drawing.label_over_lines(names, suspect_color)
   for site in scene.suspects { drawing.label(site.place, suspect_name(site), suspect_color) }

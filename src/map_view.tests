@@ -1,6 +1,6 @@
 // These tests read the map off the screen, after every layer has been drawn over the others.
 import ./chart { RouteKind, SiteKind }
-import ./player { Action, Glyph, Player, first_find, text_of }
+import ./player { Action, Glyph, Player, first_find, give_up, text_of }
 import ./survey { Survey }
 import ./surveyor
 import ./traces { Remains }
@@ -434,10 +434,6 @@ test "a name that's hemmed in by symbols is left out, and the others still show"
   player.expect_answer_named(player.symbols())
 }
 
-fn Player.count_on_map(edit self, symbol: Char) -> Int {
-  @map_cells().sum(row => row.count(cell => cell.letter == symbol))
-}
-
 test "a line laid after a find is on both maps, and one from the search only on the new" {
   var player = Player(0)
   _ = player.press(first_find)
@@ -449,7 +445,7 @@ test "a line laid after a find is on both maps, and one from the search only on 
   expect player.press("m50,0\r").lines()[22].trim() == "line: 50 paces at 0° (back 180°)"
   end = player.game.desk.cursor
   along_second = Point { ..end, y: end.y + 25 }
-  expect player.symbol_at(end) == '•' and player.count_on_map('•') == 1
+  expect player.symbol_at(end) == '•' and player.count_on_map("•") == 1
   expect player.paces_to_ink(along_second, [old_art.red_ink]) <= 14.0
   expect player.paces_to_ink(along_first, [old_art.red_ink, line_color]) > 50.0
 
@@ -472,13 +468,13 @@ test "the old map gets whatever is laid after the find, whatever was taken up or
   var player = Player(0)
   _ = player.press("\tm60,0\r\t\t\tm97,90\rp")
   player.finish_peeling()
-  expect player.count_on_map('•') == 0
+  expect player.count_on_map("•") == 0
 
   // This is the search's first line again.
   _ = player.press("{each("", "u", "uu", "x")}\t\t\tm60,0\r")
-  expect player.count_on_map('•') == 1
+  expect player.count_on_map("•") == 1
   _ = player.press("u")
-  expect player.count_on_map('•') == 0
+  expect player.count_on_map("•") == 0
 }
 
 test "on the old map, the cursor doesn't land on the end of a line from the search" {
@@ -510,6 +506,52 @@ test "the trace that tab visits is named wherever there's room, and no symbol is
         _ = player.press("\t")
         player.expect_named([(place, "{kind.title}?")], placed)
       }
+    }
+
+    _ = player.press("++++lplplpn")
+  }
+}
+
+test "a struck trace isn't lit or named, and a chosen one stays so" {
+  var player = Player(65, (120, 36))
+  _ = player.press(give_up)
+  mounds = player.game.search.modern().guesses().places_of(:lime_kiln)
+  _ = player.press("\t")
+  (column, row) = player.game.desk.camera.cell_of(mounds[0])
+  expect is_named(player.map_cells(), column, row, "lime kiln?")
+  _ = player.press("sjj")
+  expect not is_named(player.map_cells(), column, row, "lime kiln?")
+  expect player.lit_traces() == mounds[1..]
+  expect player.symbol_at(mounds[0]) == '▲'
+
+  // She chooses a lime kiln, and goes on to strike the other two mounds for the windmill.
+  _ = player.press("\ty\tsjj")
+  expect player.lit_traces() == mounds[1..] and player.count_on_map("lime kiln?") == 1
+  _ = player.press("\t\tsjj")
+  expect player.lit_traces() == [mounds[1]]
+  player.expect_named([(mounds[1], "lime kiln?"), (mounds[1], "windmill?")], player.symbols())
+}
+
+test "every chosen trace is lit and named, as well as the one that tab visits" (
+  seed: u64,
+  skips: [u8; 4],
+) {
+  set_time_limit(120s)
+  var player = Player(seed)
+  for _ in 0..3 {
+    _ = player.press("c60\rm45,200\r")
+    var names = List<(Point, Text)>()
+    placed = player.symbols()
+    for i, kind in player.game.search.directions().flat_map(direction => direction.sites()) {
+      places = player.game.search.modern().guesses().places_of(kind)
+      if places.is_empty() { continue }
+
+      _ = player.press("\t".repeat(1 + skips[i] % 3))
+      names.push((places[skips[i] % 3], "{kind.title}?"))
+      player.expect_named(names, placed)
+      _ = player.press("yjj")
+      chosen = names.map(name => name.0).filter(place => place != player.game.desk.cursor)
+      expect Set.of(player.lit_traces()) == Set.of(chosen)
     }
 
     _ = player.press("++++lplplpn")

@@ -4,7 +4,9 @@ import extra/tui { Color, Run, Style }
 import ./app { App }
 import ./chart { RouteKind, SiteKind }
 import ./directions { Direction }
+import ./guesses { Guesses }
 import ./modern_art { pen_for, symbol_of }
+import ./search { Answer }
 import ./traces { LineKind, remains_of }
 
 const width = 34
@@ -22,10 +24,15 @@ table line_sample(kind: LineKind) -> Str {
 }
 
 // What the notebook is written from. `visited` is the landmark whose traces the player is visiting.
-pub type Page { written: [Direction], visited: SiteKind? }
+pub type Page { written: [Direction], visited: SiteKind?, guesses: read Guesses, answer: Answer? }
 
 pub fn Page.of(game: App) -> Page {
-  Page { written: game.search.directions(), visited: game.visited()?.kind }
+  Page {
+    written: game.search.directions(),
+    visited: game.visited()?.kind,
+    guesses: game.desk.guesses,
+    answer: game.search.answer(),
+  }
 }
 
 pub fn show(page: Page) {
@@ -60,12 +67,13 @@ fn old_directions(written: [Direction]) {
 fn field_guide(page: Page) {
   ui.label("What to look for today", style: heading)
   for direction in page.written {
-    for kind in direction.sites() { site_entry(kind, page.visited == kind) }
+    for kind in direction.sites() { site_entry(page, kind) }
     if direction is :beside(kind) { route_entry(kind) }
   }
 }
 
-fn site_entry(kind: SiteKind, is_visited: Bool) {
+fn site_entry(page: Page, kind: SiteKind) {
+  is_visited = page.visited == kind
   name = kind.title.pad_end(name_width)
   remains = remains_of(kind) else {
     style = if is_visited { being_visited } else { heading }
@@ -73,7 +81,18 @@ fn site_entry(kind: SiteKind, is_visited: Bool) {
   }
 
   style = if is_visited { being_visited } else { Style {} }
-  ui.label("{name}{symbol_of(remains)} {remains.title}", style: style)
+  ui.label("{name}{symbol_of(remains)} {remains.title}{guess_note(page, kind)}", style: style)
+}
+
+fn guess_note(page: Page, kind: SiteKind) -> Text {
+  left = page.guesses.remaining(kind)
+  if left is [only] {
+    answer = page.answer else return ", chosen"
+    return if answer.landmarks.has(only) { ", right" } else { ", wrong" }
+  }
+
+  is_narrowed = page.guesses.struck.any(lead => lead.kind == kind)
+  if is_narrowed and page.answer is none { ", {left.size} left" } else { "" }
 }
 
 fn route_entry(kind: RouteKind) {

@@ -73,6 +73,17 @@ pub fn Player.notebook_cells(edit self) -> List<List<Glyph>> {
   rows[1..1 + lens.rows].map(row => copy row[min(lens.columns + 1, row.size)..])
 }
 
+// The lines of the field guide.
+pub fn Player.guide(edit self) -> List<Text> {
+  rows = @notebook_cells().map(row => "{text_of(row).trim()}")
+  heading = rows.find("What to look for today") else panic("there's no field guide")
+  rows[heading + 1..].filter(row => not row.is_empty())
+}
+
+pub fn Player.count_on_map(edit self, text: Str) -> Int {
+  @map_cells().sum(row => text_of(row).count(text))
+}
+
 // The cells of the screen that show the map, row by row.
 pub fn Player.map_cells(edit self) -> List<List<Glyph>> {
   rows = @look("").runs()
@@ -153,6 +164,9 @@ pub fn notebook_in(screen: Str) -> Text {
 // Season 0's first disk is 97 paces east of the westernmost barn.
 pub const first_find = "\tm97,90\rp"
 
+// Loses a search, and moves on to the next disk.
+pub const give_up = "hhphhphhpn"
+
 // Every key but q, and a few runs of keys that reach the extremes.
 const key_runs = [
   "h",
@@ -168,6 +182,11 @@ const key_runs = [
   "-",
   "\t",
   "\x1b[Z",
+  "s",
+  "y",
+  "e",
+  "\ts",
+  "\ty",
   "m",
   "c",
   "0",

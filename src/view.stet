@@ -3,7 +3,7 @@ part secrecy
 
 import extra/term_ui as ui
 import extra/tui { Color, Run, Style }
-import ./app { App, Command }
+import ./app { App, Command, Refusal }
 import ./camera { Camera }
 import ./desk { Desk }
 import ./dialogs
@@ -133,7 +133,10 @@ fn lines_near(cursor: Point, lines: [Line]) -> List<Run> {
   runs
 }
 
+table excuse_for(refusal: Refusal) -> Str { :last_trace => "It has to be one of them." }
+
 fn news(game: App) -> List<Run> {
+  if game.refusal is some(refusal) { return [Run { text: excuse_for(refusal), style: strong }] }
   if game.desk.draft is not none or not game.desk.laid_since_search().is_empty() {
     return ruler_reading(game.desk)
   }

@@ -1,0 +1,51 @@
+// What the player has penciled in about which trace was which landmark. It's never told the answer.
+import ./chart { Site, SiteKind }
+import ./ground { Point }
+
+pub type Guesses {
+  // Each trace that could be a landmark in the directions, in the order that they name them. A
+  // trace that could be two is here twice.
+  pub readonly leads: List<Site>,
+  pub readonly struck: List<Site> = [],
+}
+
+pub fn Guesses.new(take leads: List<Site>) -> Guesses { Guesses { leads } }
+
+pub fn Guesses.is_struck(self, lead: Site) -> Bool { @struck.has(lead) }
+
+pub fn Guesses.remaining(self, kind: SiteKind) -> List<Site> {
+  @leads.filter(lead => lead.kind == kind and not @is_struck(lead))
+}
+
+// Whether this is its landmark's only remaining trace.
+pub fn Guesses.is_chosen(self, lead: Site) -> Bool {
+  not @is_struck(lead)
+    and @leads.all(other => other.kind != lead.kind or other == lead or @is_struck(other))
+}
+
+pub fn Guesses.chosen(self) -> List<Site> { @leads.filter(lead => @is_chosen(lead)) }
+
+// What the trace at `place` is taken for: the `preferred` landmark, or else the first that it could
+// be.
+pub fn Guesses.lead_at(self, place: Point, preferred: SiteKind?) -> Site? {
+  here = @leads.filter(lead => lead.place == place)
+  here.first_where(lead => lead.kind == preferred) else here.first()
+}
+
+// A chosen trace can't be struck.
+pub fn Guesses.strike_or_restore(edit self, lead: Site) {
+  if @is_struck(lead) {
+    @struck.retain(other => other != lead)
+  } else if not @is_chosen(lead) {
+    @struck.push(lead)
+  }
+}
+
+pub fn Guesses.choose(edit self, lead: Site) {
+  require @leads.has(lead)
+
+  @struck.retain(other => other.kind != lead.kind)
+  @struck.extend(@leads.filter(other => other.kind == lead.kind and other != lead))
+}
+
+pub fn Guesses.erase(edit self) { @struck.clear() }
