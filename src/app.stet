@@ -227,7 +227,7 @@ fn App.marks(self) -> List<Point> {
       + holes
       + line_ends(@desk.laid_since_search())
   } else {
-    places + @search.modern().traces.map(trace => trace.place) + holes + line_ends(@desk.laid)
+    places + @search.modern().traces.map(trace => trace.place) + holes + line_ends(@desk.showing())
   }
 }
 

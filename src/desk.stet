@@ -9,6 +9,7 @@ import ./measuring { Draft, Measure, Tool }
 pub type Desk {
   pub readonly camera: Camera = Camera.new(),
   pub readonly cursor: Point = sheet_center,
+  // Every measurement, in the order laid, including those that are put away.
   pub readonly laid: List<Measure> = [],
   pub readonly draft: Draft? = none,
   pub readonly guesses: Guesses,
@@ -55,6 +56,16 @@ pub fn Desk.end_search(edit self, disk: Point) {
   @camera.zoom_out_fully()
   @go_to(disk)
 }
+
+// No trace is out once the search is over, though the guesses are kept to be marked.
+pub fn Desk.is_out(self, place: Point) -> Bool { @from_search is none and @guesses.is_out(place) }
+
+fn Desk.is_put_away(self, measure: Measure) -> Bool {
+  @is_out(measure.from) or (measure.tool is :line and @is_out(measure.to))
+}
+
+// The measurements that aren't put away.
+pub fn Desk.showing(self) -> List<Measure> { @laid.filter(measure => not @is_put_away(measure)) }
 
 pub fn Desk.laid_since_search(self) -> List<Measure> {
   earlier = @from_search else return []
@@ -107,7 +118,7 @@ pub fn Desk.repeat_last(edit self) {
   @lay(last.moved_to(@cursor))
 }
 
-// The cursor walks to the end of a line, ready to probe there.
+// The cursor walks to the end of a line, ready to probe there. Nothing is put away as it's laid.
 fn Desk.lay(edit self, measure: Measure) {
   @draft = none
   if measure.paces() == 0 { return }
@@ -115,9 +126,20 @@ fn Desk.lay(edit self, measure: Measure) {
   @laid.retain(other => other != measure)
   @laid.push(measure)
   if edit @from_search is some(earlier) { earlier.retain(other => other != measure) }
-  if measure.tool is :line { @go_to(measure.to) }
+  @restore_if_out(measure.from)
+  if measure.tool is :line {
+    @restore_if_out(measure.to)
+    @go_to(measure.to)
+  }
 }
 
-pub fn Desk.take_up_last(edit self) { _ = @laid.pop() }
+fn Desk.restore_if_out(edit self, place: Point) {
+  if @is_out(place) { @guesses.restore(place) }
+}
+
+pub fn Desk.take_up_last(edit self) {
+  last = @laid.find_last_where(measure => not @is_put_away(measure)) else return
+  _ = @laid.remove(last)
+}
 
 pub fn Desk.take_up_all(edit self) { @laid.clear() }

@@ -32,6 +32,15 @@ pub fn Guesses.lead_at(self, place: Point, preferred: SiteKind?) -> Site? {
   here.first_where(lead => lead.kind == preferred) else here.first()
 }
 
+// Whether the trace at `place` is struck for every landmark that it could be.
+pub fn Guesses.is_out(self, place: Point) -> Bool {
+  @struck.any(lead => lead.place == place)
+    and @leads.all(lead => lead.place != place or @is_struck(lead))
+}
+
+// Restores the trace at `place` for every landmark.
+pub fn Guesses.restore(edit self, place: Point) { @struck.retain(lead => lead.place != place) }
+
 // A chosen trace can't be struck.
 pub fn Guesses.strike_or_restore(edit self, lead: Site) {
   if @is_struck(lead) {
@@ -42,7 +51,7 @@ pub fn Guesses.strike_or_restore(edit self, lead: Site) {
 }
 
 pub fn Guesses.choose(edit self, lead: Site) {
-  require @leads.has(lead)
+  proved require @leads.has(lead)
 
   @struck.retain(other => other.kind != lead.kind)
   @struck.extend(@leads.filter(other => other.kind == lead.kind and other != lead))

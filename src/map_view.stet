@@ -18,6 +18,10 @@ const draft_color = Color.rgb(255, 255, 255)
 const line_color = Color.rgb(255, 110, 110)
 const circle_colors: [Color; 3] = [:rgb(255, 130, 220), :rgb(255, 160, 50), :rgb(176, 150, 255)]
 const cursor_color = Color.rgb(235, 50, 60)
+const cursor_ink = Color.rgb(255, 255, 255)
+
+// The usual gray of a trace that's out is too like the cursor in brightness to be read on it.
+const cursor_gray = Color.rgb(72, 72, 72)
 const hole_color = Color.rgb(255, 90, 90)
 
 // What the map is drawn from. The search itself is left out, so no layer can give it away.
@@ -52,7 +56,8 @@ pub fn draw(game: App) -> Picture {
     drawing.peel(draw_old(scene, old_map, answer), answer.disk, game.peeled)
   }
 
-  drawing.highlight(game.desk.cursor, cursor_color)
+  ink = if game.desk.is_out(game.desk.cursor) { cursor_gray } else { cursor_ink }
+  drawing.highlight(game.desk.cursor, cursor_color, ink)
   drawing
 }
 
@@ -78,7 +83,7 @@ fn draw_modern(scene: Scene) -> Picture {
     modern_art.draw_ground(scene.desk.camera, scene.modern, scene.named_routes, scene.land)
   draw_measures(edit drawing, scene.desk)
   draw_holes(edit drawing, scene)
-  modern_art.draw_traces(edit drawing, scene.modern)
+  modern_art.draw_traces(edit drawing, scene.modern, place => scene.desk.is_out(place))
   match scene.answer {
     some(answer) => {
       light_up(edit drawing, answer.landmarks)
@@ -88,7 +93,7 @@ fn draw_modern(scene: Scene) -> Picture {
     none => draw_suspects(edit drawing, scene)
   }
 
-  for measure in scene.desk.laid {
+  for measure in scene.desk.showing() {
     label_measure(edit drawing, measure, color_of(measure, scene.desk.laid))
   }
 
@@ -127,7 +132,8 @@ fn light_up(edit drawing: Picture, sites: [Site]) {
   }
 }
 
-// Circles of one size share a color, since they come from the same direction.
+// Circles of one size share a color, since they come from the same direction. Those that are put
+// away count too, so that a guess changes no color.
 fn color_of(measure: Measure, laid: [Measure]) -> Color {
   if measure.tool is :line { return line_color }
   sizes = Set.of(laid.filter(other => other.tool is :circle).map(other => other.paces())).keys()
@@ -144,12 +150,13 @@ fn draw_measure(edit drawing: Picture, measure: Measure, color: Color) {
 }
 
 fn draw_measures(edit drawing: Picture, work: Desk) {
-  for measure in work.laid {
+  showing = work.showing()
+  for measure in showing {
     draw_measure(edit drawing, measure, color_of(measure, work.laid))
   }
 
   if work.drafted() is some(measure) { draw_measure(edit drawing, measure, draft_color) }
-  draw_line_ends(edit drawing, work.laid, line_color)
+  draw_line_ends(edit drawing, showing, line_color)
 }
 
 fn draw_line_ends(edit drawing: Picture, laid: [Measure], color: Color) {

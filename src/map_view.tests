@@ -223,6 +223,39 @@ test "a circle and the scale bar agree with the ground at every zoom" {
   expect lens.cell_of(Point { ..center, x: center.x + bar }).0 == lens.cell_of(center).0 + 10
 }
 
+// The traces whose symbols are gray. The cursor's cell is reversed.
+fn Player.gray_traces(edit self) -> List<Point> {
+  cells = @map_cells()
+  @game.search.modern().traces.map(trace => trace.place).filter(place => {
+    (column, row) = @game.desk.camera.cell_of(place)
+    style = cells[row][column].style
+    ink = if style.reverse { style.background } else { style.color }
+    ink is :rgb(red, green, blue) and red == green and green == blue and red < 200
+  })
+}
+
+test "a barn that's out is a gray ■, under the cursor or not, until the search ends" {
+  var player = Player(0)
+  expect player.press("\t").contains("coat pegs") and player.gray_traces() == []
+  barn = player.game.desk.cursor
+  for keys in ["s", "\t"] {
+    _ = player.press(keys)
+    expect player.gray_traces() == [barn] and player.symbol_at(barn) == '■'
+  }
+
+  _ = player.press("y")
+  expect player.gray_traces().size == 2
+  expect player.press("hhphhphhp").contains("last probe") and player.gray_traces() == []
+}
+
+test "a mound is gray only when it's struck for both of the landmarks that it could be" {
+  var player = Player(65)
+  _ = player.press("{give_up}\ts")
+  expect player.gray_traces() == []
+  _ = player.press("\t\t\ts")
+  expect player.gray_traces() == [player.game.desk.cursor]
+}
+
 // The traces whose symbols are lit up.
 fn Player.lit_traces(edit self) -> List<Point> {
   cells = @map_cells()
@@ -304,7 +337,7 @@ fn Player.symbols(self) -> List<(Point, Text)> {
     for line in @game.desk.laid_since_search() { placed.push((line.to, "•")) }
   } else {
     for trace in hidden.modern.traces { placed.push((trace.place, "■⌂#▲○¤")) }
-    for line in @game.desk.laid {
+    for line in @game.desk.showing() {
       if line.tool is :line { placed.push((line.to, "•")) }
     }
   }
@@ -541,14 +574,13 @@ test "every chosen trace is lit and named, as well as the one that tab visits" (
   for _ in 0..3 {
     _ = player.press("c60\rm45,200\r")
     var names = List<(Point, Text)>()
-    placed = player.symbols()
     for i, kind in player.game.search.directions().flat_map(direction => direction.sites()) {
       places = player.game.search.modern().guesses().places_of(kind)
       if places.is_empty() { continue }
 
       _ = player.press("\t".repeat(1 + skips[i] % 3))
       names.push((places[skips[i] % 3], "{kind.title}?"))
-      player.expect_named(names, placed)
+      player.expect_named(names, player.symbols())
       _ = player.press("yjj")
       chosen = names.map(name => name.0).filter(place => place != player.game.desk.cursor)
       expect Set.of(player.lit_traces()) == Set.of(chosen)

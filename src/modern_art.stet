@@ -2,6 +2,7 @@
 import extra/tui { Color }
 import ./camera { Camera }
 import ./chart { RouteKind }
+import ./ground { Point }
 import ./picture { Pen, Picture }
 import ./scenery { Scenery }
 import ./traces { LineKind, ModernMap, Remains }
@@ -11,6 +12,7 @@ const woodland = Color.rgb(18, 36, 26)
 const trees = Color.rgb(46, 84, 56)
 const names = Color.rgb(150, 158, 140)
 const symbols = Color.rgb(240, 226, 200)
+pub const out_gray = Color.rgb(128, 128, 128)
 
 pub table symbol_of(remains: Remains) -> Char {
   :barn    => '■'
@@ -56,9 +58,10 @@ pub fn draw_ground(
   drawing
 }
 
-pub fn draw_traces(edit drawing: Picture, modern: ModernMap) {
+pub fn draw_traces(edit drawing: Picture, modern: ModernMap, is_out: fn(Point) -> Bool) {
   for trace in modern.traces {
-    drawing.stamp(trace.place, symbol_of(trace.remains), symbols)
+    color = if is_out(trace.place) { out_gray } else { symbols }
+    drawing.stamp(trace.place, symbol_of(trace.remains), color)
   }
 }
 

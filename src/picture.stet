@@ -257,8 +257,9 @@ pub fn Picture.scatter(edit self, color: Color, pattern: fn(Point) -> Char?) {
   }
 }
 
-// Lights up the cell of a place and brackets it, without hiding a line, a symbol or a name.
-pub fn Picture.highlight(edit self, place: Point, color: Color) {
+// Lights up the cell of a place and brackets it, without hiding a line, a symbol or a name. What's
+// in the cell shows in `ink`.
+pub fn Picture.highlight(edit self, place: Point, color: Color, ink: Color) {
   (column, row) = @camera.cell_of(place)
   for (side, bracket) in [(column - 1, '['), (column + 1, ']')] {
     if @index_of(side, row) is some(next)
@@ -273,7 +274,7 @@ pub fn Picture.highlight(edit self, place: Point, color: Color) {
   if cell.shown() == ' ' and cell.role is :filler { cell.letter = '+' }
 
   // Reversing the cell makes it show on a terminal that has no colors.
-  (cell.color, cell.background, cell.is_reversed) = (color, :rgb(255, 255, 255), true)
+  (cell.color, cell.background, cell.is_reversed) = (color, ink, true)
 }
 
 // Peels this picture back within a circle, to show another that was drawn through the same camera.

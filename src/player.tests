@@ -3,8 +3,10 @@ import extra/term_ui as ui
 import extra/tui { Color, Frame, Run, Style }
 import ./app { App }
 import ./ground { Point }
+import ./modern_art
 import ./picture { Picture }
 import ./surveyor
+import ./traces { LineKind }
 import ./view
 
 pub data Player { game: App, session: ui.Session }
@@ -117,6 +119,20 @@ pub fn Player.cells_along(edit self, strokes: fn(edit Picture)) -> List<Glyph> {
   }
 
   along
+}
+
+// The cells of the map that have a measurement's dots, or the end of a line.
+pub fn Player.measured_cells(edit self) -> List<(Int, Int, Glyph)> {
+  routes = LineKind.all.map(kind => modern_art.pen_for(kind).color)
+  var found = List<(Int, Int, Glyph)>()
+  for row, line in @map_cells() {
+    for column, cell in line {
+      is_measured = cell.letter == '•' or (cell.is_line() and not routes.has(cell.style.color))
+      if is_measured { found.push((column, row, cell)) }
+    }
+  }
+
+  found
 }
 
 // Skips the animation.

@@ -164,7 +164,7 @@ fn ruler_reading(work: Desk) -> List<Run> {
     return [Run { text: "{reading}   ", style: strong }, Run { text: typed_so_far(draft) }]
   }
 
-  last = work.laid.last() else return []
+  last = work.showing().last() else return []
   [Run { text: reading_of(last) }]
 }
 
