@@ -101,8 +101,8 @@ None.
 - Nearness is the exact distance to the rounded crossing. Ties go north first, then west. One that
   the cursor started on comes last.
 - While a measurement is being made, `g` stretches it as Tab does. That one makes no crossings.
-- A crossing is rounded to the nearest whole pace, and a half goes east or south. Those that round to
-  one spot count once, and those that round to a spot off the map don't count.
+- A crossing is rounded to the nearest whole pace, and a half goes away from the map's northwest
+  corner. Those that round to one spot count once, and those that round off the map don't count.
 - A line reaches only to its ends, and a circle's radius is its reading. Touching counts, but parallel
   lines never cross, even end to end, nor do circles with one center.
 - With no crossing, the cursor stays and the game says `No measurements cross on the map.` That and
