@@ -1,9 +1,10 @@
 // The state of the game, and what the player can do to it. It knows nothing about keys or colors.
 import ./chart { Site }
+import ./crossings
 import ./desk { Desk }
 import ./directions
 import ./ground { Point, sheet_center }
-import ./measuring { Digit, Tool, line_ends }
+import ./measuring { Digit, Measure, Tool, line_ends }
 import ./scenery { Era }
 import ./search { Probed, Search }
 import ./season { Outcome, Seed }
@@ -18,6 +19,7 @@ pub type Command =
   | zoom_out
   | next_lead
   | previous_lead
+  | next_crossing
   | guess(Guess)
   | use_tool(Tool)
   | type_digit(Digit)
@@ -38,7 +40,7 @@ pub type Command =
 pub type Guess = strike_or_restore | choose | erase_all
 
 // Why a command had nothing to do.
-pub type Refusal = last_trace
+pub type Refusal = last_trace | no_crossing
 
 pub type Dialog = help | quit | report
 
@@ -56,6 +58,8 @@ pub type App {
   pub readonly desk: Desk,
   // Which of the leads the player visited last.
   lead_index: Size? = none,
+  // Where the cursor was when the player began going from one crossing to the next.
+  round_start: Point? = none,
   // What came of the last command other than a zoom, if that was a probe.
   pub readonly probed: Probed? = none,
   // Why the last command other than a zoom did nothing, if the player should be told.
@@ -215,20 +219,36 @@ fn App.guess(edit self, guess: Guess) {
 
 fn App.wants_old_map(self) -> Bool { @search.status is :found and @era is :then }
 
+fn App.measures_on_map(self) -> List<Measure> {
+  if @wants_old_map() { @desk.laid_since_search() } else { @desk.showing() }
+}
+
+// Once a round has begun, the cursor is on the crossing that was visited last.
+fn App.visit_crossing(edit self) {
+  start = @round_start else @desk.cursor
+  spots = crossings.around(start, @measures_on_map())
+  if spots.is_empty() {
+    @refusal = :no_crossing
+    return
+  }
+
+  next = if spots.find(@desk.cursor) is some(last) { (last + 1) % spots.size } else { 0 }
+  @round_start = start
+  @desk.go_to(spots[next])
+}
+
 // Each place that has a symbol on the map. Where two share a cell, the one that shows comes first.
 fn App.marks(self) -> List<Point> {
   var places = List<Point>()
   if @search.answer() is some(answer) { places.push(answer.disk) }
 
-  holes = @search.probes.reversed()
-  if @wants_old_map() {
-    places
-      + @search.known_sites().map(site => site.place)
-      + holes
-      + line_ends(@desk.laid_since_search())
+  standing = if @wants_old_map() {
+    @search.known_sites().map(site => site.place)
   } else {
-    places + @search.modern().traces.map(trace => trace.place) + holes + line_ends(@desk.showing())
+    @search.modern().traces.map(trace => trace.place)
   }
+
+  places + standing + @search.probes.reversed() + line_ends(@measures_on_map())
 }
 
 // A typed line ends away from the cursor until it's laid, so a probe then would be wasted.
@@ -304,6 +324,7 @@ pub fn App.perform(edit self, command: Command) {
   claim if command is :zoom_in | :zoom_out { @differs_only_in_view(before) }
 
   if command is not (:zoom_in | :zoom_out) { (@probed, @refusal) = (none, none) }
+  if command is not (:zoom_in | :zoom_out | :next_crossing) { @round_start = none }
   match command {
     :step(columns, rows) => @desk.step(columns, rows, @marks())
     :pan(columns, rows) => @desk.pan(columns, rows, @marks())
@@ -311,6 +332,7 @@ pub fn App.perform(edit self, command: Command) {
     :zoom_out => @desk.zoom_out()
     :next_lead => @visit_lead(true)
     :previous_lead => @visit_lead(false)
+    :next_crossing => @visit_crossing()
     :guess(guess) => @guess(guess)
     :use_tool(tool) => @desk.use_tool(tool)
     :type_digit(digit) => @desk.edit_draft((edit draft) => draft.type_digit(digit))

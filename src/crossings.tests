@@ -1,4 +1,5 @@
 import ./measuring { Tool }
+import ./player { Player, first_find, give_up }
 
 fn at(x: Int, y: Int) -> Point { Point { x, y } }
 
@@ -166,4 +167,85 @@ test "any two measurements cross as the model says, within a pace of both" (all:
   for one in measures {
     for other in measures { expect_model_agrees(one, other) }
   }
+}
+
+// The rest of these tests play by the keys.
+const nothing_crosses = "No measurements cross on the map."
+
+// Two circles and the line between their centers. The cursor ends 80 paces east of the first barn.
+const two_circles = "\tc50\rm80,90\rc50\r"
+
+// Where the cursor is after each run of keys, in paces east and north of season 0's schoolhouse.
+fn Player.stops(edit self, runs: [Str]) -> List<(Int, Int)> {
+  barn = @game.search.modern().guesses().places_of(:schoolhouse)[0]
+  runs.map(keys => {
+    _ = @press(keys)
+    (@game.desk.cursor.x - barn.x, barn.y - @game.desk.cursor.y)
+  })
+}
+
+test "g goes round the crossings from where it was first pressed, at any zoom" {
+  var player = Player(0)
+  _ = player.press(two_circles)
+  keys = each("g", "g+", "++g-")
+  expect player.stops([keys; 5]) == [(50, 0), (40, 30), (30, 0), (40, -30), (50, 0)]
+}
+
+test "any other key starts a new round, in which the crossing under the cursor comes last" {
+  var player = Player(0)
+  _ = player.press("{two_circles}g{each("e", "??", "++++kj")}")
+  expect player.stops(["g"; 5]) == [(30, 0), (40, 30), (40, -30), (50, 0), (30, 0)]
+}
+
+test "g says so when nothing crosses, and stretches a line to where another touches a circle" {
+  var player = Player(0)
+  expect player.stops(["\tc30\rc50\rg"]) == [(0, 0)] and player.ruler() == nothing_crosses
+  expect player.press("+-").contains(nothing_crosses)
+  _ = player.press("m30,0\r\x1b[Z\tmg")
+  expect player.ruler().starts_with("line: 30 paces at 0° (back 180°)")
+}
+
+test "a measurement that's being made crosses nothing, and is kept when g says so" {
+  var player = Player(0)
+  _ = player.press("\tc30\rm50,0g")
+  expect player.ruler() == nothing_crosses
+  expect player.press("\r").contains("line: 50 paces at 0°")
+}
+
+test "g passes over measurements that are put away" {
+  var player = Player(0)
+  expect player.stops(["{two_circles}\x1b[Z\tsg"]) == [(0, 0)] and player.ruler() == nothing_crosses
+  expect player.stops(["eg"]) == [(30, 0)]
+}
+
+test "after a find, g goes by the measurements on the map in view" {
+  var player = Player(0)
+  _ = player.press("{first_find}\tc50\rg")
+  expect player.ruler() == nothing_crosses
+  expect player.stops(["og", "o\tm60,0\rg", "g"]) == [(50, 0), (0, 50), (0, 50)]
+}
+
+test "season 3's last disk is found by nine measurements, three guesses and two crossings" {
+  var player = Player(3)
+  _ = player.press("{give_up.repeat(4)}\tc88\r\tr\tr\tm,1\r\tr\tr\tm,273\r\tr\tr")
+  all_nine = copy player.game.desk.showing()
+  _ = player.press("\ty\ty\ty")
+  expect all_nine.size == 9
+  expect player.game.desk.showing().map(measure => measure.tool) == [:circle, :line, :line]
+  expect player.guide().count(entry => entry.ends_with(", chosen")) == 3
+
+  expect player.press("g").lines()[21].starts_with("ruin: 7 paces away")
+  expect player.press("gp").contains("Brass!")
+  expect player.guide().count(entry => entry.ends_with(", right")) == 3
+
+  player.finish_peeling()
+  for name in ["signal post", "schoolhouse", "lime kiln", "chapel"] {
+    expect player.press("\t").lines()[21].starts_with("{name}: ")
+  }
+
+  _ = player.press("o")
+  player.finish_peeling()
+  expect player.game.desk.showing() == all_nine
+  ends = measuring.line_ends(all_nine)
+  expect not ends.is_empty() and ends.all(end => player.symbol_at(end) == '•')
 }

@@ -84,8 +84,6 @@ test "after the search a right choice is marked, and a count of what's left is d
   expect player.press("{keys}m97,90\rp").contains("Brass!") and player.guide()[0] == entry
 }
 
-fn Player.ruler(edit self) -> Text { "{@press("").lines()[22].trim()}" }
-
 // The map has to show just the measurements that these keys lay in a new game, in any colors.
 fn Player.expect_measures_of(edit self, keys: Str) {
   var plain = Player(@game.seed)

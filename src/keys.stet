@@ -31,6 +31,7 @@ pub fn command_for(event: Event) -> Command? {
     :char('+' | '=') => :zoom_in
     :char('-' | '_') => :zoom_out
     :tab => if mods is :shift { :previous_lead } else { :next_lead }
+    :char('g') => :next_crossing
     :char('s') => :guess(:strike_or_restore)
     :char('y') => :guess(:choose)
     :char('e') => :guess(:erase_all)

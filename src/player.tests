@@ -75,6 +75,9 @@ pub fn Player.notebook_cells(edit self) -> List<List<Glyph>> {
   rows[1..1 + lens.rows].map(row => copy row[min(lens.columns + 1, row.size)..])
 }
 
+// The row with the ruler's reading or the latest news.
+pub fn Player.ruler(edit self) -> Text { "{@press("").lines()[22].trim()}" }
+
 // The lines of the field guide.
 pub fn Player.guide(edit self) -> List<Text> {
   rows = @notebook_cells().map(row => "{text_of(row).trim()}")
@@ -198,6 +201,7 @@ const key_runs = [
   "-",
   "\t",
   "\x1b[Z",
+  "g",
   "s",
   "y",
   "e",

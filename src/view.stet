@@ -133,7 +133,10 @@ fn lines_near(cursor: Point, lines: [Line]) -> List<Run> {
   runs
 }
 
-table excuse_for(refusal: Refusal) -> Str { :last_trace => "It has to be one of them." }
+table excuse_for(refusal: Refusal) -> Str {
+  :last_trace  => "It has to be one of them."
+  :no_crossing => "No measurements cross on the map."
+}
 
 fn news(game: App) -> List<Run> {
   if game.refusal is some(refusal) { return [Run { text: excuse_for(refusal), style: strong }] }
