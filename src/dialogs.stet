@@ -11,10 +11,13 @@ const key_list = [
   ("arrows, hjkl", "move the cursor, or with shift pan the map"),
   ("+  -", "zoom in and out"),
   ("tab", "visit the next trace that could be a landmark"),
+  ("s  y", "strike out or restore the trace you're on, or choose it"),
+  ("e", "erase those guesses, and bring back their measurements"),
   ("m  c", "measure a line or a circle from the cursor, then move"),
   ("", "or type its size: m 40,90 enter goes 40 paces east"),
   ("r", "repeat the last measurement from the cursor"),
   ("u  x", "take up the last measurement, or all of them"),
+  ("g", "go to the nearest crossing of measurements, then the next"),
   ("p", "probe at the cursor. The hole is drawn as * if the detector"),
   ("", "murmured (the disk is within 25 paces), and otherwise as ×"),
   ("o  n", "after a search: old or new map, next disk"),

@@ -353,6 +353,11 @@ test "the help fits on the screen, and no key acts behind it" {
   screen = player.press("?p")
   expect screen.contains("three probes") and screen.contains("measure 120° from the landmark")
   expect screen.contains("drawn as * if the detector") and screen.contains("otherwise as ×")
+  for entry in ["s  y          strike out", "e             erase", "g             go to the"] {
+    expect screen.contains("│ {entry}")
+  }
+
+  expect screen.contains("╭ How to play") and screen.contains("──╯") and not screen.contains("…")
   expect screen.contains("escape back")
   expect player.press("\x1b").contains("probes ●●●") and player.game.dialog is none
 }
