@@ -1,4 +1,6 @@
 // These tests guess by the keys, and read the screen.
+import random
+import ./measuring { Measure, Tool }
 import ./player { Player, first_find, give_up }
 
 test "striking out two barns chooses the third, which can't be struck" {
@@ -175,4 +177,89 @@ test "after the search everything returns, and measuring from a struck barn chan
   _ = player.press("\tc40\r")
   player.expect_measures_of("\tc30\r\thhphhphhp\tc40\r")
   expect player.guide()[0] == "schoolhouse ■ barn, wrong"
+}
+
+// A plain model of season 65's second disk, whose two landmarks could each be any of three mounds.
+type Model {
+  mounds: List<Point>,
+  // Tab's stops are the three mounds as the lime kiln, and then as the windmill.
+  is_struck: [Bool; 6] = [false; 6],
+  last_stop: Int? = none,
+  cursor: Point,
+  laid: List<Measure> = [],
+}
+
+type Step = tab | back_tab | strike | choose | erase | circle | line | repeat | undo | clear
+
+fn Model.left(self, landmark: Int) -> Int {
+  @is_struck[3 * landmark..3 * landmark + 3].count(is_struck => not is_struck)
+}
+
+fn Model.out_mounds(self, measure: Measure) -> List<Int> {
+  [0, 1, 2].filter(i => {
+    is_touched = measure.from == @mounds[i] or (measure.tool is :line and measure.to == @mounds[i])
+    is_touched and @is_struck[i] and @is_struck[3 + i]
+  })
+}
+
+fn Model.showing(self) -> List<Measure> { @laid.filter(measure => @out_mounds(measure).is_empty()) }
+
+fn Model.tab(edit self, by: Int) {
+  var stop = ((@last_stop else if by == 1 { -1 } else { 0 }) + by).floor_mod(6)
+  while @is_struck[stop] { stop = (stop + by).floor_mod(6) }
+  (@last_stop, @cursor) = (stop, @mounds[stop % 3])
+}
+
+fn Model.lay(edit self, tool: Tool, from: Point, to: Point) {
+  if from == to { return }
+  measure = Measure { tool, from, to }
+  @laid = @laid.filter(other => other != measure) + [measure]
+  for i in @out_mounds(measure) { (@is_struck[i], @is_struck[3 + i]) = (false, false) }
+  if tool is :line and to.is_on_sheet() { @cursor = to }
+}
+
+// Returns the keys that take this step in the game.
+fn Model.follow(edit self, step: Step) -> Text {
+  (start, landmark) = (@cursor, (@last_stop else 0) / 3)
+  match step {
+    :tab | :back_tab => @tab(if step is :tab { 1 } else { -1 })
+    :strike => if @mounds.find(start) is some(i) {
+      @is_struck[3 * landmark + i] = not @is_struck[3 * landmark + i] and @left(landmark) > 1
+    }
+    :choose => if @mounds.find(start) is some(i) {
+      for other in 0..3 { @is_struck[3 * landmark + other] = other != i }
+    }
+    :erase => @is_struck = [false; 6]
+    :circle | :line => {
+      @tab(1)
+      @lay(if step is :line { :line } else { :circle }, start, @cursor)
+    }
+    :repeat => if @laid.last() is some(last) { @lay(last.tool, start, last.moved_to(start).to) }
+    :undo => if @showing().last() is some(last) { @laid.retain(other => other != last) }
+    :clear => @laid.clear()
+  }
+
+  ["\t", "\x1b[Z", "s", "y", "e", "c\t\r", "m\t\r", "r", "u", "x"][Int(step)]
+}
+
+test "guesses and measurements agree with a plain model" (seed: u64) {
+  set_time_limit(120s)
+  var player = Player(65), rng = random.new(seed)
+  _ = player.press(give_up)
+  mounds = player.game.search.modern().guesses().places_of(:windmill)
+  var model = Model { mounds, cursor: player.game.desk.cursor }
+
+  // Erasing and clearing are rare, so that guesses and measurements pile up.
+  steps = Step.all.flat_map(step => List.filled(if step is :erase | :clear { 1 } else { 4 }, step))
+  for _ in 0..60 {
+    _ = player.press(model.follow(steps[rng.below(steps.size)]))
+    work = copy player.game.desk
+    expect work.cursor == model.cursor and work.laid == model.laid
+    expect work.showing() == model.showing()
+    for landmark, entry in player.guide()[..2] {
+      expect entry.ends_with(
+        ["▲ mound, chosen", "▲ mound, 2 left", "▲ mound"][model.left(landmark) - 1]
+      )
+    }
+  }
 }

@@ -1,5 +1,6 @@
 // Plays README.md's example in the built program, PROGRAM, on a small terminal and a huge one. It
-// corrects a slip on the way, and lays the largest measurements on the old map.
+// guesses and corrects a slip on the way, and lays the largest measurements on the old map and goes
+// to where they cross.
 import exec
 import net
 import settings
@@ -10,12 +11,17 @@ import extra/tui
 const steps = [
   ("", "97 paces east of the"),
   ("\t", "coat pegs"),
+  ("s", "barn, 2 left"),
+  ("ys", "It has to be one of them."),
+  ("g", "No measurements cross on the map."),
   ("m97,\x7f,900", "too large: 360° at most"),
   ("\x7f\r", "line: 97 paces at 90°"),
   ("++++p", "Brass!"),
   ("", "X windmill"),
   ("c999\rm999,90\r", "(back 270°), ends off the map"),
-  ("n", "disk 2 of 5"),
+  ("\t", "schoolhouse: now a barn"),
+  ("m999,0\rm4,270\rmg", "line: 4 paces at 90°"),
+  ("\rn", "disk 2 of 5"),
 ]
 
 // Plays the program's output on `screen`, which is a terminal emulator, until that shows `text`.
