@@ -70,6 +70,7 @@ pub type App {
 }
   claim @number == @earlier.size + 1
   claim if @search.status is not :found { @peeled == 0 }
+  claim @desk.has_ended() == (@search.status is not :searching)
   // A search can't be skipped or restarted, and no probe is ever given back.
   claim every method {
     @is_on_disk_of(old self) and (old @search).probes.is_prefix_of(@search.probes)
@@ -180,28 +181,31 @@ pub fn App.favorites(self) -> List<Site> {
   sites
 }
 
-fn App.stops_at(self, lead: Site) -> Bool {
-  if @search.status is :searching { return not @desk.guesses.is_struck(lead) }
+fn App.skipped_leads(self) -> List<Site> {
+  if @search.status is :searching { return @desk.guesses.struck }
 
   // A landmark that left no trace has a symbol only on the old map.
-  @wants_old_map() or remains_of(lead.kind) is not none
+  if @wants_old_map() { [] } else { @leads().filter(lead => remains_of(lead.kind) is none) }
+}
+
+// The position of the next lead that isn't skipped, going round from the `last` one.
+fn next_stop(leads: [Site], skipped: [Site], last: Int?, is_forward: Bool) -> Size? {
+  claim if result is some(index) { index < leads.size and not skipped.has(leads[index]) }
+
+  (start, way) = if is_forward { (last else -1, 1) } else { (last else 0, -1) }
+  for count in 1..=leads.size {
+    index = (start + count * way).floor_mod(leads.size)
+    if not skipped.has(leads[index]) { return index }
+  }
+
+  none
 }
 
 fn App.visit_lead(edit self, is_forward: Bool) {
   all_leads = @leads()
-  wanted = match @lead_index {
-    some(last) => if is_forward { last + 1 } else { last - 1 }
-    none => if is_forward { 0 } else { -1 }
-  }
-
-  for skipped in 0..all_leads.size {
-    index = (if is_forward { wanted + skipped } else { wanted - skipped }).floor_mod(all_leads.size)
-    if @stops_at(all_leads[index]) {
-      @lead_index = index
-      @desk.go_to(all_leads[index].place)
-      return
-    }
-  }
+  index = next_stop(all_leads, @skipped_leads(), @lead_index, is_forward) else return
+  @lead_index = index
+  @desk.go_to(all_leads[index].place)
 }
 
 fn App.guess(edit self, guess: Guess) {
@@ -323,6 +327,15 @@ pub fn App.perform(edit self, command: Command) {
 
   claim if command is :zoom_in | :zoom_out { @differs_only_in_view(before) }
 
+  // A guess changes nothing on the desk but the guesses, and only when she's free to guess.
+  claim if command is :guess(_) { @desk.differs_only_in_guesses(before.desk) }
+  claim if command is :guess(_) and before.desk.draft is not none { identical(@desk, before.desk) }
+  claim if was_over and not (goes_on or starts_over) {
+    identical(@desk.guesses, before.desk.guesses)
+  }
+
+  claim if goes_on or starts_over { @desk.guesses.struck.is_empty() }
+
   if command is not (:zoom_in | :zoom_out) { (@probed, @refusal) = (none, none) }
   if command is not (:zoom_in | :zoom_out | :next_crossing) { @round_start = none }
   match command {
@@ -350,4 +363,15 @@ pub fn App.perform(edit self, command: Command) {
     :close_dialog => @dialog = none
     :start_new_season => @start_new_season()
   }
+}
+
+// Two games that differ only in their zoom and window still do after going to the next crossing, so
+// the cursor is on the same spot in both.
+pub fn crossings_ignore_the_view(edit one: App, edit other: App) -> ProofOnly<Bool> {
+  claim result
+
+  spec were_alike = one.differs_only_in_view(other)
+  one.perform(:next_crossing)
+  other.perform(:next_crossing)
+  proof_only(if were_alike { one.differs_only_in_view(other) })
 }

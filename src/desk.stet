@@ -24,6 +24,12 @@ pub spec fn Desk.differs_only_in_view(self, before: Desk) -> Bool {
   identical(self, Desk { ..before, camera: @camera })
 }
 
+pub spec fn Desk.differs_only_in_guesses(self, before: Desk) -> Bool {
+  identical(self, Desk { ..before, guesses: @guesses })
+}
+
+pub spec fn Desk.has_ended(self) -> Bool { @from_search is not none }
+
 pub fn Desk.resize(edit self, columns: Size, rows: Size) {
   claim @differs_only_in_view(old self)
 
@@ -65,7 +71,12 @@ fn Desk.is_put_away(self, measure: Measure) -> Bool {
 }
 
 // The measurements that aren't put away.
-pub fn Desk.showing(self) -> List<Measure> { @laid.filter(measure => not @is_put_away(measure)) }
+pub fn Desk.showing(self) -> List<Measure> {
+  // Without guesses, or after the search, they're all back as they were laid.
+  claim if @guesses.struck.is_empty() or @has_ended() { result == @laid }
+
+  @laid.filter(measure => not @is_put_away(measure))
+}
 
 pub fn Desk.laid_since_search(self) -> List<Measure> {
   earlier = @from_search else return []
@@ -120,6 +131,9 @@ pub fn Desk.repeat_last(edit self) {
 
 // The cursor walks to the end of a line, ready to probe there. Nothing is put away as it's laid.
 fn Desk.lay(edit self, measure: Measure) {
+  claim if measure.paces() > 0 { @laid.last() == measure and not @is_put_away(measure) }
+  claim every other in old @laid { @laid.has(other) }
+
   @draft = none
   if measure.paces() == 0 { return }
 
@@ -138,6 +152,11 @@ fn Desk.restore_if_out(edit self, place: Point) {
 }
 
 pub fn Desk.take_up_last(edit self) {
+  // What's put away stays, in its order.
+  spec before = old self
+  claim @laid.filter(measure => before.is_put_away(measure))
+    == before.laid.filter(measure => before.is_put_away(measure))
+
   last = @laid.find_last_where(measure => not @is_put_away(measure)) else return
   _ = @laid.remove(last)
 }

@@ -8,6 +8,10 @@ pub type Guesses {
   pub readonly leads: List<Site>,
   pub readonly struck: List<Site> = [],
 }
+  // It has to be one of them.
+  claim every lead in @leads {
+    @leads.any(other => other.kind == lead.kind and not @struck.has(other))
+  }
 
 pub fn Guesses.new(take leads: List<Site>) -> Guesses { Guesses { leads } }
 
@@ -43,6 +47,14 @@ pub fn Guesses.restore(edit self, place: Point) { @struck.retain(lead => lead.pl
 
 // A chosen trace can't be struck.
 pub fn Guesses.strike_or_restore(edit self, lead: Site) {
+  spec before = old self
+  spec has_rival = before.remaining(lead.kind).any(other => other != lead)
+  claim @leads == before.leads
+  claim @struck.has(lead) == (not before.struck.has(lead) and has_rival)
+  claim every other: Site {
+    other == lead or @struck.has(other) == before.struck.has(other)
+  }
+
   if @is_struck(lead) {
     @struck.retain(other => other != lead)
   } else if not @is_chosen(lead) {
@@ -52,9 +64,14 @@ pub fn Guesses.strike_or_restore(edit self, lead: Site) {
 
 pub fn Guesses.choose(edit self, lead: Site) {
   proved require @leads.has(lead)
+  claim @leads == old @leads
+  claim every other in @leads {
+    @struck.has(other)
+      == if other.kind == lead.kind { other != lead } else { (old @struck).has(other) }
+  }
 
-  @struck.retain(other => other.kind != lead.kind)
-  @struck.extend(@leads.filter(other => other.kind == lead.kind and other != lead))
+  @struck = @struck.filter(other => other.kind != lead.kind)
+    + @leads.filter(other => other.kind == lead.kind and other != lead)
 }
 
 pub fn Guesses.erase(edit self) { @struck.clear() }

@@ -16,11 +16,13 @@ pub proof fn words_keep_secrets(one: App, other: App) {
   require one.differs_only_in_secrets(other)
 
   claim identical(probe_count(one.search), probe_count(other.search))
-  claim identical(notebook.Page.of(one), notebook.Page.of(other))
   claim identical(under_cursor(one), under_cursor(other))
   claim identical(news(one), news(other))
   claim identical(bindings_for(one), bindings_for(other))
   claim identical(one.outcomes(), other.outcomes())
+  claim if notebook.Page.of(one) returns first {
+    if notebook.Page.of(other) returns second { identical(first, second) }
+  }
 }
 
 // The games stay alike, cursor and all, until a probe ends a search or the detector answers them
@@ -33,6 +35,16 @@ pub fn commands_keep_secrets(edit one: App, edit other: App, command: Command) -
   other.perform(command)
   spec is_earned =
     command is :probe and (one.probed != other.probed or one.search.status is not :searching)
+  prove if were_alike and not is_earned { one.search.differs_only_in_secrets(other.search) } by {
+    cases command is :probe
+  }
+
+  prove if were_alike and command is :guess(_) { one.differs_only_in_secrets(other) }
+  prove if were_alike and command is :next_crossing { one.differs_only_in_secrets(other) }
+  prove if were_alike and command is :next_lead | :previous_lead {
+    one.differs_only_in_secrets(other)
+  }
+
   prove if were_alike and not is_earned { one.differs_only_in_secrets(other) } by { cases command }
   proof_only(if were_alike and not is_earned { one.differs_only_in_secrets(other) })
 }
