@@ -23,14 +23,22 @@ pegs. Type `m97,90` and Enter to walk 97 paces east, and press `p`.
 |-|-|
 | arrows or `hjkl` | Move the cursor, which lands exactly on any symbol that it steps onto. With Shift, pan the map |
 | `+` `-` | Zoom |
-| Tab, Shift-Tab | Visit the traces that could be a landmark, and look at each closely |
+| Tab, Shift-Tab | Visit the traces that could be a landmark, and look at each closely. After a search, visit the true landmarks |
+| `s`, `y` | On a trace: strike it out for that landmark (or restore it), or choose it and strike out the others |
+| `e` | Erase all guesses |
 | `m`, `c` | Start a line or a circle at the cursor. Move, or type the paces (and for a line `,` and a bearing), and then press Enter. Backspace takes back a digit or a comma, and Esc cancels |
 | `r` | Repeat the last measurement from the cursor |
-| `u`, `x` | Take up the last measurement, or all of them |
+| `u`, `x` | Take up the last measurement that shows, or all of them |
+| `g` | Go to the nearest crossing of two measurements. Press it again for the next nearest |
 | `p` | Probe. The hole is `*` if the detector murmured, which means that the disk is within 25 paces, and otherwise `×` |
 | `o` | After a find, switch between the old map and the new. What you measure after the find shows on both |
 | `n` | After a search, go on to the next disk |
 | `?`, `q` | Help, quit |
+
+Tab skips a trace that you've struck, and the field guide counts what's left. One that's struck for
+every landmark that it could be turns gray, and its measurements are put away until you restore it
+or measure from it again. When the search ends they all return, and the field guide marks each of
+your choices right or wrong.
 
 A typed line ends on a whole pace, less than a pace from the exact spot, and the ruler reads the line
 as it lies. Its length is always what you typed, and so is its bearing if it's over 80 paces long.
@@ -52,10 +60,19 @@ panic.
   They are that disk's own, and the landmarks that come with them are just those that its directions
   name.
 - During a search, two disks with the same modern map and directions can't be told apart, except by
-  what a probe finds or hears. The map's symbols, names and colors, what the notebook is written from, the
-  rows under the map, and where each command takes the cursor are all the same. This stops short of
-  the code that lays those out on the terminal, the title bar and the dialogs. Nor does it say
-  that the modern map holds no hint, since a close look at a trace is meant to give one.
+  what a probe finds or hears. The map's symbols, names and colors, what the notebook is written
+  from, the rows under the map, and where each command takes the cursor are all the same. This stops
+  short of the code that lays those out on the terminal, the title bar and the dialogs. Nor does it
+  say that the modern map holds no hint, since a close look at a trace is meant to give one. Guesses
+  are among those commands, so a right one is treated just like a wrong one.
+- A guess spends no probe, and changes no measurement or their order. With no guesses, or once the
+  search is over, none is put away. `u` leaves those that are, and one that has just been laid never
+  is. Just which ones a guess puts away is only tested.
+- Every landmark keeps at least one of its traces. Striking or choosing a trace for one landmark
+  changes no guess about another. You can't guess while you measure, nothing changes a guess after
+  the search, and the next disk starts with none.
+- `g` takes the cursor to the same spot at every zoom and window size. Finding the crossings is only
+  tested.
 - A distance is the true one to the nearest pace, and a repeated measurement keeps its length and
   bearing. The zoom keys and resizing change nothing in the game but the view, and neither the
   ruler's reading nor what's said to be under the cursor depends on the view.
@@ -84,7 +101,7 @@ any spot which fits the directions finds it.
 - That every season has five disks which pass, and that a close look at a trace never misleads.
 - That what the directions depend on can be seen. The tests find each landmark's trace on the
   screen by the field guide's symbol, and each route's line by its color. No other route hides it
-  at any zoom.
+  at any zoom, though a name that goes over lines may cover some of it.
 - That the cursor lands exactly on a symbol that it steps onto or starts on, so that a line between
   two symbols is as long at every zoom, and that no probe or measurement hides a trace.
 - That whole screens, with their colors, are the same for two disks with the same clues. This uses
@@ -92,6 +109,10 @@ any spot which fits the directions finds it.
 - That a find draws the old map, with only the measurements laid since. That the disk's symbol shows
   when a search ends, that it and its landmarks are named where there's room, and that no name hides
   a symbol or is overwritten.
+- That the guessing keys, Tab and the measuring keys work together as a plain model of them does, and
+  that the field guide, the gray and lit traces and their names follow the guesses.
+- That `g` visits every crossing in order, and lands within a pace of both measurements. The tests
+  work the crossings out another way, for thousands of small pairs and for random ones of any size.
 - That digits, commas and Backspace leave just the numbers that you typed.
 - Bearings, including the limits above for every line that can be typed.
 - The other keys, and the rest of what's drawn, including the wording of the messages, the ruler's
