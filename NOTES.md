@@ -1,7 +1,11 @@
 # Notes
 
 ## Open questions
-None.
+- Should `z` take back a probe? A probe puts a hole on the map, so it fits the ticket's definition of
+  a change, but getting one back would break rules 4 and 5. For now `z` passes over probes.
+- Should `z` stop at the end of a search? The ticket gives it no limit but the disk, so for now it goes
+  on into the search's changes, guesses included. That can take a `, wrong` out of the field guide, or
+  bring back an earlier choice that's then marked `, right`.
 
 ## Rules that must always hold
 1. The directions never lie. Each was true on the old map, within the precision that it states.
@@ -17,6 +21,8 @@ None.
 9. Guessing costs no probe, and until the search ends a right guess is treated exactly like a wrong
    one.
 10. `g` lands within one pace of both measurements, on the same spot at every zoom.
+11. Taking back a change leaves my measurements, their order and my guesses exactly as they were
+    before it.
 
 ## Other rules
 - Each disk has a valley of its own, so that a find can reveal the whole old map.
@@ -108,3 +114,19 @@ None.
 - With no crossing, the cursor stays and the game says `No measurements cross on the map.` That and
   `It has to be one of them.` take the place of the ruler or the closing message, until the next
   command other than a zoom.
+
+### Taking back
+- A *change* is a key that laid a measurement (even an earlier one again), took any up or altered a
+  guess. `z` takes back the last one, whole, and each further `z` the one before, with no limit. `z`
+  itself can't be taken back, and each disk starts with nothing to take back.
+- A key that left everything as it was isn't a change. That includes `y` on a chosen trace, and laying
+  the very last measurement again, unless that restores a trace or is its first laying since the search.
+- `u` and `x` are changes even while a measurement is being made, and even if that's then canceled.
+- `z` takes the cursor to where it was at the change, or to the start of a measurement that was laid.
+  The zoom, the map in view and Tab's place in its order stay as they are.
+- A measurement from the search that `z` brings back stays off the old map. Taking back its second
+  laying, after a find, takes it off the old map again.
+- With nothing to take back, the cursor stays and the game says `Nothing to take back.`, in the same
+  way as `No measurements cross on the map.`
+- `z` does nothing while a measurement is being made. Like any command with nothing to do, it still
+  ends a round of `g` and clears the last message.
