@@ -70,6 +70,9 @@ pub fn Guesses.choose(edit self, lead: Site) {
       == if other.kind == lead.kind { other != lead } else { (old @struck).has(other) }
   }
 
+  // Choosing it again would reorder `struck`, and that would look like a change.
+  if @is_chosen(lead) { return }
+
   @struck = @struck.filter(other => other.kind != lead.kind)
     + @leads.filter(other => other.kind == lead.kind and other != lead)
 }

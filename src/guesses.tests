@@ -31,6 +31,14 @@ test "the cursor still lands on a struck trace, where s restores it and y choose
   expect player.press("\t\x1b[Z").contains("coat pegs")
 }
 
+test "y on a chosen trace leaves the desk as it was, in whatever order the others were struck" {
+  var player = Player(0)
+  _ = player.press(each("\ts\ts\t", "\x1b[Zs\x1b[Zs\t"))
+  before = copy player.game.desk
+  _ = player.press("y")
+  expect player.guide()[0] == "schoolhouse ■ barn, chosen" and player.game.desk == before
+}
+
 test "s and y do nothing a pace from a trace, or on one that's no landmark in the directions" {
   var player = Player(0)
   _ = player.press("\tm1,90\r")
