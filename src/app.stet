@@ -30,6 +30,7 @@ pub type Command =
   | repeat_last
   | take_up_last
   | take_up_all
+  | take_back
   | probe
   | switch_era
   | move_on
@@ -40,7 +41,7 @@ pub type Command =
 pub type Guess = strike_or_restore | choose | erase_all
 
 // Why a command had nothing to do.
-pub type Refusal = last_trace | no_crossing
+pub type Refusal = last_trace | no_crossing | no_change
 
 pub type Dialog = help | quit | report
 
@@ -221,6 +222,12 @@ fn App.guess(edit self, guess: Guess) {
   }
 }
 
+// Probes aren't on the desk, so none is ever taken back.
+fn App.take_back(edit self) {
+  if @desk.draft is not none { return }
+  if not @desk.take_back() { @refusal = :no_change }
+}
+
 fn App.wants_old_map(self) -> Bool { @search.status is :found and @era is :then }
 
 fn App.measures_on_map(self) -> List<Measure> {
@@ -330,7 +337,7 @@ pub fn App.perform(edit self, command: Command) {
   // A guess changes nothing on the desk but the guesses, and only when she's free to guess.
   claim if command is :guess(_) { @desk.differs_only_in_guesses(before.desk) }
   claim if command is :guess(_) and before.desk.draft is not none { identical(@desk, before.desk) }
-  claim if was_over and not (goes_on or starts_over) {
+  claim if was_over and not (goes_on or starts_over or command is :take_back) {
     identical(@desk.guesses, before.desk.guesses)
   }
 
@@ -356,6 +363,7 @@ pub fn App.perform(edit self, command: Command) {
     :repeat_last => @desk.repeat_last()
     :take_up_last => @desk.take_up_last()
     :take_up_all => @desk.take_up_all()
+    :take_back => @take_back()
     :probe => @probe()
     :switch_era => @switch_era()
     :move_on => @move_on()

@@ -15,8 +15,14 @@ pub type Desk {
   pub readonly guesses: Guesses,
   // Once the search is over: what was laid during it, and hasn't been laid again since.
   from_search: List<Measure>? = none,
+  // One for each change that can be taken back, the latest last. They're frozen because the screen
+  // copies the whole game at every key.
+  history: List<Frozen<Snapshot>> = [],
 }
   claim @cursor.is_on_sheet()
+
+// Where a change was made, and what the desk held before it.
+type Snapshot { place: Point, laid: List<Measure>, guesses: Guesses, from_search: List<Measure>? }
 
 pub fn Desk.new(take leads: List<Site> = []) -> Desk { Desk { guesses: Guesses(leads) } }
 
@@ -25,7 +31,7 @@ pub spec fn Desk.differs_only_in_view(self, before: Desk) -> Bool {
 }
 
 pub spec fn Desk.differs_only_in_guesses(self, before: Desk) -> Bool {
-  identical(self, Desk { ..before, guesses: @guesses })
+  identical(self, Desk { ..before, guesses: @guesses, history: @history })
 }
 
 pub spec fn Desk.has_ended(self) -> Bool { @from_search is not none }
@@ -97,7 +103,11 @@ pub fn Desk.pan(edit self, columns: i8, rows: i8, marks: [Point]) {
   @step(columns, rows, marks)
 }
 
-pub fn Desk.edit_guesses(edit self, change: fn(edit Guesses)) { change(edit @guesses) }
+pub fn Desk.edit_guesses(edit self, change: fn(edit Guesses)) {
+  snapshot = @snapshot(@cursor)
+  change(edit @guesses)
+  @record_if_changed(snapshot)
+}
 
 // Starts measuring from the cursor, or finishes if this tool is already in hand.
 pub fn Desk.use_tool(edit self, tool: Tool) {
@@ -137,6 +147,7 @@ fn Desk.lay(edit self, measure: Measure) {
   @draft = none
   if measure.paces() == 0 { return }
 
+  snapshot = @snapshot(measure.from)
   @laid.retain(other => other != measure)
   @laid.push(measure)
   if edit @from_search is some(earlier) { earlier.retain(other => other != measure) }
@@ -145,6 +156,8 @@ fn Desk.lay(edit self, measure: Measure) {
     @restore_if_out(measure.to)
     @go_to(measure.to)
   }
+
+  @record_if_changed(snapshot)
 }
 
 fn Desk.restore_if_out(edit self, place: Point) {
@@ -158,7 +171,32 @@ pub fn Desk.take_up_last(edit self) {
     == before.laid.filter(measure => before.is_put_away(measure))
 
   last = @laid.find_last_where(measure => not @is_put_away(measure)) else return
+  snapshot = @snapshot(@cursor)
   _ = @laid.remove(last)
+  @record_if_changed(snapshot)
 }
 
-pub fn Desk.take_up_all(edit self) { @laid.clear() }
+pub fn Desk.take_up_all(edit self) {
+  snapshot = @snapshot(@cursor)
+  @laid.clear()
+  @record_if_changed(snapshot)
+}
+
+fn Desk.snapshot(self, place: Point) -> Snapshot {
+  Snapshot { place, laid: @laid, guesses: @guesses, from_search: @from_search }
+}
+
+fn Desk.record_if_changed(edit self, take before: Snapshot) {
+  if @snapshot(before.place) != before { @history.push(Frozen.of(before)) }
+}
+
+// Takes back the last change. Returns false if there's none.
+pub fn Desk.take_back(edit self) -> Bool {
+  snapshot = @history.pop() else return false
+  (@laid, @guesses) = (snapshot.laid, snapshot.guesses)
+
+  // A search that has ended since the change stays ended, and all that comes back belongs to it.
+  if @from_search is not none { @from_search = snapshot.from_search else snapshot.laid }
+  @go_to(snapshot.place)
+  true
+}

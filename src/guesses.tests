@@ -94,21 +94,6 @@ test "after the search a right choice is marked, and a count of what's left is d
   expect player.press("{keys}m97,90\rp").contains("Brass!") and player.guide()[0] == entry
 }
 
-// The map has to show just the measurements that these keys lay in a new game, in any colors.
-fn Player.expect_measures_of(edit self, keys: Str) {
-  var plain = Player(@game.seed)
-  _ = plain.press(keys)
-  expect @game.desk.showing() == plain.game.desk.laid
-
-  // Names could cover different dots, so this takes the dots that are on both screens.
-  (cells, wanted) = (@map_cells(), plain.map_cells())
-  for (column, row, cell) in @measured_cells() + plain.measured_cells() {
-    letters = [cells[row][column].letter, wanted[row][column].letter]
-    expect letters[0] == letters[1]
-      or (cell.is_line() and letters.any(letter => letter is 'a'..='z' | '?'))
-  }
-}
-
 test "a circle is put away with its barn, u and the ruler pass over it, and it comes back" {
   var player = Player(0)
   _ = player.press("\tc30\r\tc40\rs")

@@ -45,6 +45,7 @@ pub fn command_for(event: Event) -> Command? {
     :char('r') => :repeat_last
     :char('u') => :take_up_last
     :char('x') => :take_up_all
+    :char('z') => :take_back
     :char('p') => :probe
     :char('o') => :switch_era
     :char('n') => :move_on

@@ -138,6 +138,21 @@ pub fn Player.measured_cells(edit self) -> List<(Int, Int, Glyph)> {
   found
 }
 
+// The map has to show just the measurements that these keys lay in a new game, in any colors.
+pub fn Player.expect_measures_of(edit self, keys: Str) {
+  var plain = Player(@game.seed)
+  _ = plain.press(keys)
+  expect @game.desk.showing() == plain.game.desk.laid
+
+  // Names could cover different dots, so this takes the dots that are on both screens.
+  (cells, wanted) = (@map_cells(), plain.map_cells())
+  for (column, row, cell) in @measured_cells() + plain.measured_cells() {
+    letters = [cells[row][column].letter, wanted[row][column].letter]
+    expect letters[0] == letters[1]
+      or (cell.is_line() and letters.any(letter => letter is 'a'..='z' | '?'))
+  }
+}
+
 // Skips the animation.
 pub fn Player.finish_peeling(edit self) {
   while @game.is_peeling() { @game.peel() }
@@ -219,6 +234,7 @@ const key_runs = [
   "r",
   "u",
   "x",
+  "z",
   "p",
   "lplplp",
   "o",

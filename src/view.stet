@@ -136,6 +136,7 @@ fn lines_near(cursor: Point, lines: [Line]) -> List<Run> {
 table excuse_for(refusal: Refusal) -> Str {
   :last_trace  => "It has to be one of them."
   :no_crossing => "No measurements cross on the map."
+  :no_change   => "Nothing to take back."
 }
 
 fn news(game: App) -> List<Run> {

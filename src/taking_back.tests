@@ -1,0 +1,129 @@
+// These tests take changes back by the keys, and read the screen.
+import ./ground { Point }
+import ./player { Player, first_find }
+
+const nothing = "Nothing to take back."
+
+// Season 0's barns in Tab's order: the one with the coat pegs, the steel one and the one for hay.
+fn Player.barns(self) -> List<Point> { @game.search.modern().guesses().places_of(:schoolhouse) }
+
+fn Player.is_on_barn(self, index: Size) -> Bool { @game.desk.cursor == @barns()[index] }
+
+test "z brings back all that x took up, and then takes back each circle" {
+  var player = Player(0)
+  _ = player.press("\tc30\r\tc40\rx\tz")
+  player.expect_measures_of("\tc30\r\tc40\r")
+  expect player.is_on_barn(1) and player.ruler() == "circle: radius 40 paces"
+  _ = player.press("z")
+  player.expect_measures_of("\tc30\r")
+  expect player.is_on_barn(1)
+  _ = player.press("z")
+  player.expect_measures_of("")
+  expect player.is_on_barn(0) and player.ruler() != nothing
+  _ = player.press("z")
+  expect player.is_on_barn(0) and player.ruler() == nothing
+}
+
+test "z goes to a line's start, and keeps the zoom and tab's place" {
+  var player = Player(0)
+  expect player.press("\tm97,90\r+").contains("┤ 70 paces")
+  expect player.press("jjz").contains("┤ 70 paces")
+  expect player.measured_cells().is_empty() and player.is_on_barn(0)
+  expect player.press("\t").contains("barn: Steel")
+}
+
+test "z brings back erased guesses, and then takes back each guess" {
+  var player = Player(0)
+  for (keys, entry, gray, barn) in [
+    ("\ts\tyez", "schoolhouse ■ barn, chosen", [true, false, true], 1),
+    ("z", "schoolhouse ■ barn, 2 left", [true, false, false], 1),
+    ("z", "schoolhouse ■ barn", [false, false, false], 0),
+  ] {
+    _ = player.press(keys)
+    expect player.guide()[0] == entry and player.is_on_barn(barn)
+    expect player.barns().map(place => player.game.desk.is_out(place)) == gray
+  }
+}
+
+test "a circle and the barn that it restored are one change" {
+  var player = Player(0)
+  _ = player.press("\tc50\rsc20\r")
+  player.expect_measures_of("\tc50\rc20\r")
+  _ = player.press("z")
+  player.expect_measures_of("")
+  expect player.guide()[0] == "schoolhouse ■ barn, 2 left"
+  _ = player.press("xzz")
+  player.expect_measures_of("\tc50\r")
+  expect player.guide()[0] == "schoolhouse ■ barn"
+}
+
+test "taking back a circle's second laying puts it back in its place in the order" {
+  var player = Player(0)
+  _ = player.press("\tc30\rc40\rc30\rz")
+  player.expect_measures_of("\tc30\rc40\r")
+  expect player.ruler() == "circle: radius 40 paces"
+  _ = player.press("u")
+  expect player.ruler() == "circle: radius 30 paces"
+  _ = player.press("z\tr")
+  player.expect_measures_of("\tc30\rc40\r\tc40\r")
+}
+
+test "z does nothing while measuring, and passes over keys that changed nothing" {
+  var player = Player(0)
+  expect player.look("\tc30\reyysc4").runs() == player.look("z").runs()
+  expect player.ruler() == "circle: radius 4 paces   type the paces: 4_"
+  expect player.guide()[0] == "schoolhouse ■ barn, chosen"
+  _ = (player.press("\x1b"), player.press("z"))
+  expect player.guide()[0] == "schoolhouse ■ barn"
+  player.expect_measures_of("\tc30\r")
+  _ = player.press("z")
+  player.expect_measures_of("")
+}
+
+test "after a find z keeps the map in view, and the next disk has nothing to take back" {
+  var player = Player(0)
+  _ = player.press("{first_find}c30\roz")
+  expect player.game.era is :now and player.ruler().starts_with("Brass!")
+  player.expect_measures_of(first_find)
+  expect player.press("c30\rnz").contains("disk 2 of 5") and player.ruler() == nothing
+}
+
+test "with nothing to take back the cursor stays, and the message outlasts only a zoom" {
+  var player = Player(0)
+  _ = player.press(each("", "uxre", "c\rm0\r", "lJ+\tgo", "??", "qn", "c30\x1b"))
+  cursor = player.game.desk.cursor
+  _ = player.press("z+-")
+  expect player.ruler() == nothing and player.game.desk.cursor == cursor
+  expect not player.press("l").contains(nothing)
+}
+
+test "z passes over probes, and never gives one back or reopens a search" {
+  var player = Player(0)
+  _ = player.press("\ty{each("m80,90\rp", "m97,90\rp", "c30\rplplp")}")
+  before = copy player.game.search
+  _ = player.press("z")
+  expect player.game.desk.laid.is_empty() and player.guide()[0] != "schoolhouse ■ barn"
+  _ = player.press("z")
+  expect player.guide()[0] == "schoolhouse ■ barn"
+  expect player.press("z").contains(nothing) and player.game.search == before
+}
+
+test "what z brings back from the search stays off the old map" {
+  var player = Player(0)
+  _ = player.press("\tc30\rm97,90\r{each("xp", "up", "px", "p\tc30\r", "p\tm97,90\r")}z")
+  player.finish_peeling()
+  expect player.game.desk.laid.map(measure => measure.paces()) == [30, 97]
+  expect player.game.desk.laid_since_search().is_empty() and player.ruler().starts_with("Brass!")
+
+  drawn = player.map_cells()
+  _ = player.press("x")
+  expect player.map_cells() == drawn
+}
+
+test "what was laid after a find comes back on the old map" {
+  var player = Player(0)
+  _ = player.press("{first_find}{each("c30\r", "\tm97,90\r")}")
+  player.finish_peeling()
+  before = player.look("").runs()
+  expect player.look(each("u", "x")).runs() != before and player.look("z").runs() == before
+}
