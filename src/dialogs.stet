@@ -15,8 +15,8 @@ const key_list = [
   ("e", "erase those guesses, and bring back their measurements"),
   ("m  c", "measure a line or a circle from the cursor, then move"),
   ("", "or type its size: m 40,90 enter goes 40 paces east"),
-  ("r", "repeat the last measurement from the cursor"),
-  ("u  x", "take up the last measurement, or all of them"),
+  ("r  u  x", "repeat the last measurement here, take it up, or take up all"),
+  ("z", "take back your last change to the measurements or guesses"),
   ("g", "go to the nearest crossing of measurements, then the next"),
   ("p", "probe at the cursor. The hole is drawn as * if the detector"),
   ("", "murmured (the disk is within 25 paces), and otherwise as ×"),

@@ -353,7 +353,13 @@ test "the help fits on the screen, and no key acts behind it" {
   screen = player.press("?p")
   expect screen.contains("three probes") and screen.contains("measure 120° from the landmark")
   expect screen.contains("drawn as * if the detector") and screen.contains("otherwise as ×")
-  for entry in ["s  y          strike out", "e             erase", "g             go to the"] {
+  for entry in [
+    "s  y          strike out",
+    "e             erase",
+    "g             go to the",
+    "r  u  x       repeat the last measurement here, take it up, or take up all",
+    "z             take back your last change",
+  ] {
     expect screen.contains("│ {entry}")
   }
 
