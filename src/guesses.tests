@@ -180,9 +180,22 @@ type Model {
   last_stop: Int? = none,
   cursor: Point,
   laid: List<Measure> = [],
+  // The cursor, the measurements and the guesses before each change.
+  past: List<(Point, List<Measure>, [Bool; 6])> = [],
 }
 
-type Step = tab | back_tab | strike | choose | erase | circle | line | repeat | undo | clear
+type Step =
+  | tab
+  | back_tab
+  | strike
+  | choose
+  | erase
+  | circle
+  | line
+  | repeat
+  | take_up
+  | clear
+  | take_back
 
 fn Model.left(self, landmark: Int) -> Int {
   @is_struck[3 * landmark..3 * landmark + 3].count(is_struck => not is_struck)
@@ -214,6 +227,7 @@ fn Model.lay(edit self, tool: Tool, from: Point, to: Point) {
 // Returns the keys that take this step in the game.
 fn Model.follow(edit self, step: Step) -> Text {
   (start, landmark) = (@cursor, (@last_stop else 0) / 3)
+  before = (start, copy @laid, @is_struck)
   match step {
     :tab | :back_tab => @tab(if step is :tab { 1 } else { -1 })
     :strike => if @mounds.find(start) is some(i) {
@@ -228,11 +242,13 @@ fn Model.follow(edit self, step: Step) -> Text {
       @lay(if step is :line { :line } else { :circle }, start, @cursor)
     }
     :repeat => if @laid.last() is some(last) { @lay(last.tool, start, last.moved_to(start).to) }
-    :undo => if @showing().last() is some(last) { @laid.retain(other => other != last) }
+    :take_up => if @showing().last() is some(last) { @laid.retain(other => other != last) }
     :clear => @laid.clear()
+    :take_back => if @past.pop() is some(earlier) { (@cursor, @laid, @is_struck) = earlier }
   }
 
-  ["\t", "\x1b[Z", "s", "y", "e", "c\t\r", "m\t\r", "r", "u", "x"][Int(step)]
+  if step is not :take_back and (start, @laid, @is_struck) != before { @past.push(before) }
+  ["\t", "\x1b[Z", "s", "y", "e", "c\t\r", "m\t\r", "r", "u", "x", "z"][Int(step)]
 }
 
 test "guesses and measurements agree with a plain model" (seed: u64) {

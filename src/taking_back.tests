@@ -1,6 +1,9 @@
 // These tests take changes back by the keys, and read the screen.
+import random
+import ./app { App, Command }
+import ./desk { Desk }
 import ./ground { Point }
-import ./player { Player, first_find }
+import ./player { Player, first_find, give_up }
 
 const nothing = "Nothing to take back."
 
@@ -126,4 +129,106 @@ test "what was laid after a find comes back on the old map" {
   player.finish_peeling()
   before = player.look("").runs()
   expect player.look(each("u", "x")).runs() != before and player.look("z").runs() == before
+}
+
+test "laying the very last measurement again is a change only if it restores a trace" {
+  var player = Player(0)
+  _ = player.press("\tc30\r{each("r", "c30\r")}srz")
+  expect player.guide()[0] == "schoolhouse ■ barn, 2 left"
+  _ = player.press("zz")
+  expect player.game.desk.laid.is_empty()
+}
+
+test "a slip onto x while measuring can be taken back afterward" {
+  var player = Player(0)
+  _ = (player.press("\tc30\rc\tx{each("\x1b", "\rz")}"), player.press("\tz"))
+  player.expect_measures_of("\tc30\r")
+  expect player.is_on_barn(1)
+}
+
+test "z scrolls to a change that's outside the window" {
+  var player = Player(0)
+  _ = player.press("++++\ts\t\t")
+  expect not player.game.desk.camera.shows(player.barns()[0])
+  _ = player.press("z")
+  expect player.symbol_at(player.barns()[0]) == '■' and player.game.desk.camera.scale() == 1
+}
+
+// Every kind of command that stays on the disk, apart from a probe and taking back.
+const commands: List<Command> = [
+  :step(1, 0),
+  :pan(0, -5),
+  :zoom_in,
+  :zoom_out,
+  :next_lead,
+  :previous_lead,
+  :next_crossing,
+  :guess(:strike_or_restore),
+  :guess(:choose),
+  :guess(:erase_all),
+  :use_tool(:line),
+  :use_tool(:circle),
+  :type_digit(5),
+  :backspace,
+  :switch_field,
+  :lay_draft,
+  :drop_draft,
+  :repeat_last,
+  :take_up_last,
+  :take_up_all,
+  :switch_era,
+  :open(:help),
+  :close_dialog,
+]
+
+// Whether the measurements on either map, their order or the guesses are different.
+fn is_changed(before: Desk, after: Desk) -> Bool {
+  after.laid != before.laid
+    or after.laid_since_search() != before.laid_since_search()
+    or Set.of(after.guesses.struck) != Set.of(before.guesses.struck)
+}
+
+// `past` has the desk before each change, and where the cursor should go when that's taken back.
+fn expect_taken_back(edit game: App, edit past: List<(Desk, Point)>) {
+  before = copy game
+  game.perform(:take_back)
+  if before.desk.draft is not none {
+    expect game.desk == before.desk and game.refusal is none
+    return
+  }
+
+  expect (game.refusal is some(:no_change)) == past.is_empty()
+  (earlier, place) = past.pop() else (before.desk, before.desk.cursor)
+  expect not is_changed(earlier, game.desk) and game.desk.cursor == place
+  expect game.search == before.search and game.visited() == before.visited()
+  expect game.era == before.era and game.desk.camera.scale() == before.desk.camera.scale()
+}
+
+fn Player.end_search(edit self, is_won: Bool) {
+  @game.perform(:close_dialog)
+  @game.perform(:drop_draft)
+  _ = if is_won { @dig_up() } else { @press("\t++++plplp") }
+  expect @game.search.status == if is_won { :found } else { :lost }
+}
+
+test "z retraces any play, even across the end of the search" (seed: u64, is_won: Bool) {
+  set_time_limit(120s)
+  var player = Player(65), rng = random.new(seed), past = List<(Desk, Point)>()
+  _ = player.press(give_up)
+  for turn in 0..600 {
+    if turn == 400 { player.end_search(is_won) }
+    if rng.below(6) == 0 {
+      expect_taken_back(edit player.game, edit past)
+      continue
+    }
+
+    (before, command) = (copy player.game.desk, commands[rng.below(commands.size)])
+    player.game.perform(command)
+    start = if command is :lay_draft | :use_tool(_) { before.draft?.anchor } else { none }
+    if is_changed(before, player.game.desk) { past.push((before, start else before.cursor)) }
+  }
+
+  player.game.perform(:drop_draft)
+  for _ in 0..=past.size { expect_taken_back(edit player.game, edit past) }
+  expect player.game.desk.laid.is_empty() and player.game.desk.guesses.struck.is_empty()
 }

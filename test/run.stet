@@ -1,6 +1,6 @@
 // Plays README.md's example in the built program, PROGRAM, on a small terminal and a huge one. It
 // guesses and corrects a slip on the way, and lays the largest measurements on the old map and goes
-// to where they cross.
+// to where they cross. On the next disk it makes a long run of changes, and takes them all back.
 import exec
 import net
 import settings
@@ -13,6 +13,7 @@ const steps = [
   ("\t", "coat pegs"),
   ("s", "barn, 2 left"),
   ("ys", "It has to be one of them."),
+  ("ezz", "barn, 2 left"),
   ("g", "No measurements cross on the map."),
   ("m97,\x7f,900", "too large: 360° at most"),
   ("\x7f\r", "line: 97 paces at 90°"),
@@ -22,6 +23,7 @@ const steps = [
   ("\t", "schoolhouse: now a barn"),
   ("m999,0\rm4,270\rmg", "line: 4 paces at 90°"),
   ("\rn", "disk 2 of 5"),
+  ("z", "Nothing to take back."),
 ]
 
 // Plays the program's output on `screen`, which is a terminal emulator, until that shows `text`.
@@ -32,7 +34,23 @@ fn wait_for(terminal: net.Conn, edit screen: tui.Pane, text: Str) {
   }
 }
 
-fn play(columns: u16, rows: u16) {
+// Lays a circle, makes 21 more changes in each round, and takes back just those.
+fn take_back_many(terminal: net.Conn, edit screen: tui.Pane, rounds: Size) {
+  terminal.add("c7\r".bytes)
+  for radius in 10..10 + rounds {
+    terminal.add("{"c8\ru".repeat(10)}c{radius}\r".bytes)
+    wait_for(terminal, edit screen, "radius {radius} paces")
+  }
+
+  for radius in reverse 10..10 + rounds {
+    wait_for(terminal, edit screen, "radius {radius} paces")
+    terminal.add("z".repeat(21).bytes)
+  }
+
+  wait_for(terminal, edit screen, "radius 7 paces")
+}
+
+fn play(columns: u16, rows: u16, rounds: Size) {
   program = settings.program("PROGRAM") else panic("PROGRAM isn't set")
   options = exec.Start {
     input: :terminal,
@@ -50,6 +68,7 @@ fn play(columns: u16, rows: u16) {
     wait_for(terminal, edit screen, expected)
   }
 
+  take_back_many(terminal, edit screen, rounds)
   terminal.add("qy".bytes)
 
   // Read to the end, since it can't end while the terminal's buffer is full.
@@ -58,6 +77,6 @@ fn play(columns: u16, rows: u16) {
 }
 
 fn main() {
-  play(80, 24)
-  play(400, 120)
+  play(80, 24, rounds: 100)
+  play(400, 120, rounds: 2)
 }
