@@ -210,6 +210,8 @@ fn App.visit_lead(edit self, is_forward: Bool) {
 }
 
 fn App.guess(edit self, guess: Guess) {
+  claim @desk.has_record_of(old @desk)
+
   if @search.status is not :searching or @desk.draft is not none { return }
   if guess is :erase_all { return @desk.edit_guesses((edit guesses) => guesses.erase()) }
 
@@ -334,14 +336,33 @@ pub fn App.perform(edit self, command: Command) {
 
   claim if command is :zoom_in | :zoom_out { @differs_only_in_view(before) }
 
-  // A guess changes nothing on the desk but the guesses, and only when she's free to guess.
+  // A guess changes nothing on the desk but the guesses and the history, and only when she's free
+  // to guess. After the search she can only take guesses back.
   claim if command is :guess(_) { @desk.differs_only_in_guesses(before.desk) }
   claim if command is :guess(_) and before.desk.draft is not none { identical(@desk, before.desk) }
   claim if was_over and not (goes_on or starts_over or command is :take_back) {
     identical(@desk.guesses, before.desk.guesses)
   }
 
-  claim if goes_on or starts_over { @desk.guesses.struck.is_empty() }
+  claim if goes_on or starts_over {
+    @desk.guesses.struck.is_empty() and @desk.change_count() == 0
+  }
+
+  claim if command is :move_on | :start_new_season and not (goes_on or starts_over) {
+    identical(@desk, before.desk)
+  }
+
+  // Taking back keeps the zoom, the map in view and Tab's place, and waits while she's measuring.
+  claim if command is :take_back {
+    @desk.camera.scale() == before.desk.camera.scale()
+      and @era == before.era
+      and @lead_index == before.lead_index
+  }
+
+  claim if command is :take_back and before.desk.draft is not none { identical(@desk, before.desk) }
+  claim if command is :take_back and before.desk.draft is none and before.desk.change_count() == 0 {
+    identical(@desk, before.desk) and @refusal is some(:no_change)
+  }
 
   if command is not (:zoom_in | :zoom_out) { (@probed, @refusal) = (none, none) }
   if command is not (:zoom_in | :zoom_out | :next_crossing) { @round_start = none }
@@ -382,4 +403,48 @@ pub fn crossings_ignore_the_view(edit one: App, edit other: App) -> ProofOnly<Bo
   one.perform(:next_crossing)
   other.perform(:next_crossing)
   proof_only(if were_alike { one.differs_only_in_view(other) })
+}
+
+// A command that changes no measurement or guess leaves the history alone. Any other is taken back
+// exactly, history and all, so the change before it is next. `later` is the game at any time when
+// that command is still the last change.
+pub fn changes_can_be_taken_back(
+  edit game: App,
+  command: Command,
+  edit later: App,
+) -> ProofOnly<Bool> {
+  require command is not (:take_back | :probe | :move_on | :start_new_season)
+  claim result
+
+  spec before = game.desk
+  game.perform(command)
+  prove game.desk.has_record_of(before) by { cases command }
+  spec is_next = later.desk.has_work_of(game.desk)
+    and later.desk.has_history_of(game.desk)
+    and later.desk.draft is none
+  later.perform(:take_back)
+  proof_only(
+    if game.desk.has_work_of(before) {
+      game.desk.has_history_of(before)
+    } else if is_next {
+      later.desk.has_work_of(before) and later.desk.has_history_of(before)
+    }
+  )
+}
+
+// A probe makes no difference to what's taken back next, even if it ends the search.
+pub fn taking_back_passes_over_probes(edit one: App, edit other: App) -> ProofOnly<Bool> {
+  claim result
+
+  spec were_alike = identical(one, other)
+  one.perform(:probe)
+  one.perform(:take_back)
+  other.perform(:take_back)
+  proof_only(
+    if were_alike {
+      one.desk.laid == other.desk.laid
+        and one.desk.guesses == other.desk.guesses
+        and one.desk.has_history_of(other.desk)
+    }
+  )
 }

@@ -34,6 +34,24 @@ pub spec fn Desk.differs_only_in_guesses(self, before: Desk) -> Bool {
   identical(self, Desk { ..before, guesses: @guesses, history: @history })
 }
 
+// The same measurements in the same order, on the same maps, and the same guesses.
+pub spec fn Desk.has_work_of(self, other: Desk) -> Bool {
+  @laid == other.laid and @from_search == other.from_search and @guesses == other.guesses
+}
+
+pub spec fn Desk.has_history_of(self, other: Desk) -> Bool { identical(@history, other.history) }
+
+// The history has gained a snapshot of `before` if the work has changed, and otherwise nothing.
+pub spec fn Desk.has_record_of(self, before: Desk) -> Bool {
+  if @has_work_of(before) { return @has_history_of(before) }
+
+  @history.last() is some(latest)
+    and identical(latest.value, before.snapshot(latest.place))
+    and identical(@history[..@history.size - 1], before.history[..])
+}
+
+pub spec fn Desk.change_count(self) -> Int { @history.size }
+
 pub spec fn Desk.has_ended(self) -> Bool { @from_search is not none }
 
 pub fn Desk.resize(edit self, columns: Size, rows: Size) {
@@ -143,6 +161,7 @@ pub fn Desk.repeat_last(edit self) {
 fn Desk.lay(edit self, measure: Measure) {
   claim if measure.paces() > 0 { @laid.last() == measure and not @is_put_away(measure) }
   claim every other in old @laid { @laid.has(other) }
+  claim @has_record_of(old self)
 
   @draft = none
   if measure.paces() == 0 { return }
@@ -169,6 +188,7 @@ pub fn Desk.take_up_last(edit self) {
   spec before = old self
   claim @laid.filter(measure => before.is_put_away(measure))
     == before.laid.filter(measure => before.is_put_away(measure))
+  claim @has_record_of(before)
 
   last = @laid.find_last_where(measure => not @is_put_away(measure)) else return
   snapshot = @snapshot(@cursor)
@@ -177,6 +197,8 @@ pub fn Desk.take_up_last(edit self) {
 }
 
 pub fn Desk.take_up_all(edit self) {
+  claim @has_record_of(old self)
+
   snapshot = @snapshot(@cursor)
   @laid.clear()
   @record_if_changed(snapshot)
