@@ -29,6 +29,7 @@ pegs. Type `m97,90` and Enter to walk 97 paces east, and press `p`.
 | `m`, `c` | Start a line or a circle at the cursor. Move, or type the paces (and for a line `,` and a bearing), and then press Enter. Backspace takes back a digit or a comma, and Esc cancels |
 | `r` | Repeat the last measurement from the cursor |
 | `u`, `x` | Take up the last measurement that shows, or all of them |
+| `z` | Take back your last change to the measurements or guesses. Press it again for the one before |
 | `g` | Go to the nearest crossing of two measurements. Press it again for the next nearest |
 | `p` | Probe. The hole is `*` if the detector murmured, which means that the disk is within 25 paces, and otherwise `×` |
 | `o` | After a find, switch between the old map and the new. What you measure after the find shows on both |
@@ -39,6 +40,10 @@ Tab skips a trace that you've struck, and the field guide counts what's left. On
 every landmark that it could be turns gray, and its measurements are put away until you restore it
 or measure from it again. When the search ends they all return, and the field guide marks each of
 your choices right or wrong.
+
+`z` can take back every change that you've made on this disk, even after the search, and takes the
+cursor to where you made it, or to a measurement's start. It passes over probes, which are never
+given back, and does nothing while you're measuring.
 
 A typed line ends on a whole pace, less than a pace from the exact spot, and the ruler reads the line
 as it lies. Its length is always what you typed, and so is its bearing if it's over 80 paces long.
@@ -69,8 +74,14 @@ panic.
   search is over, none is put away. `u` leaves those that are, and one that has just been laid never
   is. Just which ones a guess puts away is only tested.
 - Every landmark keeps at least one of its traces. Striking or choosing a trace for one landmark
-  changes no guess about another. You can't guess while you measure, nothing changes a guess after
+  changes no guess about another. You can't guess while you measure, only `z` changes a guess after
   the search, and the next disk starts with none.
+- `z` puts your measurements, their order and your guesses back exactly as they were before the last
+  command that changed them, and the change before that is then next. It passes over every other
+  command, even a probe that ended the search. It keeps the zoom, the map in view and Tab's place.
+  While you're measuring, or with nothing to take back, it leaves the cursor, measurements and
+  guesses alone. The next disk starts with nothing to take back. Where `z` takes the cursor is only
+  tested.
 - `g` takes the cursor to the same spot at every zoom and window size. Finding the crossings is only
   tested.
 - A distance is the true one to the nearest pace, and a repeated measurement keeps its length and
@@ -109,8 +120,9 @@ any spot which fits the directions finds it.
 - That a find draws the old map, with only the measurements laid since. That the disk's symbol shows
   when a search ends, that it and its landmarks are named where there's room, and that no name hides
   a symbol or is overwritten.
-- That the guessing keys, Tab and the measuring keys work together as a plain model of them does, and
-  that the field guide, the gray and lit traces and their names follow the guesses.
+- That the guessing keys, Tab, the measuring keys and `z` work together as a plain model of them does,
+  and that the field guide, the gray and lit traces and their names follow the guesses.
+- That measurements from the search stay off the old map when `z` brings them back after a find.
 - That `g` visits every crossing in order, and lands within a pace of both measurements. The tests
   work the crossings out another way, for thousands of small pairs and for random ones of any size.
 - That digits, commas and Backspace leave just the numbers that you typed.
