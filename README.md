@@ -52,52 +52,65 @@ further off. For a sighting, type only the bearing (`m,130`), which makes a long
 over 999 paces or 360° has to be corrected before the measurement can be laid.
 
 ## What's proved
-These cover the game's state and every command that the keys can give it. They don't rule out a
-panic.
+The proofs are about the game's state and its commands. They don't rule out a panic. Which key gives
+which command is proved for `p` and the zoom keys, and only tested for the others.
+
+The search:
 - A search has three probes, each at the cursor. It's lost only after three misses, and won exactly
-  when a probe lands within 10 paces of the disk. A second probe at the same spot is free. A miss
-  murmurs exactly when it's within 25 paces. The search remembers just those probes as murmurs, and
-  the detector gives the same answer at an old hole.
-- Only a probe changes a search, and of the map's keys only `p` asks for one. A search can't be
-  skipped or restarted, and goes on the season's record as it ended. A new season waits for the end
-  of the fifth.
-- The search gives out the old map only after a find, and the disk's place only once it's over.
-  They are that disk's own, and the landmarks that come with them are just those that its directions
-  name.
+  when a probe lands within 10 paces of the disk.
+- A miss murmurs exactly when it's within 25 paces, and the game remembers which ones did. Probing a
+  hole again is free, and gives the same answer.
+- Only a probe changes a search. A search can't be skipped or restarted, and goes on the season's
+  record as it ended. A new season waits for the end of the fifth.
+- You're given a disk's old map only after a find. You're given its place, and the true landmarks
+  that its directions name, only once the search is over.
+
+Keeping the disk hidden:
 - During a search, two disks with the same modern map and directions can't be told apart, except by
-  what a probe finds or hears. The map's symbols, names and colors, what the notebook is written
-  from, the rows under the map, and where each command takes the cursor are all the same. This stops
-  short of the code that lays those out on the terminal, the title bar and the dialogs. Nor does it
-  say that the modern map holds no hint, since a close look at a trace is meant to give one. Guesses
-  are among those commands, so a right one is treated just like a wrong one.
+  what a probe finds or hears. The map, the rows under it, the facts in the notebook and the cursor's
+  moves are all the same. So a right guess is treated just like a wrong one.
+- That leaves out the screen's layout, the title bar and the dialogs. It also leaves out hints in the
+  modern map itself: a close look at a trace is meant to give one, and it's only tested that Tab's
+  order gives none.
+
+Guesses and taking back:
 - A guess spends no probe, and changes no measurement or their order. With no guesses, or once the
-  search is over, none is put away. `u` leaves those that are, and one that has just been laid never
-  is. Just which ones a guess puts away is only tested.
-- Every landmark keeps at least one of its traces. Striking or choosing a trace for one landmark
-  changes no guess about another. You can't guess while you measure, only `z` changes a guess after
-  the search, and the next disk starts with none.
-- `z` puts your measurements, their order and your guesses back exactly as they were before the last
-  command that changed them, and the change before that is then next. It passes over every other
-  command, even a probe that ended the search. It keeps the zoom, the map in view and Tab's place.
-  While you're measuring, or with nothing to take back, it leaves the cursor, measurements and
-  guesses alone. The next disk starts with nothing to take back. Where `z` takes the cursor is only
-  tested.
-- `g` takes the cursor to the same spot at every zoom and window size. Finding the crossings is only
-  tested.
-- A distance is the true one to the nearest pace, and a repeated measurement keeps its length and
-  bearing. The zoom keys and resizing change nothing in the game but the view, and neither the
-  ruler's reading nor what's said to be under the cursor depends on the view.
-- A measurement that's being made can't be laid while its paces are over 999 or its bearing is over
-  360. Otherwise, if paces were typed, it's exactly that long, and laying it adds no other. Reading
-  those numbers from the keys is only tested.
-- No two kinds of trace share a symbol, and in full color no two kinds of line share a color.
+  search is over, no measurement is put away. Which ones a guess puts away is only tested.
+- Every landmark keeps at least one of its traces. You can't guess while you measure, and after the
+  search only `z` changes a guess.
+- `z` puts your measurements, their order and your guesses back exactly as they were before your last
+  change. The next `z` takes back the change before that. It passes over probes, and commands that
+  changed nothing. That `y` on a chosen trace changes nothing is only tested.
+- `z` keeps the zoom, the map in view and Tab's place. While you're measuring, or with nothing to take
+  back, it leaves the cursor, measurements and guesses alone. Where it otherwise takes the cursor is
+  only tested.
+- The next disk starts with no guesses, and nothing to take back.
+
+The map:
+- A distance is the true one, to the nearest pace.
+- Zooming and resizing change nothing but the view. The ruler's reading, the row under the map and
+  the spot that `g` goes to are the same in every view. Finding the crossings is only tested, as are
+  the scale bar and the size at which things are drawn.
+- On the modern map, no two kinds of trace share a symbol, and in full color no two kinds of line
+  share a color.
+
+Each of these actions is proved by itself. It's only tested that its key does just that, and to the
+right trace or measurement.
+- Laying a measurement is refused while its paces are over 999 or its bearing is over 360. Otherwise,
+  if paces were typed, it's exactly that long, and no other is added. Reading those numbers from the
+  keys is only tested.
+- Repeating a measurement keeps its length and bearing.
+- A measurement that has just been laid isn't put away. Taking up the last one never takes one
+  that's put away.
+- Striking or choosing a trace for one landmark changes no guess about another.
 
 The compiler also keeps the drawing code from setting a disk again from its seed, from calling the
 search's own probe, and from starting a new game itself (package.stet).
 
 ## What's checked as each disk is set
 It's proved that no disk can be played without passing these, and that during a search a probe at
-any spot which fits the directions finds it.
+any spot which fits the directions on the modern map finds it. There, "beside" a route means beside
+a line that's drawn, so the middle of a gap in the railway's hedges may not count.
 - Each direction was true on the old map, within its precision.
 - The directions whose landmarks left traces fit the disk on the modern map, within the same
   precision.
