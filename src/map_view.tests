@@ -1,9 +1,13 @@
 // These tests read the map off the screen, after every layer has been drawn over the others.
-import ./chart { RouteKind, SiteKind }
-import ./player { Action, Glyph, Player, first_find, give_up, text_of }
+import random { Rng }
+import extra/tui { Frame }
+import ./camera { Camera }
+import ./chart { Route, RouteKind, SiteKind }
+import ./look_alikes { Reading, modern_names, old_names }
+import ./player { Action, Glyph, Player, first_find, give_up, glyphs_of, text_of }
 import ./survey { Survey }
 import ./surveyor
-import ./traces { Remains }
+import ./traces { Line, Remains, Trace }
 
 // The rows of the map that have writing left over, once every whole name is taken out.
 fn Player.garbled_rows(edit self) -> List<Text> {
@@ -587,5 +591,86 @@ test "every chosen trace is lit and named, as well as the one that tab visits" (
     }
 
     _ = player.press("++++lplplpn")
+  }
+}
+
+// A valley whose symbols are far closer together than a real one's, so that names compete for room.
+fn crowded_valley(edit rng: Rng, lens: Camera) -> (Chart, ModernMap) {
+  var places = List<Point>()
+  for row in -3..=3 {
+    for column in -18..=18 {
+      places.push(lens.shifted(ground.sheet_center, i8(column), i8(row)))
+    }
+  }
+
+  rng.shuffle(edit places)
+  sites = SiteKind.all.map(kind => Site { kind, place: places.remove(0) })
+  var standing = List<Trace>()
+  for remains in Remains.all {
+    landmarks = sites.filter(site => traces.remains_of(site.kind) == remains)
+    for i in 0..3 {
+      standing.push(Trace {
+        remains,
+        place: landmarks.get(i)?.place else places.remove(0),
+        note: "",
+      })
+    }
+  }
+
+  path = places[..4]
+  (
+    Chart { sites, routes: [Route { kind: :brook, path }] },
+    ModernMap { traces: standing, lines: [Line { kind: :stream, path }] },
+  )
+}
+
+fn reading_of(drawing: Picture, lens: Camera) -> Reading {
+  var frame = Frame.new((lens.columns, lens.rows))
+  drawing.paint(edit frame)
+  Reading { cells: frame.runs().map(runs => glyphs_of(runs)), lens }
+}
+
+test "on a crowded map no name is beside the wrong look-alike, or left out while it has a place" (
+  seed: u64,
+) {
+  set_time_limit(120s)
+  var rng = random.new(seed)
+  for _ in 0..10 {
+    var work = Desk()
+    work.resize(rng.between(10, 60), rng.between(1, 20))
+    for _ in 0..rng.below(5) { work.zoom_in() }
+    lens = work.camera
+    (old_map, modern) = crowded_valley(edit rng, lens)
+
+    var leads = modern.guesses().sites, sites = copy old_map.sites
+    rng.shuffle(edit leads)
+    rng.shuffle(edit sites)
+    during = Scene {
+      desk: work,
+      land: Scenery { seed: u16(rng.below(1 << 16)) },
+      modern,
+      named_routes: [],
+      suspects: leads.filter(lead => lead.kind == leads[0].kind),
+      favorites: leads[..3],
+      holes: [],
+      murmurs: [],
+      answer: none,
+    }
+
+    searched = reading_of(draw_modern(during), lens)
+    searched.expect_no_mix_up(modern_names(Set.of(during.suspects + during.favorites).keys(), "?"))
+    searched.expect_none_left_out(modern_names(during.favorites, "?"))
+
+    // The disk hides a symbol, which may be one of its own landmarks.
+    answer = Answer { disk: sites[rng.below(sites.size)].place, landmarks: sites[..3] }
+    after = Scene { ..during, answer }
+    disk = look_alikes.Naming { place: answer.disk, text: "the disk", symbol: '◉', plain: none }
+    now = reading_of(draw_modern(after), lens)
+    now.expect_no_mix_up(modern_names(answer.landmarks, ""))
+    now.expect_none_left_out(modern_names(answer.landmarks, "") + [disk])
+
+    then = reading_of(draw_old(after, old_map, answer), lens)
+    then.expect_no_mix_up(old_names(sites))
+    then.expect_none_left_out(old_names(answer.landmarks) + [disk])
   }
 }

@@ -62,7 +62,7 @@ pub data Glyph { letter: Char, style: Style }
 
 pub fn Glyph.is_line(self) -> Bool { @letter is '⠁'..='⣿' }
 
-fn glyphs_of(runs: [Run]) -> List<Glyph> {
+pub fn glyphs_of(runs: [Run]) -> List<Glyph> {
   runs.flat_map(run => run.text.char_list().map(letter => Glyph { letter, style: run.style }))
 }
 
