@@ -6,6 +6,12 @@
 - Should `z` stop at the end of a search? The ticket gives it no limit but the disk, so for now it goes
   on into the search's changes, guesses included. That can take a `, wrong` out of the field guide, or
   bring back an earlier choice that's then marked `, right`.
+- Should every landmark's name cover lines when it has no clear room? The ticket says that one "is
+  left out only if no place remains". For now that's read as being about the names that a look-alike
+  displaces, and those that already went over lines. The wider reading would put more names over the
+  lines of most maps at 80 by 24.
+- Are two cells enough between a name and a look-alike? They meet the ticket's rule, but after losing
+  season 216's first disk, the steel barn's row reads `schoolhouse  ■`, under the true barn.
 
 ## Rules that must always hold
 1. The directions never lie. Each was true on the old map, within the precision that it states.
@@ -23,6 +29,7 @@
 10. `g` lands within one pace of both measurements, on the same spot at every zoom.
 11. Taking back a change leaves my measurements, their order and my guesses exactly as they were
     before it.
+12. A landmark's name is never beside the wrong look-alike.
 
 ## Other rules
 - Each disk has a valley of its own, so that a find can reveal the whole old map.
@@ -62,7 +69,13 @@
 - A name on the map is whole, or is left out if it has no room. The cursor's brackets give way to it.
 - Once a search ends, the disk and each of its landmarks that has a symbol in the window are named,
   on either map. With no clear room these names cover lines, but never a symbol or each other. One
-  is left out only if it can't fit even so, in its symbol's row or the one above or below.
+  is left out only if no place remains next to its symbol, in that row or the one above or below.
+- A name is *beside* a symbol in its row, with one cell or none between them. A landmark's name, with
+  or without `?`, is never beside another symbol like its own. On the old map that includes a tree,
+  for the great oak. Nor is a plain name, such as `barn`, beside a barn that bears a landmark's name.
+  This holds for each map, but not along the moving edge while one peels back from the other.
+- Any landmark's name whose only clear room is beside a look-alike goes over lines if need be, as the
+  answer's do. A plain name never does.
 - Where symbols share a cell, the disk is on top, then a trace or an old landmark, then a probe's
   hole, and last a line's end.
 - When a search ends, the map zooms out and the cursor goes to the disk.

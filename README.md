@@ -133,6 +133,8 @@ a line that's drawn, so the middle of a gap in the railway's hedges may not coun
 - That a find draws the old map, with only the measurements laid since. That the disk's symbol shows
   when a search ends, that it and its landmarks are named where there's room, and that no name hides
   a symbol or is overwritten.
+- That a landmark's name is never beside one of its look-alikes, nor a look-alike's name beside a
+  named landmark. The tests read both maps, in random seasons and in specially crowded valleys.
 - That the guessing keys, Tab, the measuring keys and `z` work together as a plain model of them does,
   and that the field guide, the gray and lit traces and their names follow the guesses.
 - That measurements from the search stay off the old map when `z` brings them back after a find.

@@ -3,7 +3,7 @@ import ./camera { Camera }
 import ./chart { Site, SiteKind }
 import ./ground { Point }
 import ./modern_art
-import ./player { Glyph, Player, text_of }
+import ./player { Glyph, Player, give_up, text_of }
 import ./traces { remains_of }
 
 // The cells that a name takes, from `first` to `last`.
@@ -53,6 +53,17 @@ test "a chosen barn's name isn't beside one that's struck" {
   var player = Player(335)
   _ = player.press("\ty")
   player.expect_barn_named(player.game.desk.cursor, "schoolhouse?")
+}
+
+test "on the old map, the schoolhouse's name isn't beside the inn or the smithy" {
+  (seed, earlier) = each((u64(596), 1), (u64(226), 2))
+  var player = Player(seed)
+  _ = player.press(give_up.repeat(earlier))
+  expect player.dig_up().contains("Brass!")
+  player.expect_no_mix_up()
+
+  // Season 226 has no other place for it.
+  expect player.count_on_map("schoolhouse") == if seed == 226 { 0 } else { 1 }
 }
 
 // A landmark's name that a map may show, the symbol that it names, and that symbol's plain name.

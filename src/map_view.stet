@@ -8,7 +8,7 @@ import ./ground { Point }
 import ./measuring { Measure, line_ends }
 import ./modern_art
 import ./old_art
-import ./picture { Pen, Picture }
+import ./picture { Name, Pen, Picture }
 import ./scenery { Scenery }
 import ./search { Answer }
 import ./traces { ModernMap }
@@ -72,7 +72,7 @@ fn draw_old(scene: Scene, old_map: Chart, answer: Answer) -> Picture {
   named = answer.landmarks.map(site => site.kind)
   draw_holes(edit drawing, scene)
   old_art.draw_sites(edit drawing, old_map, named)
-  draw_answer(edit drawing, answer.disk, answer.landmarks, old_art.red_ink)
+  draw_answer(edit drawing, answer.disk, answer.landmarks.map(old_art.name_of), old_art.red_ink)
   for measure in laid { label_measure(edit drawing, measure, old_art.red_ink) }
   old_art.fill_in(edit drawing, old_map, scene.modern, scene.land)
   drawing
@@ -87,7 +87,7 @@ fn draw_modern(scene: Scene) -> Picture {
   match scene.answer {
     some(answer) => {
       light_up(edit drawing, answer.landmarks)
-      standing = answer.landmarks.filter(site => traces.remains_of(site.kind) is not none)
+      standing = answer.landmarks.filter_map(site => modern_art.name_of(site))
       draw_answer(edit drawing, answer.disk, standing, suspect_color)
     }
     none => draw_suspects(edit drawing, scene)
@@ -109,21 +109,22 @@ fn draw_holes(edit drawing: Picture, scene: Scene) {
 
 // Marks the disk, and names it and its landmarks. Draw this after the other symbols and before the
 // other names. A name keeps clear only of what's already there.
-fn draw_answer(edit drawing: Picture, disk: Point, landmarks: [Site], color: Color) {
+fn draw_answer(edit drawing: Picture, disk: Point, landmarks: [Name], color: Color) {
   drawing.stamp(disk, '◉', color)
-  var names: List<(Point, Text)> = [(disk, "the disk")]
-  for site in landmarks { names.push((site.place, site.kind.title)) }
+  var names: List<Name> = [Name { place: disk, text: "the disk" }]
+  names.extend(landmarks)
   drawing.label_over_lines(names, color)
 }
 
 fn draw_suspects(edit drawing: Picture, scene: Scene) {
   light_up(edit drawing, scene.suspects + scene.favorites)
-  names = scene.favorites.map(site => (site.place, suspect_name(site)))
-  drawing.label_over_lines(names, suspect_color)
-  for site in scene.suspects { drawing.label(site.place, suspect_name(site), suspect_color) }
+  drawing.label_over_lines(suspect_names(scene.favorites), suspect_color)
+  for name in suspect_names(scene.suspects) { drawing.label(name, suspect_color) }
 }
 
-fn suspect_name(site: Site) -> Text { "{site.kind.title}?" }
+fn suspect_names(sites: [Site]) -> List<Name> {
+  sites.filter_map(site => modern_art.name_of(site, "?"))
+}
 
 fn light_up(edit drawing: Picture, sites: [Site]) {
   for site in sites {
@@ -172,5 +173,5 @@ fn label_measure(edit drawing: Picture, measure: Measure, color: Color) {
     :circle => measure.to
   }
 
-  drawing.label(place, "{measure.paces()}", color)
+  drawing.label(Name { place, text: "{measure.paces()}" }, color)
 }

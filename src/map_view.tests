@@ -190,9 +190,20 @@ test "only a symbol or the visited trace's name hides a route in the directions,
           not "■⌂#▲○¤".contains("{cell.letter}")
         })
 
-        // What covers them is letters of that one name, in order.
+        // What covers them is letters of that one name, in order. Another trace's may too, if a
+        // look-alike is near enough to have driven it from its clear room.
         visited = player.game.visited() else panic("tab was pressed")
-        var rest = "{visited.kind.title}?".char_list()
+        (name, lens) = ("{visited.kind.title}?", player.game.desk.camera)
+        spots = player.game.suspects().map(site => lens.cell_of(site.place))
+        crowded = spots.count(
+          spot => spot != lens.cell_of(visited.place) and spots.any(other => {
+            other != spot
+              and (other.1 - spot.1).abs() <= 1
+              and (other.0 - spot.0).abs() <= name.size + 3
+          })
+        )
+
+        var rest = name.repeat(1 + crowded).char_list()
         for cell in covered {
           rest.remove_range(
             0,
@@ -383,18 +394,25 @@ fn is_named(cells: [List<Glyph>], column: Int, row: Int, name: Str) -> Bool {
   })
 }
 
-// Whether the name would fit there, on the sheet and between the symbols.
+// Whether the name would fit there: on the sheet, between the symbols and beside no look-alike.
 fn has_room(cells: [List<Glyph>], column: Int, row: Int, name: Str) -> Bool {
-  reach = name.size + 1
-  cells[max(row - 1, 0)..min(row + 2, cells.size)].any(line => {
-    line[max(column - reach, 0)..min(column + reach + 1, line.size)]
-      .map(cell => {
-        is_symbol = cell.style.bold and cell.letter is not ('[' | ']')
-        if is_symbol or cell.style.background is :usual { "#" } else { "." }
-      })
-      .join("")
-      .contains(".".repeat(name.size))
-  })
+  (reach, symbol) = (name.size + 1, cells[row][column].letter)
+  for y in max(row - 1, 0)..min(row + 2, cells.size) {
+    line = cells[y]
+    var free = 0
+    for x in max(column - reach, 0)..min(column + reach + 1, line.size) {
+      is_symbol = line[x].style.bold and line[x].letter is not ('[' | ']')
+      is_by_look_alike = any near in max(x - 2, 0)..min(x + 3, line.size) {
+        line[near].style.bold and line[near].letter == symbol and (near, y) != (column, row)
+      }
+
+      is_barred = is_symbol or is_by_look_alike or line[x].style.background is :usual
+      free = if is_barred { 0 } else { free + 1 }
+      if free == name.size { return true }
+    }
+  }
+
+  false
 }
 
 // `placed` is what `symbols` returns for the map that's showing.

@@ -1,11 +1,11 @@
 // How the modern map looks.
 import extra/tui { Color }
 import ./camera { Camera }
-import ./chart { RouteKind }
+import ./chart { RouteKind, Site }
 import ./ground { Point }
-import ./picture { Pen, Picture }
+import ./picture { Name, Pen, Picture }
 import ./scenery { Scenery }
-import ./traces { LineKind, ModernMap, Remains }
+import ./traces { LineKind, ModernMap, Remains, remains_of }
 
 const crops: [Color; 4] = [:rgb(30, 44, 32), :rgb(37, 48, 31), :rgb(44, 47, 33), :rgb(33, 42, 37)]
 const woodland = Color.rgb(18, 36, 26)
@@ -65,8 +65,19 @@ pub fn draw_traces(edit drawing: Picture, modern: ModernMap, is_out: fn(Point) -
   }
 }
 
+// A landmark that left no trace has nothing to name.
+pub fn name_of(site: Site, suffix: Str = "") -> Name? {
+  symbol = symbol_of(try remains_of(site.kind))
+  Name { place: site.place, text: "{site.kind.title}{suffix}", subject: :landmark(symbol) }
+}
+
 // Names and trees go wherever there's still room, so draw them last.
 pub fn fill_in(edit drawing: Picture, modern: ModernMap, view: Scenery) {
-  for trace in modern.traces { drawing.label(trace.place, trace.remains.title, names) }
+  for trace in modern.traces {
+    symbol = symbol_of(trace.remains)
+    name = Name { place: trace.place, text: trace.remains.title, subject: :trace(symbol) }
+    drawing.label(name, names)
+  }
+
   drawing.scatter(trees, place => if view.has_tree(place, :now) { '♣' } else { none })
 }

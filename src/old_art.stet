@@ -1,9 +1,9 @@
 // How the old map looks: ink on paper, with the modern map showing faintly over it.
 import extra/tui { Color }
 import ./camera { Camera }
-import ./chart { Chart, RouteKind, SiteKind }
+import ./chart { Chart, RouteKind, Site, SiteKind }
 import ./ground { Point }
-import ./picture { Pen, Picture }
+import ./picture { Name, Pen, Picture }
 import ./scenery { Scenery }
 import ./traces { ModernMap }
 
@@ -61,12 +61,16 @@ pub fn draw_sites(edit drawing: Picture, old_map: Chart, named: [SiteKind]) {
   }
 }
 
+pub fn name_of(site: Site) -> Name {
+  Name { place: site.place, text: site.kind.title, subject: :landmark(symbol_of(site.kind)) }
+}
+
 // Names, the modern lines and trees go wherever there's still room, so draw them last.
 pub fn fill_in(edit drawing: Picture, old_map: Chart, modern: ModernMap, view: Scenery) {
-  for site in old_map.sites { drawing.label(site.place, site.kind.title, ink) }
+  for site in old_map.sites { drawing.label(name_of(site), ink) }
   for route in old_map.routes {
     for point in route.path.filter(place => place.is_on_sheet(40)) {
-      drawing.label(point, route.kind.title, color_of(route.kind))
+      drawing.label(Name { place: point, text: route.kind.title }, color_of(route.kind))
       if drawing.has_label(point) { break }
     }
   }

@@ -32,13 +32,21 @@ type Cell {
   is_reversed: Bool = false,
 }
 
+// What a name belongs to: a landmark or a plain trace with this symbol, or something that has no
+// look-alikes.
+pub type Subject = landmark(Char) | trace(Char) | other
+
+pub data Name { place: Point, text: Text, subject: Subject = :other }
+
+type Label { name: Name, slot: Slot }
+
 pub type Picture {
   camera: Camera,
   left: F64,
   top: F64,
   paces_per_dot: F64,
   cells: List<Cell>,
-  labeled: List<Point> = [],
+  labels: List<Label> = [],
 }
 
 const blank_braille = 0x2800
@@ -139,7 +147,9 @@ fn Picture.is_blank(self, column: Int, row: Int) -> Bool {
     and @cells[index].dots == 0
 }
 
-pub fn Picture.has_label(self, place: Point) -> Bool { @labeled.has(place) }
+pub fn Picture.has_label(self, place: Point) -> Bool {
+  @labels.any(label => label.name.place == place)
+}
 
 // The cells that a name would take, starting at `column`.
 type Slot { column: Int, row: Int, width: Int }
@@ -147,6 +157,11 @@ type Slot { column: Int, row: Int, width: Int }
 // Two names in a row need a space between them.
 fn Slot.meets(self, other: Slot) -> Bool {
   @row == other.row and @column <= other.column + other.width and other.column <= @column + @width
+}
+
+// The cells in its row that have one cell or none between them and the slot.
+fn Slot.cells_beside(self) -> [(Int, Int); 4] {
+  [(@column - 2, @row), (@column - 1, @row), (@column + @width, @row), (@column + @width + 1, @row)]
 }
 
 // The places for a name that look best: beside a cell, or squarely above or below it.
@@ -164,9 +179,25 @@ fn Picture.is_clear(self, slot: Slot) -> Bool {
   every i in -1..=slot.width { @is_blank(slot.column + i, slot.row) }
 }
 
-fn Picture.write_name(edit self, place: Point, name: Str, slot: Slot, color: Color) {
-  @labeled.push(place)
-  for i, letter in name.char_list() { @write(slot.column + i, slot.row, letter, color, :name) }
+// Whether a name in this slot would put a landmark's name on one of its look-alikes, or a
+// look-alike's name on a landmark.
+fn Picture.would_mislead(self, name: Name, slot: Slot) -> Bool {
+  own = @camera.cell_of(name.place)
+  slot.cells_beside().any(
+    cell => cell != own and match name.subject {
+      :landmark(symbol) =>
+        @index_of(cell.0, cell.1) is some(index) and @cells[index].letter == symbol
+      :trace(symbol) => @labels.any(label => {
+        label.name.subject == :landmark(symbol) and @camera.cell_of(label.name.place) == cell
+      })
+      :other => false
+    }
+  )
+}
+
+fn Picture.write_name(edit self, name: Name, slot: Slot, color: Color) {
+  @labels.push(Label { name, slot })
+  for i, letter in name.text.char_list() { @write(slot.column + i, slot.row, letter, color, :name) }
 
   // The spaces keep trees away from the name.
   for end in [slot.column - 1, slot.column + slot.width] {
@@ -174,15 +205,18 @@ fn Picture.write_name(edit self, place: Point, name: Str, slot: Slot, color: Col
   }
 }
 
-// Writes a name next to a place, if it has none yet and there's room. It never hides a line or a
-// symbol.
-pub fn Picture.label(edit self, place: Point, name: Str, color: Color) {
-  if not @camera.shows(place) or @has_label(place) { return }
+// Writes a name next to its place, if that has none yet and there's clear room. It never hides a
+// symbol. Only a landmark's name hides a line, and only if all of that room is beside look-alikes.
+pub fn Picture.label(edit self, name: Name, color: Color) {
+  if not @camera.shows(name.place) or @has_label(name.place) { return }
 
-  (column, row) = @camera.cell_of(place)
-  slot = usual_slots(column, row, name.char_count()).first_where(each_slot => @is_clear(each_slot))
-    else return
-  @write_name(place, name, slot, color)
+  (column, row) = @camera.cell_of(name.place)
+  clear = usual_slots(column, row, name.text.char_count()).filter(slot => @is_clear(slot))
+  if clear.first_where(each_slot => not @would_mislead(name, each_slot)) is some(slot) {
+    @write_name(name, slot, color)
+  } else if name.subject is :landmark(_) and not clear.is_empty() {
+    @label_over_lines([name], color)
+  }
 }
 
 fn Picture.has_writing(self, column: Int, row: Int) -> Bool {
@@ -196,11 +230,12 @@ fn Picture.cells_in(self, slot: Slot) -> [Cell] {
   @cells[first..=last]
 }
 
-// Every slot next to a place that hides nothing but lines, the best first.
-fn Picture.slots_over_lines(self, place: Point, width: Int) -> List<Slot> {
-  if not @camera.shows(place) { return [] }
+// Every slot for a name that hides nothing but lines and wouldn't mislead, the best first.
+fn Picture.slots_over_lines(self, name: Name) -> List<Slot> {
+  if not @camera.shows(name.place) { return [] }
 
-  (column, row) = @camera.cell_of(place)
+  (column, row) = @camera.cell_of(name.place)
+  width = name.text.char_count()
   var slots = usual_slots(column, row, width)
   for x in column - 1 - width..=column + 2 {
     for y in [row + 1, row - 1, row] { slots.push_unique(Slot { column: x, row: y, width }) }
@@ -208,6 +243,8 @@ fn Picture.slots_over_lines(self, place: Point, width: Int) -> List<Slot> {
 
   slots.retain(slot => {
     @cells_in(slot).count(cell => cell.background is not :usual and cell.letter is none) == width
+      and not @labels.any(label => label.slot.meets(slot))
+      and not @would_mislead(name, slot)
   })
 
   // A name that touches a symbol is hard to read, and may seem to belong to the wrong one.
@@ -238,21 +275,25 @@ fn share_out(choices: [List<Slot>]) -> List<Slot?> {
 
 // Writes names that mustn't be left out. Where there's no clear room they cover lines, but never a
 // symbol or each other. Call this before `label`, which would take their room.
-pub fn Picture.label_over_lines(edit self, names: [(Point, Text)], color: Color) {
-  choices = names.map(((place, name)) => @slots_over_lines(place, name.char_count()))
+pub fn Picture.label_over_lines(edit self, names: [Name], color: Color) {
+  choices = names.map(name => @slots_over_lines(name))
   for i, choice in share_out(choices) {
-    if choice is some(slot) { @write_name(names[i].0, names[i].1, slot, color) }
+    if choice is some(slot) { @write_name(names[i], slot, color) }
   }
 }
 
-// Fills the blank cells of the sheet with whatever `pattern` says grows there.
+// Fills the blank cells of the sheet with whatever `pattern` says grows there, except beside the
+// name of a landmark that looks the same.
 pub fn Picture.scatter(edit self, color: Color, pattern: fn(Point) -> Char?) {
   for row in 0..@camera.rows {
     for column in 0..@camera.columns {
       if not @is_blank(column, row) { continue }
-      if pattern(@camera.middle_of(column, row)) is some(letter) {
-        @write(column, row, letter, color, :filler)
-      }
+      letter = pattern(@camera.middle_of(column, row)) else continue
+      would_seem_named = @labels.any(label => {
+        label.name.subject == :landmark(letter) and label.slot.cells_beside().has((column, row))
+      })
+
+      if not would_seem_named { @write(column, row, letter, color, :filler) }
     }
   }
 }

@@ -59,7 +59,7 @@ test "a label steps aside for a symbol" {
   neighbor = Point { x: sheet_center.x + 12, y: sheet_center.y }
   picture.stamp(sheet_center, 'a', :red)
   picture.stamp(neighbor, 'b', :red)
-  picture.label(sheet_center, "barn", :red)
+  picture.label(Name { place: sheet_center, text: "barn" }, :red)
   expect picture.text().contains("barn a  b")
 }
 
@@ -74,9 +74,26 @@ test "a name that mustn't be left out covers a line only if it has no clear room
 
   picture.stamp(sheet_center, 'a', :red)
   dots = picture.inked()
-  picture.label_over_lines([(sheet_center, "well")], :red)
+  picture.label_over_lines([Name { place: sheet_center, text: "well" }], :red)
   expect picture.text().contains("well") and picture.text().contains("a")
   expect (picture.inked() == dots) == (rows.size == 2)
+}
+
+test "a landmark's name covers a line if its only clear room is beside a look-alike" {
+  var picture = blank(0)
+  for y in [232, 248] {
+    picture.draw_path([Point { x: 0, y }, Point { x: 639, y }], Pen { color: :red })
+  }
+
+  // The name just fits between its own symbol and the one on either side.
+  neighbor = each('■', '▲')
+  picture.stamp(sheet_center, '■', :red)
+  for x in [296, 344] { picture.stamp(Point { x, y: 240 }, neighbor, :red) }
+  dots = picture.inked()
+  picture.label(Name { place: sheet_center, text: "inn", subject: :landmark('■') }, :red)
+  expect picture.text().contains("inn")
+  expect picture.text().contains("■ inn {neighbor}") == (neighbor == '▲')
+  expect (picture.inked() == dots) == (neighbor == '▲')
 }
 
 test "measurements that cross keep all of their dots" {
@@ -89,7 +106,7 @@ test "measurements that cross keep all of their dots" {
 
 test "a faint line gives way to a name" {
   var picture = blank(0)
-  picture.label(sheet_center, "well", :red)
+  picture.label(Name { place: sheet_center, text: "well" }, :red)
   picture.draw_path([sheet_center, Point { x: 400, y: 240 }], Pen { color: :blue, is_faint: true })
   expect picture.text().contains(" well ") and not picture.inked().is_empty()
 }
