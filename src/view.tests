@@ -87,6 +87,52 @@ test "a number that's too large shows as typed, and can't be laid until it's cor
   expect not player.press("\x1b").contains("too large") and player.game.desk.draft is none
 }
 
+test "a bearing with a point shows as typed, and can't be laid until the point is taken back" {
+  var player = Player(0)
+  for (keys, shown) in [("\tm97,22.5", "22.5"), ("\r", "22.5"), ("\x7f", "22.")] {
+    _ = player.press(keys)
+    expect player.ruler() == "whole numbers only   type the bearing: {shown}_"
+    expect player.game.desk.laid.is_empty()
+  }
+
+  _ = player.press("\x7f\r")
+  expect player.ruler() == "line: 97 paces at 22° (back 202°)"
+}
+
+test "a measurement with a point in either number isn't drawn or laid, and escape cancels it" {
+  (tool, keys, shown) = each(
+    ("c", "12.5", "type the paces: 12.5_"),
+    ("c", "12,5", "type the paces: 12,5_"),
+    ("c", ".", "type the paces: ._"),
+    ("c", "1.2.,345", "type the paces: 1.234_"),
+    ("c", "1000.5", "type the paces: 1000.5_"),
+    ("m", "97.0,90", "paces: 97.0   type the bearing: 90_"),
+    ("m", "1000,2.5", "paces: 1000   type the bearing: 2.5_"),
+  )
+
+  var player = Player(0)
+  _ = player.press("\t{tool}")
+  undrawn = player.map_cells()
+  for typed in [keys, "\r", tool] {
+    _ = player.press(typed)
+    expect player.ruler() == "whole numbers only   {shown}"
+    expect player.game.desk.laid.is_empty() and player.map_cells() == undrawn
+  }
+
+  expect not player.press("\x1b").contains("whole numbers") and player.game.desk.draft is none
+}
+
+test "backspace takes back a circle's comma" {
+  var player = Player(0)
+  _ = player.press("\tc12,5\x7f\x7f\r")
+  expect player.ruler() == "circle: radius 12 paces"
+}
+
+test "with no measurement being made, a point doesn't even clear the detector's news" {
+  var player = Player(0)
+  expect player.press("\tm80,90\rp.").contains("the detector murmurs")
+}
+
 // The paces and the bearing in what was typed. In a line, each comma goes from one to the other.
 fn numbers_in(typed: Str, is_line: Bool) -> [Text; 2] {
   var numbers: [Text; 2] = ["", ""]
