@@ -228,6 +228,7 @@ const key_runs = [
   "7",
   "999",
   ",",
+  ".",
   "\x7f",
   "\r",
   "\x1b",

@@ -145,18 +145,30 @@ fn numbers_in(typed: Str, is_line: Bool) -> [Text; 2] {
 
 fn is_over(limit: Int, digits: Str) -> Bool { digits.to_int() is some(number) and number > limit }
 
+// What follows a number's point, if it has one. Only a circle's number can hold a comma.
+fn fraction_of(number: Str) -> Str? { number.cut('.').1 else number.cut(',').1 }
+
+// Whether this digit or point is added to the number, and not passed over.
+fn is_taken(key: Char, number: Str, limit: Int) -> Bool {
+  if fraction_of(number) is some(fraction) { return key.is_digit() and fraction.size < 3 }
+  not (key.is_digit() and is_over(limit, number))
+}
+
 test "whatever is typed and taken back, what's laid has just the numbers that are left" (
   is_line: Bool,
+  has_points: Bool,
   keys: List<u8>,
 ) {
   set_time_limit(120s)
   var player = Player(0), typed = ""
   _ = player.press(if is_line { "m" } else { "c" })
-  for key in keys.first_items(24).map(choice => "0369,,<1".char_list()[choice % 8]) {
+  choices = (if has_points { "0369,,<1.<" } else { "0369,,<1" }).char_list()
+  for key in keys.first_items(24).map(choice => choices[choice % choices.size]) {
     field = if is_line { typed.count(",") % 2 } else { 0 }
+    number = numbers_in(typed, is_line)[field]
     if key == '<' {
       _ = typed.pop()
-    } else if key == ',' or not is_over([999, 360][field], numbers_in(typed, is_line)[field]) {
+    } else if (is_line and key == ',') or is_taken(key, number, [999, 360][field]) {
       typed.push_char(key)
     }
 
@@ -165,11 +177,15 @@ test "whatever is typed and taken back, what's laid has just the numbers that ar
     laying.perform(:lay_draft)
 
     [paces, bearing] = numbers_in(typed, is_line)
-    if is_over(999, paces) or is_over(360, bearing) {
+    are_paces_bad = is_over(999, paces) or fraction_of(paces) is not none
+    is_bearing_bad = is_over(360, bearing) or fraction_of(bearing) is not none
+    if are_paces_bad or is_bearing_bad {
       limit = if is_over(999, paces) { "999 paces" } else { "360°" }
-      expect ruler.starts_with("too large: {limit} at most") and laying.desk == player.game.desk
-      expect not is_over(999, paces) or ruler.contains("paces: {paces}")
-      expect not is_over(360, bearing) or ruler.contains("bearing: {bearing}")
+      is_whole = fraction_of(paces) is none and fraction_of(bearing) is none
+      complaint = if is_whole { "too large: {limit} at most" } else { "whole numbers only" }
+      expect ruler.starts_with(complaint) and laying.desk == player.game.desk
+      expect not are_paces_bad or ruler.contains("paces: {paces}")
+      expect not is_bearing_bad or ruler.contains("bearing: {bearing}")
     } else {
       length = paces.to_int() else if bearing.is_empty() { 0 } else { 250 }
       end = ground.sheet_center.toward((bearing.to_int() else 0) % 360, u16(length))
