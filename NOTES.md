@@ -12,6 +12,8 @@
   lines of most maps at 80 by 24.
 - Are two cells enough between a name and a look-alike? They meet the ticket's rule, but after losing
   season 216's first disk, the steel barn's row reads `schoolhouse  ■`, under the true barn.
+- Should a line's second comma be refused? It goes back to the paces, so someone who writes 22.5° as
+  `22,5` and types `m97,22,5` gets 975 paces at 22°. The ticket makes only a circle's comma a point.
 
 ## Rules that must always hold
 1. The directions never lie. Each was true on the old map, within the precision that it states.
@@ -59,9 +61,12 @@
   a typed line comes to its bearing.
 - The reading of a line that ends off the map ends with `, ends off the map`, while it's being made
   and once it's laid or repeated.
-- Each comma switches between a line's paces and its bearing, and does nothing in a circle. Backspace
-  takes back the last digit or comma, and only that.
-- A number over 999 paces or 360° shows as typed, and takes no more digits. The ruler then says
+- Each comma switches between a line's paces and its bearing. In a circle it counts as a point, and
+  shows as a comma. Backspace takes back the last digit, point or comma, and only that.
+- A point shows as typed, with up to three digits after it, and a second in that number does nothing.
+  While either number has one, the ruler says `whole numbers only`, even if a number is also too large,
+  and the measurement isn't drawn and can't be laid. With no measurement being made, `.` is ignored.
+- A whole number over 999 paces or 360° shows as typed, and takes no more digits. The ruler then says
   `too large: 999 paces at most` or `too large: 360° at most` (the paces, if both are). That
   measurement isn't drawn and can't be laid until it's corrected. Esc cancels it.
 - `p` does nothing while a measurement is being made. Repeating the last one, or taking the other

@@ -26,7 +26,7 @@ pegs. Type `m97,90` and Enter to walk 97 paces east, and press `p`.
 | Tab, Shift-Tab | Visit the traces that could be a landmark, and look at each closely. After a search, visit the true landmarks |
 | `s`, `y` | On a trace: strike it out for that landmark (or restore it), or choose it and strike out the others |
 | `e` | Erase all guesses |
-| `m`, `c` | Start a line or a circle at the cursor. Move, or type the paces (and for a line `,` and a bearing), and then press Enter. Backspace takes back a digit or a comma, and Esc cancels |
+| `m`, `c` | Start a line or a circle at the cursor. Move, or type the paces (and for a line `,` and a bearing), and then press Enter. Backspace takes back a digit, a point or a comma, and Esc cancels |
 | `r` | Repeat the last measurement from the cursor |
 | `u`, `x` | Take up the last measurement that shows, or all of them |
 | `z` | Take back your last change to the measurements or guesses. Press it again for the one before |
@@ -49,7 +49,8 @@ A typed line ends on a whole pace, less than a pace from the exact spot, and the
 as it lies. Its length is always what you typed, and so is its bearing if it's over 80 paces long.
 From 27 to 80 paces the bearing may read 1° off (`m46,130` reads 131°), and a shorter line's may be
 further off. For a sighting, type only the bearing (`m,130`), which makes a long line. A number
-over 999 paces or 360° has to be corrected before the measurement can be laid.
+over 999 paces or 360°, or one with a decimal point, has to be corrected before the measurement can be
+laid. In a circle, a comma counts as a point.
 
 ## What's proved
 The proofs are about the game's state and its commands. They don't rule out a panic. Which key gives
@@ -96,9 +97,9 @@ The map:
 
 Each of these actions is proved by itself. It's only tested that its key does just that, and to the
 right trace or measurement.
-- Laying a measurement is refused while its paces are over 999 or its bearing is over 360. Otherwise,
-  if paces were typed, it's exactly that long, and no other is added. Reading those numbers from the
-  keys is only tested.
+- Laying a measurement is refused while a number has a point, its paces are over 999 or its bearing
+  is over 360. Otherwise, if paces were typed, it's exactly that long, and no other is added. Reading
+  those numbers from the keys is only tested.
 - Repeating a measurement keeps its length and bearing.
 - A measurement that has just been laid isn't put away. Taking up the last one never takes one
   that's put away.
@@ -140,7 +141,7 @@ a line that's drawn, so the middle of a gap in the railway's hedges may not coun
 - That measurements from the search stay off the old map when `z` brings them back after a find.
 - That `g` visits every crossing in order, and lands within a pace of both measurements. The tests
   work the crossings out another way, for thousands of small pairs and for random ones of any size.
-- That digits, commas and Backspace leave just the numbers that you typed.
+- That digits, points, commas and Backspace leave just the numbers that you typed.
 - Bearings, including the limits above for every line that can be typed.
 - The other keys, and the rest of what's drawn, including the wording of the messages, the ruler's
   reading, the row under the map, the holes' symbols, the scale bar, and the size of lines and circles at each zoom.

@@ -24,7 +24,8 @@ pub type Command =
   | use_tool(Tool)
   | type_digit(Digit)
   | backspace
-  | switch_field
+  | type_point
+  | type_comma
   | lay_draft
   | drop_draft
   | repeat_last
@@ -364,6 +365,9 @@ pub fn App.perform(edit self, command: Command) {
     identical(@desk, before.desk) and @refusal is some(:no_change)
   }
 
+  // A point is only ever part of a number, so a stray one leaves the message and the round alone.
+  if command is :type_point and @desk.draft is none { return }
+
   if command is not (:zoom_in | :zoom_out) { (@probed, @refusal) = (none, none) }
   if command is not (:zoom_in | :zoom_out | :next_crossing) { @round_start = none }
   match command {
@@ -378,7 +382,8 @@ pub fn App.perform(edit self, command: Command) {
     :use_tool(tool) => @desk.use_tool(tool)
     :type_digit(digit) => @desk.edit_draft((edit draft) => draft.type_digit(digit))
     :backspace => @desk.edit_draft((edit draft) => draft.backspace())
-    :switch_field => @desk.edit_draft((edit draft) => draft.switch_field())
+    :type_point => @desk.edit_draft((edit draft) => draft.type_point())
+    :type_comma => @desk.edit_draft((edit draft) => draft.type_comma())
     :lay_draft => @desk.lay_draft()
     :drop_draft => @desk.drop_draft()
     :repeat_last => @desk.repeat_last()

@@ -39,7 +39,8 @@ pub fn command_for(event: Event) -> Command? {
     :char('c') => :use_tool(:circle)
     :char(letter) if letter is '0'..='9' => :type_digit(u8(Int(letter) - '0'))
     :backspace => :backspace
-    :char(',') => :switch_field
+    :char('.') => :type_point
+    :char(',') => :type_comma
     :enter => :lay_draft
     :escape => :drop_draft
     :char('r') => :repeat_last

@@ -35,7 +35,10 @@ pub table Field | most: Int | unit: Str {
   bearing       | full_turn | "°"
 }
 
-type Keystroke = digit(Field, Digit) | comma
+// A point keeps the mark that it was typed with, which in a circle may be a comma.
+type Keystroke = digit(Field, Digit) | point(Field, Char) | comma
+
+const most_decimals = 3
 
 // A line that's given only a bearing is long enough for any sighting.
 const sighting_paces = 250
@@ -45,46 +48,74 @@ pub type Draft { pub readonly tool: Tool, pub readonly anchor: Point, typed: Lis
 
 pub fn Draft.new(tool: Tool, anchor: Point) -> Draft { Draft { tool, anchor } }
 
-// Where the next digit goes. Each comma switches to the other number, but a circle has no bearing.
+// Where the next digit goes. Each comma switches to the other number.
 pub fn Draft.field(self) -> Field {
-  if @tool is :line and @typed.count(key => key is :comma) % 2 == 1 { :bearing } else { :paces }
+  if @typed.count(key => key is :comma) % 2 == 1 { :bearing } else { :paces }
 }
 
-pub fn Draft.digits(self, field: Field) -> Text {
+pub fn Draft.as_typed(self, field: Field) -> Text {
   var text = ""
   for key in @typed {
     if key is :digit(owner, digit) and owner == field { text.add_int(digit) }
+    if key is :point(owner, mark) and owner == field { text.push_char(mark) }
   }
 
   text
 }
 
-fn Draft.number(self, field: Field) -> Int? { @digits(field).to_int() }
+fn Draft.number(self, field: Field) -> Int? { @as_typed(field).to_int() }
+
+// How many digits follow a number's point, if it has one.
+fn Draft.decimals(self, field: Field) -> Size? {
+  point = try @typed.find_where(key => key is :point(owner, _) and owner == field)
+  @typed[point..].count(key => key is :digit(owner, _) and owner == field)
+}
+
+pub fn Draft.has_point(self, field: Field) -> Bool { @decimals(field) is not none }
 
 pub fn Draft.is_too_large(self, field: Field) -> Bool {
   @number(field) is some(number) and number > field.most
 }
 
-pub fn Draft.switch_field(edit self) { @typed.push(:comma) }
-
-// A number that's too large takes no more digits.
-pub fn Draft.type_digit(edit self, digit: Digit) {
-  field = @field()
-  if not @is_too_large(field) { @typed.push(:digit(field, digit)) }
+pub fn Draft.needs_correcting(self, field: Field) -> Bool {
+  @has_point(field) or @is_too_large(field)
 }
 
-// Takes back the last digit or comma.
+// A circle has no bearing to switch to, so its comma is a decimal one.
+pub fn Draft.type_comma(edit self) {
+  if @tool is :circle { @type_point(',') } else { @typed.push(:comma) }
+}
+
+pub fn Draft.type_point(edit self, mark: Char = '.') {
+  field = @field()
+  if not @has_point(field) { @typed.push(:point(field, mark)) }
+}
+
+// A number that's too large takes no more digits, except after a point.
+pub fn Draft.type_digit(edit self, digit: Digit) {
+  field = @field()
+  is_full = if @decimals(field) is some(count) {
+    count == most_decimals
+  } else {
+    @is_too_large(field)
+  }
+
+  if not is_full { @typed.push(:digit(field, digit)) }
+}
+
+// Takes back the last digit, point or comma.
 pub fn Draft.backspace(edit self) { _ = @typed.pop() }
 
-// Returns none while a number is too large.
+// Returns none while a number has a point or is too large.
 pub fn Draft.measure(self, cursor: Point) -> Measure? {
   spec too_long = @number(:paces) is some(typed) and typed > 999
   spec too_wide = @number(:bearing) is some(typed) and typed > 360
-  claim (result is none) == (too_long or too_wide)
+  spec is_fractional = @typed.any(key => key is :point(_, _))
+  claim (result is none) == (too_long or too_wide or is_fractional)
   claim if result is some(made) { made.tool == @tool and made.from == @anchor }
   claim if result is some(made) and @number(:paces) is some(typed) { made.paces() == typed }
 
-  if @is_too_large(:paces) or @is_too_large(:bearing) { return none }
+  if @needs_correcting(:paces) or @needs_correcting(:bearing) { return none }
 
   (typed_paces, typed_bearing) = (@number(:paces), @number(:bearing))
   by_eye = Measure { tool: @tool, from: @anchor, to: cursor }

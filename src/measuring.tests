@@ -4,7 +4,8 @@ fn drafted(tool: Tool, keys: Str) -> Draft {
   var draft = Draft(tool, start)
   for key in keys.bytes {
     match key {
-      ',' => draft.switch_field()
+      ',' => draft.type_comma()
+      '.' => draft.type_point()
       '<' => draft.backspace()
       else => draft.type_digit(key - '0')
     }
@@ -14,7 +15,7 @@ fn drafted(tool: Tool, keys: Str) -> Draft {
 }
 
 fn typed(tool: Tool, keys: Str, cursor: Point = start) -> Measure {
-  drafted(tool, keys).measure(cursor) else panic("a number is too large")
+  drafted(tool, keys).measure(cursor) else panic("a number needs correcting")
 }
 
 test "a line follows the cursor in whatever hasn't been typed" {
@@ -50,7 +51,16 @@ test "a number that's too large makes no measurement, and takes no more digits" 
   expect typed(:line, "500,9055<").bearing() == 90
 }
 
-test "a circle has no bearing to type" { expect typed(:circle, "8,5").paces() == 85 }
+test "a circle has no bearing to type" {
+  draft = drafted(:circle, "8,5")
+  expect draft.field() is :paces and draft.measure(start) is none
+}
+
+test "a second point and a fourth decimal leave nothing to take back" {
+  expect typed(:circle, "12..,<").paces() == 12
+  expect typed(:circle, "12.3456<<<<").paces() == 12
+  expect drafted(:line, "1.23,4.5,.67").as_typed(:paces) == "1.236"
+}
 
 // A line ends on a whole pace, and a short one has fewer of those to choose from than there are
 // bearings. These are the limits that README.md gives.

@@ -170,7 +170,8 @@ const commands: List<Command> = [
   :use_tool(:circle),
   :type_digit(5),
   :backspace,
-  :switch_field,
+  :type_point,
+  :type_comma,
   :lay_draft,
   :drop_draft,
   :repeat_last,

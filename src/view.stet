@@ -164,7 +164,7 @@ fn news(game: App) -> List<Run> {
 
 fn ruler_reading(work: Desk) -> List<Run> {
   if work.draft is some(draft) {
-    reading = draft.measure(work.cursor).map(reading_of) else too_large(draft)
+    reading = draft.measure(work.cursor).map(reading_of) else complaint_about(draft)
     return [Run { text: "{reading}   ", style: strong }, Run { text: typed_so_far(draft) }]
   }
 
@@ -183,7 +183,9 @@ fn reading_of(measure: Measure) -> Text {
   }
 }
 
-fn too_large(draft: Draft) -> Text {
+fn complaint_about(draft: Draft) -> Text {
+  if draft.has_point(:paces) or draft.has_point(:bearing) { return "whole numbers only" }
+
   field: Field = if draft.is_too_large(:paces) { :paces } else { :bearing }
   "too large: {field.most}{field.unit} at most"
 }
@@ -192,8 +194,12 @@ fn too_large(draft: Draft) -> Text {
 fn typed_so_far(draft: Draft) -> Text {
   current = draft.field()
   other: Field = if current is :paces { :bearing } else { :paces }
-  prompt = "type the {current.name}: {draft.digits(current)}_"
-  if draft.is_too_large(other) { "{other.name}: {draft.digits(other)}   {prompt}" } else { prompt }
+  prompt = "type the {current.name}: {draft.as_typed(current)}_"
+  if draft.needs_correcting(other) {
+    "{other.name}: {draft.as_typed(other)}   {prompt}"
+  } else {
+    prompt
+  }
 }
 
 fn bindings_for(game: App) -> List<(Str, Str)> {
