@@ -1,5 +1,5 @@
 import ./ground
-import ./player { Action, Player, first_find, notebook_in }
+import ./player { Action, Player, first_find, give_up, notebook_in }
 
 test "the whole map shows at first, with all of its traces" {
   var player = Player(u64(each(0..4)))
@@ -13,6 +13,22 @@ test "zooming changes the scale bar, and leaves the cursor where it is" {
   cursor = player.game.desk.cursor
   expect player.press("+").contains("├─────────┤ 70 paces")
   expect player.press("+++--").contains("40 paces") and player.game.desk.cursor == cursor
+}
+
+test "the scale bar is right as soon as the window is resized" {
+  var player = Player(0)
+  player.session.resize((200, 60))
+  expect player.press("").contains("┤ 50 paces")
+  _ = player.press("l")
+  player.session.resize((80, 24))
+  expect player.press("").contains("┤ 140 paces")
+}
+
+test "the scale bar is right as soon as a new season opens" {
+  (size, paces) = each(((80, 24), 140), ((200, 60), 50))
+  var player = Player(0, size)
+  expect player.press(give_up.repeat(5)).contains("Report to the Survey Office")
+  expect player.press("\r").contains("┤ {paces} paces") and player.game.seed == 1
 }
 
 test "arrows and letters move the cursor alike, and shift pans" {
