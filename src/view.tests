@@ -550,6 +550,23 @@ test "no keys or window size crash the game, lose the cursor or give the disk aw
   }
 }
 
+test "the first screen after any key or resize is up to date, and its scale bar fits its map" (
+  is_on_report: Bool,
+  actions: List<Action>,
+) {
+  set_time_limit(120s)
+  var player = Player(0)
+  if is_on_report { _ = player.press(give_up.repeat(5)) }
+  for action in actions.first_items(20) {
+    first = player.act(action)
+    if first.text().lines().first() is some(title) and title.contains("paces") {
+      expect title.contains("┤ {10 * player.game.desk.camera.scale()} paces")
+    }
+
+    expect first.runs() == player.look("").runs()
+  }
+}
+
 test "after any search, tab visits the true landmarks that the map in view shows, in order" (
   seed: u64,
   wins: [Bool; 5],
