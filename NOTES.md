@@ -31,7 +31,8 @@
 10. `g` lands within one pace of both measurements, on the same spot at every zoom.
 11. Taking back a change leaves my measurements, their order and my guesses exactly as they were
     before it.
-12. A landmark's name is never beside the wrong look-alike.
+12. A landmark's name is never beside the wrong look-alike, and the scale bar always fits the map
+    that's drawn.
 
 ## Other rules
 - Each disk has a valley of its own, so that a find can reveal the whole old map.

@@ -136,6 +136,7 @@ a line that's drawn, so the middle of a gap in the railway's hedges may not coun
   a symbol or is overwritten.
 - That a landmark's name is never beside one of its look-alikes, nor a look-alike's name beside a
   named landmark. The tests read both maps, in random seasons and in specially crowded valleys.
+- That the scale bar fits the map, and the whole screen is up to date, straight after any key or resize.
 - That the guessing keys, Tab, the measuring keys and `z` work together as a plain model of them does,
   and that the field guide, the gray and lit traces and their names follow the guesses.
 - That measurements from the search stay off the old map when `z` brings them back after a find.

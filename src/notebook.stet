@@ -9,7 +9,7 @@ import ./modern_art { pen_for, symbol_of }
 import ./search { Answer }
 import ./traces { LineKind, remains_of }
 
-const width = 34
+pub const width = 34
 const name_width = 12
 
 const paper = Style { color: :rgb(58, 42, 26), background: :rgb(232, 217, 181) }

@@ -27,6 +27,9 @@ const first_hint = "Which barn was the school? Press tab to visit each, and m to
 const peel_interval = 35ms
 const scale_bar_columns = 10
 
+// The title bar, and the three rows under the map.
+const rows_of_text = 4
+
 // A line's name is shown when the cursor is this many paces from it.
 const line_notice_paces = 20
 
@@ -43,20 +46,25 @@ pub fn show(edit game: App) {
 
   if game.is_peeling() and ui.every("peel", peel_interval) { game.peel() }
 
+  // The map's size sets its scale, so the game has to know it before anything is drawn.
+  ui.with_size((columns, rows) => {
+    game.resize_map(max(columns - notebook.width, 0), max(rows - rows_of_text, 1))
+    draw(game)
+  })
+
+  dialogs.show(edit game)
+}
+
+fn draw(game: App) {
   title_bar(game)
   ui.row(height: :fill, () => {
-    ui.with_size((columns, rows) => {
-      game.resize_map(columns, rows)
-      ui.canvas((edit frame) => map_view.draw(game).paint(edit frame))
-    })
-
+    ui.canvas((edit frame) => map_view.draw(game).paint(edit frame))
     notebook.show(notebook.Page.of(game))
   })
 
   ui.styled_text(under_cursor(game), wraps: false)
   ui.styled_text(news(game), wraps: false)
   key_line(bindings_for(game))
-  dialogs.show(edit game)
 }
 
 fn title_bar(game: App) {

@@ -31,6 +31,13 @@ test "the scale bar is right as soon as a new season opens" {
   expect player.press("\r").contains("┤ {paces} paces") and player.game.seed == 1
 }
 
+test "the map takes just the room that the notebook and the rows of text leave" {
+  var player = Player(0, each((80, 24), (133, 31), (60, 9)))
+  (lines, lens) = (player.press("").lines().map(line => "{line}"), player.game.desk.camera)
+  expect lines[1].cut_text(" The disk lies").0.char_count() == lens.columns
+  expect lines[1 + lens.rows].trim() == "road: within 16 paces"
+}
+
 test "arrows and letters move the cursor alike, and shift pans" {
   var arrows = Player(1), letters = Player(1)
   expect arrows.press("++\x1b[A\x1b[C\x1b[1;2B") == letters.press("++klJ")
