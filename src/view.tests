@@ -93,6 +93,15 @@ test "backspace after the comma takes back only the comma" {
   expect player.press("\rp").contains("Brass!")
 }
 
+test "Ctrl-H takes back a digit, and doesn't move the cursor as h does" {
+  var player = Player(0)
+  _ = player.press("\tm977\x08,90\r")
+  expect player.ruler() == "line: 97 paces at 90° (back 270°)"
+  cursor = player.game.desk.cursor
+  _ = player.press("\x08")
+  expect player.game.desk.cursor == cursor
+}
+
 test "a number that's too large shows as typed, and can't be laid until it's corrected" {
   var player = Player(0)
   _ = player.press("\tm")
