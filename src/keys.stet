@@ -19,6 +19,15 @@ pub fn command_for(event: Event) -> Command? {
   claim if event is :key(:char('+' | '='), :plain | :shift) { result is some(:zoom_in) }
   claim if event is :key(:char('-' | '_'), :plain | :shift) { result is some(:zoom_out) }
 
+  // No key that's used in typing a number is dropped. Some terminals send Backspace as Ctrl-H.
+  claim (result is some(:backspace))
+    == (event is :key(:backspace, :plain | :shift) | :key(:char('h'), :ctrl))
+  claim if event is :key(:char('.'), :plain | :shift) { result is some(:type_point) }
+  claim if event is :key(:char(','), :plain | :shift) { result is some(:type_comma) }
+  claim if event is :key(:char(typed), :plain | :shift) and typed is '0'..='9' {
+    result is some(:type_digit(digit)) and Int(digit) == Int(typed) - '0'
+  }
+
   :key(key, mods) = event else return none
   if mods is not (:plain | :shift) { return none }
 
