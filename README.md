@@ -26,7 +26,7 @@ pegs. Type `m97,90` and Enter to walk 97 paces east, and press `p`.
 | Tab, Shift-Tab | Visit the traces that could be a landmark, and look at each closely. After a search, visit the true landmarks |
 | `s`, `y` | On a trace: strike it out for that landmark (or restore it), or choose it and strike out the others |
 | `e` | Erase all guesses |
-| `m`, `c` | Start a line or a circle at the cursor. Move, or type the paces (and for a line `,` and a bearing), and then press Enter. Backspace takes back a digit, a point or a comma, and Esc cancels |
+| `m`, `c` | Start a line or a circle at the cursor. Move, or type the paces (and for a line `,` and a bearing), and then press Enter. Backspace (or Ctrl-H) takes back a digit, a point or a comma, and Esc cancels |
 | `r` | Repeat the last measurement from the cursor |
 | `u`, `x` | Take up the last measurement that shows, or all of them |
 | `z` | Take back your last change to the measurements or guesses. Press it again for the one before |
@@ -54,7 +54,8 @@ laid. In a circle, a comma counts as a point.
 
 ## What's proved
 The proofs are about the game's state and its commands. They don't rule out a panic. Which key gives
-which command is proved for `p` and the zoom keys, and only tested for the others.
+which command is proved for `p`, the zoom keys, digits, the point, the comma, Backspace and Ctrl-H, and
+only tested for the others.
 
 The search:
 - A search has three probes, each at the cursor. It's lost only after three misses, and won exactly

@@ -29,6 +29,7 @@ pub fn command_for(event: Event) -> Command? {
   }
 
   :key(key, mods) = event else return none
+  if key is :char('h') and mods is :ctrl { return :backspace }
   if mods is not (:plain | :shift) { return none }
 
   if heading(key) is some((east, south)) {
