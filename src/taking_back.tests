@@ -111,6 +111,18 @@ test "z passes over probes, and never gives one back or reopens a search" {
   expect player.press("z").contains(nothing) and player.game.search == before
 }
 
+test "z stops at the end of the search, and leaves the verdict alone" {
+  var player = Player(0)
+  _ = player.press("\tye\tyhhphhphhpzz")
+  expect player.guide()[0] == "schoolhouse ■ barn, wrong" and player.ruler() == nothing
+  expect player.game.desk.cursor == player.game.search.answer()?.disk
+
+  expect player.press("c20\r").contains("circle: radius 20 paces")
+  _ = player.press("z")
+  expect player.measured_cells().is_empty() and player.guide()[0] == "schoolhouse ■ barn, wrong"
+  expect player.press("z").contains(nothing)
+}
+
 test "what z brings back from the search stays off the old map" {
   var player = Player(0)
   _ = player.press("\tc30\rm97,90\r{each("xp", "up", "px", "p\tc30\r", "p\tm97,90\r")}z")
