@@ -338,12 +338,21 @@ pub fn App.perform(edit self, command: Command) {
   claim if command is :zoom_in | :zoom_out { @differs_only_in_view(before) }
 
   // A guess changes nothing on the desk but the guesses and the history, and only when she's free
-  // to guess. After the search she can only take guesses back.
+  // to guess.
   claim if command is :guess(_) { @desk.differs_only_in_guesses(before.desk) }
   claim if command is :guess(_) and before.desk.draft is not none { identical(@desk, before.desk) }
-  claim if was_over and not (goes_on or starts_over or command is :take_back) {
+
+  // Nothing changes a guess after the search. The probe that ends it leaves her work as it was,
+  // with nothing to take back.
+  claim if was_over and not (goes_on or starts_over) {
     identical(@desk.guesses, before.desk.guesses)
   }
+
+  claim if digs {
+    identical(@desk.guesses, before.desk.guesses) and @desk.laid == before.desk.laid
+  }
+
+  claim if digs and @search.status is not :searching { @desk.change_count() == 0 }
 
   claim if goes_on or starts_over {
     @desk.guesses.struck.is_empty() and @desk.change_count() == 0
