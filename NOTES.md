@@ -1,11 +1,6 @@
 # Notes
 
 ## Open questions
-- Should `z` take back a probe? A probe puts a hole on the map, so it fits the ticket's definition of
-  a change, but getting one back would break rules 4 and 5. For now `z` passes over probes.
-- Should `z` stop at the end of a search? The ticket gives it no limit but the disk, so for now it goes
-  on into the search's changes, guesses included. That can take a `, wrong` out of the field guide, or
-  bring back an earlier choice that's then marked `, right`.
 - Should every landmark's name cover lines when it has no clear room? The ticket says that one "is
   left out only if no place remains". For now that's read as being about the names that a look-alike
   displaces, and those that already went over lines. The wider reading would put more names over the
@@ -33,6 +28,7 @@
     before it.
 12. A landmark's name is never beside the wrong look-alike, and the scale bar always fits the map
     that's drawn.
+13. Once a search ends, nothing changes my guesses or their verdicts.
 
 ## Other rules
 - Each disk has a valley of its own, so that a find can reveal the whole old map.
@@ -136,8 +132,10 @@
 
 ### Taking back
 - A *change* is a key that laid a measurement (even an earlier one again), took any up or altered a
-  guess. `z` takes back the last one, whole, and each further `z` the one before, with no limit. `z`
-  itself can't be taken back, and each disk starts with nothing to take back.
+  guess. `z` takes back the last one, whole, and each further `z` the one before. `z` itself can't be
+  taken back, and each disk starts with nothing to take back.
+- `z` passes over a probe during a search, and stops at the search's end. After that, only changes
+  made since can be taken back.
 - A key that left everything as it was isn't a change. That includes `y` on a chosen trace, and laying
   the very last measurement again, unless that restores a trace or is its first laying since the search.
 - `u` and `x` are changes even while a measurement is being made, and even if that's then canceled.

@@ -41,9 +41,9 @@ every landmark that it could be turns gray, and its measurements are put away un
 or measure from it again. When the search ends they all return, and the field guide marks each of
 your choices right or wrong.
 
-`z` can take back every change that you've made on this disk, even after the search, and takes the
-cursor to where you made it, or to a measurement's start. It passes over probes, which are never
-given back, and does nothing while you're measuring.
+`z` can take back every change that you've made in a search, and takes the cursor to where you made
+it, or to a measurement's start. It passes over probes, which are never given back, and does nothing
+while you're measuring. Once the search ends, it takes back only what you've changed since.
 
 A typed line ends on a whole pace, less than a pace from the exact spot, and the ruler reads the line
 as it lies. Its length is always what you typed, and so is its bearing if it's over 80 paces long.
@@ -78,11 +78,13 @@ Keeping the disk hidden:
 Guesses and taking back:
 - A guess spends no probe, and changes no measurement or their order. With no guesses, or once the
   search is over, no measurement is put away. Which ones a guess puts away is only tested.
-- Every landmark keeps at least one of its traces. You can't guess while you measure, and after the
-  search only `z` changes a guess.
+- Every landmark keeps at least one of its traces. You can't guess while you measure, and nothing
+  changes a guess after the search. That the field guide marks each one correctly is only tested.
 - `z` puts your measurements, their order and your guesses back exactly as they were before your last
-  change. The next `z` takes back the change before that. It passes over probes, and commands that
-  changed nothing. That `y` on a chosen trace changes nothing is only tested.
+  change. The next `z` takes back the change before that. It passes over commands that changed
+  nothing, and probes that didn't end the search. That `y` on a chosen trace changes nothing is only
+  tested.
+- The end of a search keeps your measurements and guesses, and leaves nothing to take back.
 - `z` keeps the zoom, the map in view and Tab's place. While you're measuring, or with nothing to take
   back, it leaves the cursor, measurements and guesses alone. Where it otherwise takes the cursor is
   only tested.

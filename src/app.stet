@@ -117,6 +117,9 @@ pub fn App.new(seed: Seed) -> App {
 
 // Starts on the disk that comes after these.
 fn App.after(seed: Seed, take earlier: List<Outcome>) -> App {
+  claim result.seed == seed and result.earlier == old earlier and result.search.is_untouched()
+  claim result.desk.guesses.struck.is_empty() and result.desk.change_count() == 0
+
   number = DiskNumber(earlier.size + 1)
   hunt = Search(surveyor.compose(seed, number))
   App { seed, number, earlier, desk: desk_for(hunt), search: hunt }
@@ -446,7 +449,7 @@ pub fn changes_can_be_taken_back(
   )
 }
 
-// A probe makes no difference to what's taken back next, even if it ends the search.
+// A probe makes no difference to what's taken back next, unless it ends the search.
 pub fn taking_back_passes_over_probes(edit one: App, edit other: App) -> ProofOnly<Bool> {
   claim result
 
@@ -455,7 +458,7 @@ pub fn taking_back_passes_over_probes(edit one: App, edit other: App) -> ProofOn
   one.perform(:take_back)
   other.perform(:take_back)
   proof_only(
-    if were_alike {
+    if were_alike and one.search.status == other.search.status {
       one.desk.laid == other.desk.laid
         and one.desk.guesses == other.desk.guesses
         and one.desk.has_history_of(other.desk)

@@ -20,9 +20,17 @@ pub type Desk {
   history: List<Frozen<Snapshot>> = [],
 }
   claim @cursor.is_on_sheet()
+  claim every past in @history { @may_return_to(past.value) }
 
 // Where a change was made, and what the desk held before it.
 type Snapshot { place: Point, laid: List<Measure>, guesses: Guesses, from_search: List<Measure>? }
+
+// Taking back never crosses the end of the search, and after that it changes no guess.
+spec fn Desk.may_return_to(self, past: Snapshot) -> Bool {
+  if @from_search is none { return past.from_search is none }
+
+  past.from_search is not none and identical(past.guesses, @guesses)
+}
 
 pub fn Desk.new(take leads: List<Site> = []) -> Desk { Desk { guesses: Guesses(leads) } }
 
@@ -80,9 +88,11 @@ pub fn Desk.go_to(edit self, place: Point) {
   @camera.follow(place)
 }
 
-// Shows the whole sheet, with the cursor on the disk.
+// Shows the whole sheet, with the cursor on the disk. What was done in the search can no longer be
+// taken back.
 pub fn Desk.end_search(edit self, disk: Point) {
   @from_search = @laid
+  @history.clear()
   @camera.zoom_out_fully()
   @go_to(disk)
 }
@@ -122,6 +132,8 @@ pub fn Desk.pan(edit self, columns: i8, rows: i8, marks: [Point]) {
 }
 
 pub fn Desk.edit_guesses(edit self, change: fn(edit Guesses)) {
+  proved require not @has_ended()
+
   snapshot = @snapshot(@cursor)
   change(edit @guesses)
   @record_if_changed(snapshot)
@@ -209,16 +221,17 @@ fn Desk.snapshot(self, place: Point) -> Snapshot {
 }
 
 fn Desk.record_if_changed(edit self, take before: Snapshot) {
+  proved require @may_return_to(before)
+
   if @snapshot(before.place) != before { @history.push(Frozen.of(before)) }
 }
 
 // Takes back the last change. Returns false if there's none.
 pub fn Desk.take_back(edit self) -> Bool {
-  snapshot = @history.pop() else return false
-  (@laid, @guesses) = (snapshot.laid, snapshot.guesses)
+  claim if (old self).has_ended() { identical(@guesses, old @guesses) }
 
-  // A search that has ended since the change stays ended, and all that comes back belongs to it.
-  if @from_search is not none { @from_search = snapshot.from_search else snapshot.laid }
+  snapshot = @history.pop() else return false
+  (@laid, @guesses, @from_search) = (snapshot.laid, snapshot.guesses, snapshot.from_search)
   @go_to(snapshot.place)
   true
 }

@@ -100,15 +100,23 @@ test "with nothing to take back the cursor stays, and the message outlasts only 
   expect not player.press("l").contains(nothing)
 }
 
-test "z passes over probes, and never gives one back or reopens a search" {
+test "during a search z passes over probes, and never gives one back" {
   var player = Player(0)
-  _ = player.press("\ty{each("m80,90\rp", "m97,90\rp", "c30\rplplp")}")
+  _ = player.press("\ty{each("m80,90\rp", "c30\rplp")}")
   before = copy player.game.search
   _ = player.press("z")
   expect player.game.desk.laid.is_empty() and player.guide()[0] != "schoolhouse ■ barn"
   _ = player.press("z")
   expect player.guide()[0] == "schoolhouse ■ barn"
   expect player.press("z").contains(nothing) and player.game.search == before
+}
+
+test "z never reopens a search, or takes back anything that was done in it" {
+  var player = Player(0)
+  _ = player.press("\ty{each("m97,90\rp", "m97,90\rxp", "m97,90\rup", "c30\rplplp")}")
+  before = copy player.game
+  expect player.press("z").contains(nothing)
+  expect player.game.search == before.search and player.game.desk == before.desk
 }
 
 test "z stops at the end of the search, and leaves the verdict alone" {
@@ -125,7 +133,7 @@ test "z stops at the end of the search, and leaves the verdict alone" {
 
 test "what z brings back from the search stays off the old map" {
   var player = Player(0)
-  _ = player.press("\tc30\rm97,90\r{each("xp", "up", "px", "p\tc30\r", "p\tm97,90\r")}z")
+  _ = player.press("\tc30\rm97,90\r{each("pouo", "px", "p\tc30\r", "p\tm97,90\r")}z")
   player.finish_peeling()
   expect player.game.desk.laid.map(measure => measure.paces()) == [30, 97]
   expect player.game.desk.laid_since_search().is_empty() and player.ruler().starts_with("Brass!")
@@ -224,12 +232,17 @@ fn Player.end_search(edit self, is_won: Bool) {
   expect @game.search.status == if is_won { :found } else { :lost }
 }
 
-test "z retraces any play, even across the end of the search" (seed: u64, is_won: Bool) {
+test "z retraces any play, as far back as the end of the search" (seed: u64, is_won: Bool?) {
   set_time_limit(120s)
   var player = Player(65), rng = random.new(seed), past = List<(Desk, Point)>()
   _ = player.press(give_up)
+  var earliest = copy player.game.desk
   for turn in 0..600 {
-    if turn == 400 { player.end_search(is_won) }
+    if turn == 400 and is_won is some(is_find) {
+      player.end_search(is_find)
+      (past, earliest) = ([], player.game.desk)
+    }
+
     if rng.below(6) == 0 {
       expect_taken_back(edit player.game, edit past)
       continue
@@ -243,5 +256,5 @@ test "z retraces any play, even across the end of the search" (seed: u64, is_won
 
   player.game.perform(:drop_draft)
   for _ in 0..=past.size { expect_taken_back(edit player.game, edit past) }
-  expect player.game.desk.laid.is_empty() and player.game.desk.guesses.struck.is_empty()
+  expect not is_changed(earliest, player.game.desk)
 }
