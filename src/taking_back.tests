@@ -151,6 +151,28 @@ test "what was laid after a find comes back on the old map" {
   expect player.look(each("u", "x")).runs() != before and player.look("z").runs() == before
 }
 
+test "on the old map u takes up only what shows there, and otherwise isn't a change" {
+  var player = Player(0)
+  _ = player.press("\tc30\rm97,90\rp")
+  if each(false, true) { player.finish_peeling() }
+  expect player.press("uuuz").contains(nothing)
+
+  for (keys, left) in [("c20\ruuo", 2), ("u", 1), ("z", 2)] {
+    _ = player.press(keys)
+    expect player.game.desk.showing().map(measure => measure.paces()) == [30, 97].first_items(left)
+  }
+}
+
+test "on the old map u reaches outside the window, and x takes up everything" {
+  var player = Player(0)
+  _ = player.press("{first_find}c5\r++++\t")
+  expect not player.game.desk.camera.shows(player.game.desk.laid[1].from)
+  _ = player.press("u")
+  expect player.game.desk.laid.map(measure => measure.paces()) == [97]
+  _ = player.press("x")
+  expect player.game.desk.laid.is_empty()
+}
+
 test "laying the very last measurement again is a change only if it restores a trace" {
   var player = Player(0)
   _ = player.press("\tc30\r{each("r", "c30\r")}srz")
