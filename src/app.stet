@@ -422,6 +422,25 @@ pub fn crossings_ignore_the_view(edit one: App, edit other: App) -> ProofOnly<Bo
   proof_only(if were_alike { one.differs_only_in_view(other) })
 }
 
+// Taking up the last measurement takes the last one on the map in view, and no other. With none
+// there it does nothing.
+pub fn only_what_shows_is_taken_up(edit game: App) -> ProofOnly<Bool> {
+  claim result
+
+  spec before = game.desk
+  spec last_shown = game.measures_on_map().last()
+  game.perform(:take_up_last)
+  proof_only(
+    if last_shown is some(taken) {
+      game.desk.laid.size == before.laid.size - 1
+        and game.desk.laid.filter(other => other != taken)
+          == before.laid.filter(other => other != taken)
+    } else {
+      identical(game.desk, before)
+    }
+  )
+}
+
 // A command that changes no measurement or guess leaves the history alone. Any other is taken back
 // exactly, history and all, so the change before it is next. `later` is the game at any time when
 // that command is still the last change.
