@@ -29,6 +29,7 @@
 12. A landmark's name is never beside the wrong look-alike, and the scale bar always fits the map
     that's drawn.
 13. Once a search ends, nothing changes my guesses or their verdicts.
+14. `u` takes up no measurement that isn't on the map in view.
 
 ## Other rules
 - Each disk has a valley of its own, so that a find can reveal the whole old map.
@@ -83,6 +84,9 @@
 - When a search ends, the map zooms out and the cursor goes to the disk.
 - Measurements laid after a find show on both maps, and the cursor lands on their ends on both. Those
   laid during the search stay off the old map, unless the same one is laid again.
+- `u` takes up the last measurement on the map in view, even if it's outside the window. With none, it
+  isn't a change. While one map peels back, the one in view is the one that's coming. `x` takes up
+  everything, on either map.
 - After any search, laying a measurement replaces the closing message with the ruler's reading. The
   message comes back if all those laid since the search are taken up.
 - After any search, Tab visits only the directions' true landmarks, in their order, starting from the

@@ -28,7 +28,7 @@ pegs. Type `m97,90` and Enter to walk 97 paces east, and press `p`.
 | `e` | Erase all guesses |
 | `m`, `c` | Start a line or a circle at the cursor. Move, or type the paces (and for a line `,` and a bearing), and then press Enter. Backspace (or Ctrl-H) takes back a digit, a point or a comma, and Esc cancels |
 | `r` | Repeat the last measurement from the cursor |
-| `u`, `x` | Take up the last measurement that shows, or all of them |
+| `u`, `x` | Take up the last measurement that shows on the map in view, or all of them on both maps |
 | `z` | Take back your last change to the measurements or guesses. Press it again for the one before |
 | `g` | Go to the nearest crossing of two measurements. Press it again for the next nearest |
 | `p` | Probe. The hole is `*` if the detector murmured, which means that the disk is within 25 paces, and otherwise `×` |
@@ -104,8 +104,10 @@ right trace or measurement.
   is over 360. Otherwise, if paces were typed, it's exactly that long, and no other is added. Reading
   those numbers from the keys is only tested.
 - Repeating a measurement keeps its length and bearing.
-- A measurement that has just been laid isn't put away. Taking up the last one never takes one
-  that's put away.
+- A measurement that has just been laid isn't put away.
+- Taking up the last measurement takes the last of those that belong on the map in view, and no other.
+  It never takes one that's put away, and with none to take it changes nothing. That the map draws
+  just those is only tested.
 - Striking or choosing a trace for one landmark changes no guess about another.
 
 The compiler also keeps the drawing code from setting a disk again from its seed, from calling the

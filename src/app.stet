@@ -240,6 +240,11 @@ fn App.measures_on_map(self) -> List<Measure> {
   if @wants_old_map() { @desk.laid_since_search() } else { @desk.showing() }
 }
 
+fn App.take_up_last(edit self) {
+  last = @measures_on_map().last() else return
+  @desk.take_up(last)
+}
+
 // Once a round has begun, the cursor is on the crossing that was visited last.
 fn App.visit_crossing(edit self) {
   start = @round_start else @desk.cursor
@@ -399,7 +404,7 @@ pub fn App.perform(edit self, command: Command) {
     :lay_draft => @desk.lay_draft()
     :drop_draft => @desk.drop_draft()
     :repeat_last => @desk.repeat_last()
-    :take_up_last => @desk.take_up_last()
+    :take_up_last => @take_up_last()
     :take_up_all => @desk.take_up_all()
     :take_back => @take_back()
     :probe => @probe()
@@ -432,9 +437,7 @@ pub fn only_what_shows_is_taken_up(edit game: App) -> ProofOnly<Bool> {
   game.perform(:take_up_last)
   proof_only(
     if last_shown is some(taken) {
-      game.desk.laid.size == before.laid.size - 1
-        and game.desk.laid.filter(other => other != taken)
-          == before.laid.filter(other => other != taken)
+      game.desk.lacks_only(taken, before)
     } else {
       identical(game.desk, before)
     }

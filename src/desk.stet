@@ -47,6 +47,12 @@ pub spec fn Desk.has_work_of(self, other: Desk) -> Bool {
   @laid == other.laid and @from_search == other.from_search and @guesses == other.guesses
 }
 
+// This one measurement has been taken up since `before`, and the others are in the same order.
+pub spec fn Desk.lacks_only(self, taken: Measure, before: Desk) -> Bool {
+  @laid.size == before.laid.size - 1
+    and @laid.filter(other => other != taken) == before.laid.filter(other => other != taken)
+}
+
 pub spec fn Desk.has_history_of(self, other: Desk) -> Bool { identical(@history, other.history) }
 
 // The history has gained a snapshot of `before` if the work has changed, and otherwise nothing.
@@ -195,16 +201,19 @@ fn Desk.restore_if_out(edit self, place: Point) {
   if @is_out(place) { @guesses.restore(place) }
 }
 
-pub fn Desk.take_up_last(edit self) {
+pub fn Desk.take_up(edit self, measure: Measure) {
+  proved require @showing().has(measure)
+
   // What's put away stays, in its order.
   spec before = old self
-  claim @laid.filter(measure => before.is_put_away(measure))
-    == before.laid.filter(measure => before.is_put_away(measure))
+  claim @laid.filter(other => before.is_put_away(other))
+    == before.laid.filter(other => before.is_put_away(other))
+  claim @lacks_only(measure, before)
   claim @has_record_of(before)
 
-  last = @laid.find_last_where(measure => not @is_put_away(measure)) else return
+  position = @laid.find(measure) else panic("whatever shows was laid")
   snapshot = @snapshot(@cursor)
-  _ = @laid.remove(last)
+  _ = @laid.remove(position)
   @record_if_changed(snapshot)
 }
 

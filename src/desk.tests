@@ -57,7 +57,7 @@ test "a measurement can be repeated from somewhere else, but isn't laid twice" {
   desk.repeat_last()
   expect desk.laid.map(measure => (measure.from, measure.paces()))
     == [(sheet_center, 9), (school, 9)]
-  desk.take_up_last()
+  desk.take_up(desk.laid[1])
   expect desk.laid.size == 1
 }
 
