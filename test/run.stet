@@ -1,5 +1,5 @@
 // Plays README.md's example in the built program, PROGRAM, on a small terminal and a huge one. It
-// guesses and corrects a slip on the way, and lays the largest measurements on the old map and goes
+// guesses and corrects slips on the way, and lays the largest measurements on the old map and goes
 // to where they cross. On the next disk it makes a long run of changes, and takes them all back.
 import exec
 import net
@@ -16,9 +16,11 @@ const steps = [
   ("ezz", "barn, 2 left"),
   ("g", "No measurements cross on the map."),
   ("m97,\x7f,900", "too large: 360° at most"),
-  ("\x7f\r", "line: 97 paces at 90°"),
+  ("\x7f.5\r", "whole numbers only"),
+  ("\x08\x08\r", "line: 97 paces at 90°"),
   ("++++p", "Brass!"),
   ("", "X windmill"),
+  ("uz", "Nothing to take back."),
   ("c999\rm999,90\r", "(back 270°), ends off the map"),
   ("\t", "schoolhouse: now a barn"),
   ("m999,0\rm4,270\rmg", "line: 4 paces at 90°"),
