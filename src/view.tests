@@ -167,10 +167,10 @@ test "with no measurement being made, a point doesn't even clear the detector's 
 
 // The paces and the bearing in what was typed. In a line, each comma goes from one to the other.
 fn numbers_in(typed: Str, is_line: Bool) -> [Text; 2] {
+  if not is_line { return [typed, ""] }
+
   var numbers: [Text; 2] = ["", ""]
-  for i, piece in typed.split(',').list() {
-    numbers[if is_line { i % 2 } else { 0 }].add(piece)
-  }
+  for i, piece in typed.split(',').list() { numbers[i % 2].add(piece) }
 
   numbers
 }
@@ -575,7 +575,11 @@ test "the first screen after any key or resize is up to date, and its scale bar 
   if is_on_report { _ = player.press(give_up.repeat(5)) }
   for action in actions.first_items(20) {
     first = player.act(action)
-    if first.text().lines().first() is some(title) and title.contains("paces") {
+
+    // A narrow window cuts off the bar's number, and the help can cover the bar.
+    if first.text().lines().first() is some(title)
+        and title.contains("┤")
+        and title.contains("paces") {
       expect title.contains("┤ {10 * player.game.desk.camera.scale()} paces")
     }
 
