@@ -197,6 +197,12 @@ test "any other key starts a new round, in which the crossing under the cursor c
   expect player.stops(["g"; 5]) == [(30, 0), (40, 30), (40, -30), (50, 0), (30, 0)]
 }
 
+test "a stray point doesn't end the round, but a stray comma or digit does" {
+  (keys, stop) = each(("gg", (40, 30)), ("g.g", (40, 30)), ("g,g", (30, 0)), ("g5g", (30, 0)))
+  var player = Player(0)
+  expect player.stops(["{two_circles}{keys}"]) == [stop]
+}
+
 test "g says so when nothing crosses, and stretches a line to where another touches a circle" {
   var player = Player(0)
   expect player.stops(["\tc30\rc50\rg"]) == [(0, 0)] and player.ruler() == nothing_crosses

@@ -2,6 +2,7 @@
 import sockets { FakeSignals }
 import system { FakeEnv, FakeLog, FakeStdin, FakeStdout }
 import unix { FakeTerminal }
+import ./player { give_up }
 
 with Env = FakeEnv { vars: Map(), arguments: ["1"] },
   Log = FakeLog.new(),
@@ -17,6 +18,14 @@ test "q quits, and the terminal is put back" {
   Stdin.after(2s, "qy")
   expect main() == 0 and Terminal.mode is :normal
   expect Stdout.out.contains("The Old Survey Mark") and Stdout.out.contains("Season 1: you found 0")
+}
+
+test "q on the report quits without asking, and prints the tally" {
+  run_as_written()
+  Env.arguments = ["0"]
+  for i, keys in [give_up.repeat(5), "\x1b", "n", "q"] { Stdin.after(1s * (i + 1), keys) }
+  expect main() == 0 and not Stdout.out.contains("Pack up")
+  expect Stdout.out.ends_with("Season 0: you found 0 of 5 disks.\n")
 }
 
 test "Ctrl-C isn't a success" {

@@ -519,6 +519,36 @@ test "a circle laid after a find is on the old map" {
   expect (player.paces_to_ink(player.game.desk.cursor, [old_art.red_ink]) - 100.0).abs() <= 7.0
 }
 
+// The color of the one circle that's drawn at this distance from the cursor.
+fn Player.circle_color(edit self, radius: Size) -> Color {
+  center = @game.desk.cursor
+  rim = @cells_along((edit alone) => alone.draw_circle(center, radius, Pen { color: :red }))
+  [color] = Set.of(rim.filter(cell => cell.is_line()).map(cell => cell.style.color)).keys()
+    else panic("there's no such circle in one color")
+  color
+}
+
+test "circles of different sizes take three colors in turn" {
+  var player = Player(0)
+  _ = player.press("c40\rc90\rc140\rc190\r")
+  colors = [40, 90, 140, 190].map(radius => player.circle_color(radius))
+  expect Set.of(colors[..3]).size == 3 and colors[3] == colors[0] and colors[0] == circle_colors[0]
+}
+
+test "a circle is red on the old map, and on the new one is white until it's laid" {
+  var player = Player(0)
+  for (keys, radius, color) in [
+    ("{first_find}c100", 100, old_art.red_ink),
+    ("\r", 100, old_art.red_ink),
+    ("o", 100, circle_colors[0]),
+    ("c60", 60, Color.rgb(255, 255, 255)),
+  ] {
+    _ = player.press(keys)
+    player.finish_peeling()
+    expect player.circle_color(radius) == color
+  }
+}
+
 test "the old map gets whatever is laid after the find, whatever was taken up or laid before" {
   var player = Player(0)
   _ = player.press("\tm60,0\r\t\t\tm97,90\rp")

@@ -44,6 +44,28 @@ test "arrows and letters move the cursor alike, and shift pans" {
   expect arrows.game.desk.cursor != ground.sheet_center
 }
 
+// The cells of the map that show a trace.
+fn Player.trace_cells(edit self) -> List<(Int, Int, Char)> {
+  var found = List<(Int, Int, Char)>()
+  for row, line in @map_cells() {
+    for column, cell in line {
+      if "■⌂#▲○¤".contains("{cell.letter}") { found.push((column, row, cell.letter)) }
+    }
+  }
+
+  found
+}
+
+test "near the sheet's edge, the first presses of a pan move only the cursor" {
+  var player = Player(0, (200, 60))
+  _ = player.press("\t\t\t+")
+  before = player.trace_cells()
+  for presses in 1..=6 {
+    _ = player.press("H")
+    expect (player.trace_cells() == before) == (presses < 6)
+  }
+}
+
 test "the notebook gives the directions, their precision and the field guide" {
   var player = Player(0)
   page = notebook_in(player.press(""))
@@ -85,6 +107,14 @@ test "sizes can be typed, and measurements repeated and taken up" {
   expect player.game.desk.laid.size == 3
   expect player.press("uu").contains("line: 40 paces")
   expect not player.press("rx").contains("line: ")
+}
+
+test "a typed circle and a stretched one of the same size can count as two" {
+  var player = Player(0)
+  _ = player.press("\tc28\rcll\ru")
+  expect player.ruler() == "circle: radius 28 paces"
+  _ = player.press("u")
+  expect player.game.desk.laid.is_empty()
 }
 
 test "backspace after the comma takes back only the comma" {
@@ -158,6 +188,12 @@ test "backspace takes back a circle's comma" {
   var player = Player(0)
   _ = player.press("\tc12,5\x7f\x7f\r")
   expect player.ruler() == "circle: radius 12 paces"
+}
+
+test "a line's second comma goes back to its paces" {
+  var player = Player(0)
+  _ = player.press("\tm97,22,5\r")
+  expect player.ruler() == "line: 975 paces at 22° (back 202°), ends off the map"
 }
 
 test "with no measurement being made, a point doesn't even clear the detector's news" {
@@ -425,6 +461,23 @@ test "a season is five disks and a report, and then a new season" {
   expect screen.contains("Season 0: you found 4 of 5 disks.")
   expect screen.contains("Disk 2  not found") and screen.contains("Disk 4  found with 2 probes")
   expect player.press("\r").contains("disk 1 of 5") and player.game.seed == 1
+}
+
+test "escape closes the report, and n opens it again" {
+  var player = Player(0)
+  expect player.press(give_up.repeat(5)).contains("Report to the Survey Office")
+  screen = player.press("\x1b")
+  expect screen.contains("disk 5 of 5") and not screen.contains("Report")
+  expect player.press("n").contains("Report to the Survey Office")
+}
+
+test "season 0 follows the largest season, and q in its help only closes that" {
+  var player = Player(18_446_744_073_709_551_615)
+  expect player.press("{give_up.repeat(5)}\r?").contains("How to play (season 0)")
+  expect not player.press("q").contains("How to play") and player.game.dialog is none
+  expect player.press("q").contains("Pack up and go home?")
+  expect player.press("\x1b").contains("disk 1 of 5") and player.game.dialog is none
+  expect not player.session.has_quit()
 }
 
 test "every disk's directions and field guide fit on an 80 by 24 screen" {
