@@ -3,7 +3,7 @@ import random { Rng }
 import extra/tui { Frame }
 import ./camera { Camera }
 import ./chart { Route, RouteKind, SiteKind }
-import ./look_alikes { Reading, modern_names, old_names }
+import ./map_reading { Naming, Reading, disk_name, modern_names, old_names }
 import ./player { Action, Glyph, Player, first_find, give_up, glyphs_of, text_of }
 import ./survey { Survey }
 import ./surveyor
@@ -386,63 +386,26 @@ test "losing season 8's first disk names it and the schoolhouse, and hides no sy
   expect map.contains("◉")
 }
 
-// Whether the name is whole, and no more than a space or a row from the cell.
-fn is_named(cells: [List<Glyph>], column: Int, row: Int, name: Str) -> Bool {
-  reach = name.size + 1
-  cells[max(row - 1, 0)..min(row + 2, cells.size)].any(line => {
-    text_of(line[max(column - reach, 0)..min(column + reach + 1, line.size)]).contains(name)
-  })
-}
-
-// Whether the name would fit there: on the sheet, between the symbols and beside no look-alike.
-fn has_room(cells: [List<Glyph>], column: Int, row: Int, name: Str) -> Bool {
-  (reach, symbol) = (name.size + 1, cells[row][column].letter)
-  for y in max(row - 1, 0)..min(row + 2, cells.size) {
-    line = cells[y]
-    var free = 0
-    for x in max(column - reach, 0)..min(column + reach + 1, line.size) {
-      is_symbol = line[x].style.bold and line[x].letter is not ('[' | ']')
-      is_by_look_alike = any near in max(x - 2, 0)..min(x + 3, line.size) {
-        line[near].style.bold and line[near].letter == symbol and (near, y) != (column, row)
-      }
-
-      is_barred = is_symbol or is_by_look_alike or line[x].style.background is :usual
-      free = if is_barred { 0 } else { free + 1 }
-      if free == name.size { return true }
-    }
-  }
-
-  false
-}
-
-// `placed` is what `symbols` returns for the map that's showing.
-fn Player.expect_answer_named(edit self, placed: [(Point, Text)]) {
+// The names of the disk and its landmarks, on the map that's showing.
+fn Player.answer_names(self) -> List<Naming> {
   answer = @game.search.answer() else panic("the search is still on")
-  var names: List<(Point, Text)> = [(answer.disk, "the disk")]
-  for site in answer.landmarks {
-    has_symbol = @game.peeled > 0 or site.kind is not (:flagstaff | :signal_post)
-    if has_symbol { names.push((site.place, site.kind.title)) }
-  }
-
-  @expect_named(names, placed)
+  [disk_name(answer.disk)]
+    + if @game.peeled > 0 {
+      old_names(answer.landmarks)
+    } else {
+      modern_names(answer.landmarks, "")
+    }
 }
 
-fn Player.expect_named(edit self, names: [(Point, Text)], placed: [(Point, Text)]) {
-  (cells, lens) = (@map_cells(), @game.desk.camera)
-  for (place, name) in names {
-    (column, row) = lens.cell_of(place)
-    if lens.shows(place) and has_room(cells, column, row, name) {
-      expect is_named(cells, column, row, name)
-    }
-  }
+fn Player.expect_names_and_symbols(edit self, names: [Naming], placed: [(Point, Text)]) {
+  map = Reading.of(edit self)
+  map.expect_none_left_out(names)
+  map.expect_no_symbol_hidden(placed)
+}
 
-  for (place, _) in placed {
-    (column, row) = lens.cell_of(place)
-    if not lens.shows(place) { continue }
-    expect placed.any(((other, letters)) => {
-      lens.cell_of(other) == (column, row) and letters.contains("{cells[row][column].letter}")
-    })
-  }
+// What a trace that could be this landmark is called during a search.
+fn queried_name(kind: SiteKind, place: Point) -> Naming {
+  modern_names([Site { kind, place }], "?")[0]
 }
 
 test "the end of any search names the disk and its landmarks, and hides no symbol" (
@@ -462,7 +425,7 @@ test "the end of any search names the disk and its landmarks, and hides no symbo
       placed = player.symbols()
       for keys in ["", "+", "H", "+", "\t", "----"] {
         _ = player.press(keys)
-        player.expect_answer_named(placed)
+        player.expect_names_and_symbols(player.answer_names(), placed)
       }
 
       _ = player.press("o")
@@ -486,7 +449,7 @@ test "a name that's hemmed in by symbols is left out, and the others still show"
   map = player.map_cells().map(row => text_of(row)).join("\n")
   expect ["the disk", "inn", "lime kiln"].all(name => map.contains(name))
   expect not map.contains("school")
-  player.expect_answer_named(player.symbols())
+  player.expect_names_and_symbols(player.answer_names(), player.symbols())
 }
 
 test "a line laid after a find is on both maps, and one from the search only on the new" {
@@ -573,8 +536,8 @@ test "on the old map, the cursor doesn't land on the end of a line from the sear
 test "season 0's first barn is named when tab visits it" {
   var player = Player(0)
   _ = player.press("\t")
-  (column, row) = player.game.desk.camera.cell_of(player.game.desk.cursor)
-  expect is_named(player.map_cells(), column, row, "schoolhouse?")
+  name = queried_name(:schoolhouse, player.game.desk.cursor)
+  expect Reading.of(edit player).shows(name)
 }
 
 test "the trace that tab visits is named wherever there's room, and no symbol is hidden" (
@@ -589,7 +552,7 @@ test "the trace that tab visits is named wherever there's room, and no symbol is
     for kind in player.game.search.directions().flat_map(direction => direction.sites()) {
       for place in player.game.search.modern().guesses().places_of(kind) {
         _ = player.press("\t")
-        player.expect_named([(place, "{kind.title}?")], placed)
+        player.expect_names_and_symbols([queried_name(kind, place)], placed)
       }
     }
 
@@ -602,10 +565,10 @@ test "a struck trace isn't lit or named, and a chosen one stays so" {
   _ = player.press(give_up)
   mounds = player.game.search.modern().guesses().places_of(:lime_kiln)
   _ = player.press("\t")
-  (column, row) = player.game.desk.camera.cell_of(mounds[0])
-  expect is_named(player.map_cells(), column, row, "lime kiln?")
+  expect Reading.of(edit player).shows(queried_name(:lime_kiln, mounds[0]))
   _ = player.press("sjj")
-  expect not is_named(player.map_cells(), column, row, "lime kiln?")
+  map = Reading.of(edit player)
+  expect not map.spans_of("lime kiln?").any(span => span.is_near(map.lens.cell_of(mounds[0])))
   expect player.lit_traces() == mounds[1..]
   expect player.symbol_at(mounds[0]) == '▲'
 
@@ -614,7 +577,8 @@ test "a struck trace isn't lit or named, and a chosen one stays so" {
   expect player.lit_traces() == mounds[1..] and player.count_on_map("lime kiln?") == 1
   _ = player.press("\t\tsjj")
   expect player.lit_traces() == [mounds[1]]
-  player.expect_named([(mounds[1], "lime kiln?"), (mounds[1], "windmill?")], player.symbols())
+  both = [queried_name(:lime_kiln, mounds[1]), queried_name(:windmill, mounds[1])]
+  player.expect_names_and_symbols(both, player.symbols())
 }
 
 test "every chosen trace is lit and named, as well as the one that tab visits" (
@@ -625,16 +589,16 @@ test "every chosen trace is lit and named, as well as the one that tab visits" (
   var player = Player(seed)
   for _ in 0..3 {
     _ = player.press("c60\rm45,200\r")
-    var names = List<(Point, Text)>()
+    var names = List<Naming>()
     for i, kind in player.game.search.directions().flat_map(direction => direction.sites()) {
       places = player.game.search.modern().guesses().places_of(kind)
       if places.is_empty() { continue }
 
       _ = player.press("\t".repeat(1 + skips[i] % 3))
-      names.push((places[skips[i] % 3], "{kind.title}?"))
-      player.expect_named(names, player.symbols())
+      names.push(queried_name(kind, places[skips[i] % 3]))
+      player.expect_names_and_symbols(names, player.symbols())
       _ = player.press("yjj")
-      chosen = names.map(name => name.0).filter(place => place != player.game.desk.cursor)
+      chosen = names.map(name => name.place).filter(place => place != player.game.desk.cursor)
       expect Set.of(player.lit_traces()) == Set.of(chosen)
     }
 
@@ -712,7 +676,7 @@ test "on a crowded map no name is beside the wrong look-alike, or left out while
     // The disk hides a symbol, which may be one of its own landmarks.
     answer = Answer { disk: sites[rng.below(sites.size)].place, landmarks: sites[..3] }
     after = Scene { ..during, answer }
-    disk = look_alikes.Naming { place: answer.disk, text: "the disk", symbol: '◉', plain: none }
+    disk = disk_name(answer.disk)
     now = reading_of(draw_modern(after), lens)
     now.expect_no_mix_up(modern_names(answer.landmarks, ""))
     now.expect_none_left_out(modern_names(answer.landmarks, "") + [disk])
