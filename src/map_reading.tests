@@ -1,7 +1,7 @@
 // How every test reads the names off a map: which symbol a name belongs to, and whether one that's
 // missing had room. It does its own geometry, and calls nothing that lays out names.
 import ./camera { Camera }
-import ./chart { Site }
+import ./chart { Site, SiteKind }
 import ./ground { Point }
 import ./modern_art
 import ./player { Glyph, Player, text_of }
@@ -25,6 +25,11 @@ pub fn modern_names(sites: [Site], suffix: Str) -> List<Naming> {
     (text, symbol) = ("{site.kind.title}{suffix}", modern_art.symbol_of(remains))
     Naming { place: site.place, text, symbol, plain: remains.title }
   })
+}
+
+// What a trace that could be this landmark is called during a search.
+pub fn queried_name(kind: SiteKind, place: Point) -> Naming {
+  modern_names([Site { kind, place }], "?")[0]
 }
 
 // The cells that a name takes, from `first` to `last`.
@@ -144,8 +149,7 @@ pub fn Reading.expect_no_mix_up(self, names: [Naming]) {
   }
 }
 
-// `placed` is what `Player.symbols` returns for the map that's showing.
-pub fn Reading.expect_no_symbol_hidden(self, placed: [(Point, Text)]) {
+fn Reading.expect_no_symbol_hidden(self, placed: [(Point, Text)]) {
   for (place, _) in placed {
     (column, row) = @lens.cell_of(place)
     if not @lens.shows(place) { continue }
@@ -153,4 +157,10 @@ pub fn Reading.expect_no_symbol_hidden(self, placed: [(Point, Text)]) {
       @lens.cell_of(other) == (column, row) and letters.contains("{@cells[row][column].letter}")
     })
   }
+}
+
+// `placed` is what `Player.symbols` returns for the map that's showing.
+pub fn Reading.expect_names_and_symbols(self, names: [Naming], placed: [(Point, Text)]) {
+  @expect_none_left_out(names)
+  @expect_no_symbol_hidden(placed)
 }

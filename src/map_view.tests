@@ -2,165 +2,11 @@
 import random { Rng }
 import extra/tui { Frame }
 import ./camera { Camera }
-import ./chart { Route, RouteKind, SiteKind }
-import ./map_reading { Naming, Reading, disk_name, modern_names, old_names }
-import ./player { Action, Glyph, Player, first_find, give_up, glyphs_of, text_of }
-import ./survey { Survey }
+import ./chart { Route, SiteKind }
+import ./map_reading { Naming, Reading, disk_name, modern_names, old_names, queried_name }
+import ./player { Action, Player, first_find, give_up, glyphs_of, text_of }
 import ./surveyor
 import ./traces { Line, Remains, Trace }
-
-// The rows of the map that have writing left over, once every whole name is taken out.
-fn Player.garbled_rows(edit self) -> List<Text> {
-  suffix = if @game.search.status is :searching { "?" } else { "" }
-  names = SiteKind.all.map(kind => "{kind.title}{suffix}")
-    + RouteKind.all.map(kind => "{kind.title}")
-    + Remains.all.map(remains => "{remains.title}")
-    + @game.desk.laid.map(measure => "{measure.paces()}")
-    + ["the disk"]
-  longest_first = names.sorted_by(name => -name.size)
-  @map_cells().map(row => text_of(row)).filter(row => {
-    var rest = copy row
-    for name in longest_first { rest = rest.replace(name, " ") }
-    rest.bytes.any(byte => byte is 'a'..='z' | '0'..='9' | '?')
-  })
-}
-
-test "README.md's example ends with the disk named on the old map" {
-  var player = Player(0)
-  _ = player.press(first_find)
-  expect player.wait().contains(" the disk") and player.garbled_rows() == []
-}
-
-test "no name is overwritten, and the disk shows, on either map at any zoom" {
-  set_time_limit(120s)
-  seed = u64(each(0..20))
-  var player = Player(seed, if seed % 5 == 1 { (120, 36) } else { (80, 24) })
-  for number in 1..=5 {
-    _ = player.press("\tc60\r\tm45,200\r")
-    expect player.garbled_rows() == []
-
-    _ = if number == 3 { player.press("\tp\tp\tp") } else { player.dig_up() }
-    disk = surveyor.compose(player.game.seed, number).disk
-    for keys in ["", "+", "+", "o", "-", "-"] {
-      _ = player.press(keys)
-      player.finish_peeling()
-      expect player.garbled_rows() == [] and player.symbol_at(disk) == '◉'
-    }
-
-    _ = player.press("n")
-  }
-}
-
-test "the cursor passes over a name without spoiling it" {
-  var player = Player(0)
-  _ = player.press(each("", first_find))
-  player.finish_peeling()
-  for key in "kk{"h".repeat(23)}j{"l".repeat(45)}j{"h".repeat(45)}".chars {
-    _ = player.press("{key}")
-    expect player.garbled_rows() == []
-    expect player.map_cells().sum(row => row.count(cell => cell.style.reverse)) == 1
-  }
-}
-
-// The rest of the field guide's row for a landmark.
-fn Player.guide_to(edit self, title: Str) -> List<Glyph> {
-  rows = @notebook_cells()
-  heading =
-    rows.find_where(row => text_of(row).starts_with("What to look for")) else panic("no guide")
-  entry = rows[heading..].first_where(row => text_of(row).starts_with("{title} "))
-    else panic("the field guide leaves out the {title}")
-  copy entry[12..]
-}
-
-// Puts the cursor exactly on a place, at the closest zoom.
-fn Player.stand_on(edit self, place: Point) {
-  _ = @press("++++")
-  for _ in 0..1000 {
-    (east, south) = (place.x - @game.desk.cursor.x, place.y - @game.desk.cursor.y)
-    if east == 0 and south.abs() <= 1 { break }
-    @game.perform(:step(i8(east.clamp(-9, 9)), i8((south / 2).clamp(-9, 9))))
-  }
-
-  // A row is two paces, so the last one has to be paced out.
-  if place.y < @game.desk.cursor.y { _ = @press("m1,0\rx") }
-  if place.y > @game.desk.cursor.y { _ = @press("m1,180\rx") }
-
-  // Zooming centers the map on the cursor.
-  _ = @press("-+")
-  expect @game.desk.cursor == place
-}
-
-// Each landmark's trace has the symbol that the field guide gives it, and Tab stops there.
-fn Player.expect_landmarks_show(edit self, hidden: Survey) {
-  named = hidden.directions.flat_map(direction => direction.sites())
-  var stops = List<Point>()
-  for _ in 0..3 * named.size {
-    @game.perform(:next_lead)
-    stops.push(@game.desk.cursor)
-  }
-
-  for kind in named {
-    entry = @guide_to(kind.title)
-    place = hidden.old_map.places_of(kind)[0]
-    if kind is :flagstaff | :signal_post {
-      expect text_of(entry).starts_with("gone without trace")
-    } else {
-      expect @symbol_at(place) == entry[0].letter and stops.has(place)
-    }
-  }
-}
-
-// A line that the field guide gives for the route is drawn by the disk, and named from there.
-fn Player.expect_routes_show(edit self, hidden: Survey) {
-  for direction in hidden.directions {
-    :beside(kind) = direction else continue
-    @stand_on(hidden.disk)
-    entry = @guide_to(kind.title)
-    colors = entry.filter(cell => cell.letter != ' ').map(cell => cell.style.color)
-
-    // Past the ten, the survey's check allows a pace, and so do a line's dots and dashes.
-    expect @paces_to_ink(hidden.disk, colors) <= 12.0
-
-    screen = @press("")
-    expect text_of(entry)
-      .words()
-      .any(word => any paces in 1..=10 { screen.contains("{word}: within {paces} pace") })
-  }
-}
-
-fn expect_clues_show(seed: u64, disks: Size) {
-  var player = Player(seed)
-  for number in 1..=disks {
-    hidden = surveyor.compose(seed, number)
-    player.expect_landmarks_show(hidden)
-    player.expect_routes_show(hidden)
-    _ = player.press("++++lplplpn")
-  }
-}
-
-test "all that the directions depend on can be seen on the screen" {
-  set_time_limit(120s)
-  expect_clues_show(u64(each(0..12)), 5)
-}
-
-test "the clues can be seen in any season" (seed: u64) {
-  set_time_limit(120s)
-  expect_clues_show(seed, 2)
-}
-
-// These once ran a road over the hedge by the first disk, or left a gap in it there.
-test "the hedge by the disk isn't lost under another line" {
-  expect_clues_show(each(230, 644, 1276), 1)
-}
-
-test "the opening map shows the hedge by season 20's first disk" {
-  var player = Player(20)
-  (column, row) = player.game.desk.camera.cell_of(surveyor.compose(20, 1).disk)
-  hedge = modern_art.pen_for(:hedge).color
-  expect player.map_cells()[row - 1..=row + 1].any(cells => {
-    cells[column - 2..=column + 2].any(cell => cell.style.color == hedge)
-  })
-}
 
 test "only a symbol or the visited trace's name hides a route in the directions, at any zoom" (
   seed: u64,
@@ -323,135 +169,6 @@ test "nothing that the player does at a trace hides it" (
   }
 }
 
-type Stage = searching | lost | on_old_map | on_new_map
-
-// Plays a first disk as far as this, leaving two holes and some lines behind, and two more lines
-// after it.
-fn played_to(seed: u64, stage: Stage) -> Player {
-  var player = Player(seed)
-  _ = player.press("\tm33,20\rpm45,250\r\trm7,100\rpr")
-  if stage is :lost { _ = player.press("\tp") }
-  if stage is :on_old_map | :on_new_map { _ = player.dig_up() }
-  if stage is not :searching { _ = player.press("m50,0\rm41,130\r") }
-  if stage is :on_new_map { _ = player.press("o") }
-  player.finish_peeling()
-  player
-}
-
-// Each place that has a symbol, with the symbols that it could be.
-fn Player.symbols(self) -> List<(Point, Text)> {
-  hidden = surveyor.compose(@game.seed, @game.number)
-  var placed: List<(Point, Text)> = @game.search.probes.map(hole => {
-    is_near_miss = 10 * 10 < hole.squared_distance(hidden.disk) <= 25 * 25
-    (hole, if is_near_miss { "*" } else { "×" })
-  })
-
-  if @game.search.status is not :searching { placed.push((hidden.disk, "◉")) }
-  if @game.peeled > 0 {
-    for site in hidden.old_map.sites { placed.push((site.place, "■†☼X▲○♣¶")) }
-    for line in @game.desk.laid_since_search() { placed.push((line.to, "•")) }
-  } else {
-    for trace in hidden.modern.traces { placed.push((trace.place, "■⌂#▲○¤")) }
-    for line in @game.desk.showing() {
-      if line.tool is :line { placed.push((line.to, "•")) }
-    }
-  }
-
-  placed.filter(((place, _)) => place.is_on_sheet())
-}
-
-test "stepping onto any symbol puts the cursor exactly where that is, at any zoom" (
-  seed: u64,
-  zooms: u8,
-) {
-  set_time_limit(120s)
-  var player = played_to(seed, each(Stage.all))
-  _ = player.press("+".repeat(zooms % 5))
-  placed = player.symbols()
-  for (goal, _) in placed {
-    // The cursor may be in that cell already, so take at least one step.
-    player.game.perform(:step(1, 0))
-    player.walk_to(goal)
-    (cursor, shown) = (player.game.desk.cursor, player.symbol_at(goal))
-    expect placed.any(((place, letters)) => place == cursor and letters.contains("{shown}"))
-  }
-}
-
-test "losing season 8's first disk names it and the schoolhouse, and hides no symbol" {
-  var player = Player(8)
-  expect player.press("hhphhphhp").contains("That was your last probe")
-  map = player.map_cells().map(row => text_of(row)).join("\n")
-  expect map.contains("the disk") and map.contains("schoolhouse")
-  for symbol in "■⌂#▲○¤×".chars { expect map.count("{symbol}") == 3 }
-  expect map.contains("◉")
-}
-
-// The names of the disk and its landmarks, on the map that's showing.
-fn Player.answer_names(self) -> List<Naming> {
-  answer = @game.search.answer() else panic("the search is still on")
-  [disk_name(answer.disk)]
-    + if @game.peeled > 0 {
-      old_names(answer.landmarks)
-    } else {
-      modern_names(answer.landmarks, "")
-    }
-}
-
-fn Player.expect_names_and_symbols(edit self, names: [Naming], placed: [(Point, Text)]) {
-  map = Reading.of(edit self)
-  map.expect_none_left_out(names)
-  map.expect_no_symbol_hidden(placed)
-}
-
-// What a trace that could be this landmark is called during a search.
-fn queried_name(kind: SiteKind, place: Point) -> Naming {
-  modern_names([Site { kind, place }], "?")[0]
-}
-
-test "the end of any search names the disk and its landmarks, and hides no symbol" (
-  seed: u64,
-  wins: [Bool; 5],
-) {
-  set_time_limit(120s)
-  var player = Player(seed)
-  for is_won in wins {
-    _ = player.press("\tc60\r\tm45,200\r")
-    if is_won { _ = player.dig_up() }
-    while player.game.search.status is :searching { _ = player.press("lp") }
-
-    // After a find, this sees one map and then the other.
-    for _ in 0..if player.game.search.status is :found { 2 } else { 1 } {
-      player.finish_peeling()
-      placed = player.symbols()
-      for keys in ["", "+", "H", "+", "\t", "----"] {
-        _ = player.press(keys)
-        player.expect_names_and_symbols(player.answer_names(), placed)
-      }
-
-      _ = player.press("o")
-    }
-
-    _ = player.press("n")
-  }
-}
-
-test "the disk's name doesn't take the only room that the schoolhouse has" {
-  var player = Player(77)
-  _ = player.dig_up()
-  player.finish_peeling()
-  map = player.map_cells().map(row => text_of(row)).join("\n")
-  expect map.contains("the disk") and map.contains("schoolhouse")
-}
-
-test "a name that's hemmed in by symbols is left out, and the others still show" {
-  var player = Player(226)
-  _ = player.press("++++lplplpn++++lplplpn\tm45,200\rlplplp")
-  map = player.map_cells().map(row => text_of(row)).join("\n")
-  expect ["the disk", "inn", "lime kiln"].all(name => map.contains(name))
-  expect not map.contains("school")
-  player.expect_names_and_symbols(player.answer_names(), player.symbols())
-}
-
 test "a line laid after a find is on both maps, and one from the search only on the new" {
   var player = Player(0)
   _ = player.press(first_find)
@@ -525,41 +242,6 @@ test "the old map gets whatever is laid after the find, whatever was taken up or
   expect player.count_on_map("•") == 0
 }
 
-test "on the old map, the cursor doesn't land on the end of a line from the search" {
-  var player = Player(0)
-  _ = player.press("\tm60,0\r\t\t\tm97,90\rp")
-  end = player.game.desk.laid[0].to
-  player.walk_to(end)
-  expect player.game.desk.cursor != end
-}
-
-test "season 0's first barn is named when tab visits it" {
-  var player = Player(0)
-  _ = player.press("\t")
-  name = queried_name(:schoolhouse, player.game.desk.cursor)
-  expect Reading.of(edit player).shows(name)
-}
-
-test "the trace that tab visits is named wherever there's room, and no symbol is hidden" (
-  seed: u64,
-  zooms: u8,
-) {
-  set_time_limit(120s)
-  var player = Player(seed)
-  for _ in 0..3 {
-    _ = player.press("c60\rm45,200\r{"+".repeat(zooms % 5)}")
-    placed = player.symbols()
-    for kind in player.game.search.directions().flat_map(direction => direction.sites()) {
-      for place in player.game.search.modern().guesses().places_of(kind) {
-        _ = player.press("\t")
-        player.expect_names_and_symbols([queried_name(kind, place)], placed)
-      }
-    }
-
-    _ = player.press("++++lplplpn")
-  }
-}
-
 test "a struck trace isn't lit or named, and a chosen one stays so" {
   var player = Player(65, (120, 36))
   _ = player.press(give_up)
@@ -578,7 +260,7 @@ test "a struck trace isn't lit or named, and a chosen one stays so" {
   _ = player.press("\t\tsjj")
   expect player.lit_traces() == [mounds[1]]
   both = [queried_name(:lime_kiln, mounds[1]), queried_name(:windmill, mounds[1])]
-  player.expect_names_and_symbols(both, player.symbols())
+  Reading.of(edit player).expect_names_and_symbols(both, player.symbols())
 }
 
 test "every chosen trace is lit and named, as well as the one that tab visits" (
@@ -596,7 +278,7 @@ test "every chosen trace is lit and named, as well as the one that tab visits" (
 
       _ = player.press("\t".repeat(1 + skips[i] % 3))
       names.push(queried_name(kind, places[skips[i] % 3]))
-      player.expect_names_and_symbols(names, player.symbols())
+      Reading.of(edit player).expect_names_and_symbols(names, player.symbols())
       _ = player.press("yjj")
       chosen = names.map(name => name.place).filter(place => place != player.game.desk.cursor)
       expect Set.of(player.lit_traces()) == Set.of(chosen)

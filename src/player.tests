@@ -85,6 +85,16 @@ pub fn Player.guide(edit self) -> List<Text> {
   rows[heading + 1..].filter(row => not row.is_empty())
 }
 
+// The rest of the field guide's row for a landmark.
+pub fn Player.guide_to(edit self, title: Str) -> List<Glyph> {
+  rows = @notebook_cells()
+  heading =
+    rows.find_where(row => text_of(row).starts_with("What to look for")) else panic("no guide")
+  entry = rows[heading..].first_where(row => text_of(row).starts_with("{title} "))
+    else panic("the field guide leaves out the {title}")
+  copy entry[12..]
+}
+
 pub fn Player.count_on_map(edit self, text: Str) -> Int {
   @map_cells().sum(row => text_of(row).count(text))
 }
@@ -104,6 +114,28 @@ pub fn Player.map_cells(edit self) -> List<List<Glyph>> {
 pub fn Player.symbol_at(edit self, place: Point) -> Char {
   (column, row) = @game.desk.camera.cell_of(place)
   @map_cells()[row][column].letter
+}
+
+// Each place that has a symbol, with the symbols that it could be.
+pub fn Player.symbols(self) -> List<(Point, Text)> {
+  hidden = surveyor.compose(@game.seed, @game.number)
+  var placed: List<(Point, Text)> = @game.search.probes.map(hole => {
+    is_near_miss = 10 * 10 < hole.squared_distance(hidden.disk) <= 25 * 25
+    (hole, if is_near_miss { "*" } else { "×" })
+  })
+
+  if @game.search.status is not :searching { placed.push((hidden.disk, "◉")) }
+  if @game.peeled > 0 {
+    for site in hidden.old_map.sites { placed.push((site.place, "■†☼X▲○♣¶")) }
+    for line in @game.desk.laid_since_search() { placed.push((line.to, "•")) }
+  } else {
+    for trace in hidden.modern.traces { placed.push((trace.place, "■⌂#▲○¤")) }
+    for line in @game.desk.showing() {
+      if line.tool is :line { placed.push((line.to, "•")) }
+    }
+  }
+
+  placed.filter(((place, _)) => place.is_on_sheet())
 }
 
 // The map's cells in which these strokes would leave a dot, if nothing else were drawn.
