@@ -1,9 +1,32 @@
 // These tests look on the screen for all that the directions depend on.
 import ./ground { Point }
 import ./modern_art
-import ./player { Player, text_of }
+import ./player { Player, notebook_in, text_of }
 import ./survey { Survey }
 import ./surveyor
+
+test "the notebook gives the directions, their precision and the field guide" {
+  var player = Player(0)
+  page = notebook_in(player.press(""))
+  expect page.contains("97 paces east of the schoolhouse ±2 paces, ±3°")
+  expect page.contains("beside the railway within 10 paces")
+  expect page.contains("schoolhouse ■ barn railway ⠒⠒ hedge")
+}
+
+test "every disk's directions and field guide fit on an 80 by 24 screen" {
+  var player = Player(u64(each(0..12)))
+  for _ in 0..5 {
+    page = notebook_in(player.press(""))
+    for direction in player.game.search.directions() {
+      expect page.contains("{direction.wording()} {direction.precision()}")
+    }
+
+    expect not page.contains("…")
+    _ = player.press("++++")
+    while player.game.search.status is :searching { _ = player.press("lp") }
+    _ = player.press("n")
+  }
+}
 
 // Puts the cursor exactly on a place, at the closest zoom.
 fn Player.stand_on(edit self, place: Point) {
