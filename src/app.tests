@@ -1,16 +1,9 @@
 import ./chart { Chart, Route }
 import ./example
 import ./ground { Point }
-import ./player { Action, Player }
+import ./player { Action, Player, three_misses }
 import ./survey { Survey }
 import ./traces { ModernMap, Trace }
-
-fn App.miss_three_times(edit self) {
-  for _ in 0..3 {
-    @perform(:probe)
-    @perform(:step(1, 0))
-  }
-}
 
 test "no command skips a search, or cuts a season short" {
   var game = App(0)
@@ -21,27 +14,29 @@ test "no command skips a search, or cuts a season short" {
 }
 
 test "a new season waits for the end of the fifth search" {
-  var game = App(0)
+  var player = Player(0)
   for number in 1..=5 {
-    game.perform(:start_new_season)
-    game.miss_three_times()
-    expect game.seed == 0 and game.number == number and game.search.status is :lost
-    if number < 5 { game.perform(:start_new_season) }
-    game.perform(:move_on)
+    player.game.perform(:start_new_season)
+    player.lose_search()
+    expect player.game.seed == 0
+      and player.game.number == number
+      and player.game.search.status is :lost
+    if number < 5 { player.game.perform(:start_new_season) }
+    player.game.perform(:move_on)
   }
 
-  expect game.outcomes() == List.filled(5, Outcome.lost)
-  game.perform(:start_new_season)
-  expect game.seed == 1 and game.number == 1 and game.outcomes().is_empty()
+  expect player.game.outcomes() == List.filled(5, Outcome.lost)
+  player.game.perform(:start_new_season)
+  expect player.game.seed == 1 and player.game.number == 1 and player.game.outcomes().is_empty()
 }
 
 test "each disk is the one that its season and number name" {
-  var game = App(7)
-  game.miss_three_times()
-  expect game.search.answer()?.disk == surveyor.compose(7, 1).disk
-  game.perform(:move_on)
-  game.miss_three_times()
-  expect game.search.answer()?.disk == surveyor.compose(7, 2).disk
+  var player = Player(7)
+  player.lose_search()
+  expect player.game.search.answer()?.disk == surveyor.compose(7, 1).disk
+  player.game.perform(:move_on)
+  player.lose_search()
+  expect player.game.search.answer()?.disk == surveyor.compose(7, 2).disk
 }
 
 test "a search never opens with the cursor in a trace's cell but off the trace" (
@@ -121,7 +116,7 @@ test "a right guess looks just like a wrong one, until the search ends" {
     expect one.look("{key}").runs() == other.look("{key}").runs()
   }
 
-  endings = [one.press("\tplplp"), other.press("\tplplp")]
+  endings = [one.press("\t{three_misses}"), other.press("\t{three_misses}")]
   expect endings.count(screen => screen.contains("■ barn, right")) == 1
   expect endings.count(screen => screen.contains("■ barn, wrong")) == 1
 }

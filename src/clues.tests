@@ -22,9 +22,7 @@ test "every disk's directions and field guide fit on an 80 by 24 screen" {
     }
 
     expect not page.contains("…")
-    _ = player.press("++++")
-    while player.game.search.status is :searching { _ = player.press("lp") }
-    _ = player.press("n")
+    player.skip_disk()
   }
 }
 
@@ -90,7 +88,7 @@ fn expect_clues_show(seed: u64, disks: Size) {
     hidden = surveyor.compose(seed, number)
     player.expect_landmarks_show(hidden)
     player.expect_routes_show(hidden)
-    _ = player.press("++++lplplpn")
+    player.skip_disk()
   }
 }
 

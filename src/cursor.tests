@@ -44,7 +44,7 @@ type Stage = searching | lost | on_old_map | on_new_map
 fn played_to(seed: u64, stage: Stage) -> Player {
   var player = Player(seed)
   _ = player.press("\tm33,20\rpm45,250\r\trm7,100\rpr")
-  if stage is :lost { _ = player.press("\tp") }
+  if stage is :lost { player.lose_search() }
   if stage is :on_old_map | :on_new_map { _ = player.dig_up() }
   if stage is not :searching { _ = player.press("m50,0\rm41,130\r") }
   if stage is :on_new_map { _ = player.press("o") }
@@ -98,8 +98,7 @@ test "after any search, tab visits the true landmarks that the map in view shows
   for is_won in wins {
     hidden = surveyor.compose(seed, player.game.number)
     _ = player.press("\t".repeat(tabs % 4))
-    if is_won { _ = player.dig_up() }
-    while player.game.search.status is :searching { _ = player.press("++++jplp") }
+    player.end_search(is_won)
 
     // Each round ends on the last landmark, so the next begins with the first.
     for is_old_map in [player.game.search.status is :found, false] {

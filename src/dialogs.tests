@@ -5,7 +5,7 @@ test "a season is five disks and a report, and then a new season" {
   expect player.press("n").contains("disk 1 of 5")
   _ = player.press(first_find)
   expect player.press("n").contains("disk 2 of 5  probes ●●●") and player.game.desk.laid.is_empty()
-  _ = player.press("plplpn")
+  _ = player.press(give_up)
   expect player.dig_up().contains("Brass!")
   _ = player.press("np")
   expect player.dig_up().contains("Brass!")

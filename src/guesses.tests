@@ -1,7 +1,7 @@
 // These tests guess by the keys, and read the screen.
 import random
 import ./measuring { Measure, Tool }
-import ./player { Player, first_find, give_up }
+import ./player { Player, first_find, give_up, three_misses }
 
 test "striking out two barns chooses the third, which can't be struck" {
   var player = Player(0)
@@ -52,7 +52,7 @@ test "s and y do nothing a pace from a trace, or on one that's no landmark in th
 
 test "no key guesses while measuring, or after the search" {
   var player = Player(0)
-  _ = player.press("\ts\t{each("m", "c4", "e\ts{first_find}\t", "hhphhphhp\t")}")
+  _ = player.press("\ts\t{each("m", "c4", "e\ts{first_find}\t", "{three_misses}\t")}")
   before = copy player.game.desk
   expect player.look("").runs() == player.look(each("s", "y", "e")).runs()
   expect player.game.desk == before
@@ -74,7 +74,7 @@ test "a mound is struck for the landmark that tab last visited, or else for the 
 
 test "a wrong choice is marked after the search, and forgotten on the next disk" {
   var player = Player(0)
-  expect player.press("\t\tyhhphhphhp").contains("That was your last probe")
+  expect player.press("\t\ty{three_misses}").contains("That was your last probe")
   for keys in ["", "e"] {
     _ = player.press(keys)
     expect player.guide()[0] == "schoolhouse ■ barn, wrong"
@@ -165,10 +165,10 @@ test "putting a circle away doesn't change the color of another" {
 
 test "after the search everything returns, and measuring from a struck barn changes no guess" {
   var player = Player(0)
-  _ = player.press("\tc30\r\tyhhphhphhp")
-  player.expect_measures_of("\tc30\r\thhphhphhp")
+  _ = player.press("\tc30\r\ty{three_misses}")
+  player.expect_measures_of("\tc30\r\t{three_misses}")
   _ = player.press("\tc40\r")
-  player.expect_measures_of("\tc30\r\thhphhphhp\tc40\r")
+  player.expect_measures_of("\tc30\r\t{three_misses}\tc40\r")
   expect player.guide()[0] == "schoolhouse ■ barn, wrong"
 }
 

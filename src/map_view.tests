@@ -4,7 +4,7 @@ import extra/tui { Frame }
 import ./camera { Camera }
 import ./chart { Route, SiteKind }
 import ./map_reading { Naming, Reading, disk_name, modern_names, old_names, queried_name }
-import ./player { Action, Player, first_find, give_up, glyphs_of, text_of }
+import ./player { Action, Player, first_find, give_up, glyphs_of, text_of, three_misses }
 import ./surveyor
 import ./traces { Line, Remains, Trace }
 
@@ -60,7 +60,7 @@ test "only a symbol or the visited trace's name hides a route in the directions,
       }
     }
 
-    _ = player.press("++++lplplpn")
+    player.skip_disk()
   }
 }
 
@@ -106,7 +106,7 @@ test "a barn that's out is a gray ■, under the cursor or not, until the search
 
   _ = player.press("y")
   expect player.gray_traces().size == 2
-  expect player.press("hhphhphhp").contains("last probe") and player.gray_traces() == []
+  expect player.press(three_misses).contains("last probe") and player.gray_traces() == []
 }
 
 test "a mound is gray only when it's struck for both of the landmarks that it could be" {
@@ -131,7 +131,7 @@ test "all the look-alikes are lit during a search, and only the landmark after t
   barns = player.game.search.modern().guesses().places_of(:schoolhouse)
   expect player.press("\tjj").count("schoolhouse?") == 3 and player.lit_traces() == barns
 
-  _ = player.press("plplp")
+  _ = player.press(three_misses)
   expect player.lit_traces() == surveyor.compose(0, 1).old_map.places_of(:schoolhouse)
   expect player.map_cells().count(row => text_of(row).contains("schoolhouse")) == 1
 }
@@ -284,7 +284,7 @@ test "every chosen trace is lit and named, as well as the one that tab visits" (
       expect Set.of(player.lit_traces()) == Set.of(chosen)
     }
 
-    _ = player.press("++++lplplpn")
+    player.skip_disk()
   }
 }
 

@@ -2,7 +2,7 @@
 import ./chart { RouteKind, SiteKind }
 import ./ground { Point }
 import ./map_reading { Naming, Reading, disk_name, modern_names, old_names, queried_name }
-import ./player { Player, first_find, give_up, text_of }
+import ./player { Player, first_find, give_up, text_of, three_misses }
 import ./surveyor
 import ./traces { Remains }
 
@@ -36,7 +36,7 @@ test "no name is overwritten, and the disk shows, on either map at any zoom" {
     _ = player.press("\tc60\r\tm45,200\r")
     expect player.garbled_rows() == []
 
-    _ = if number == 3 { player.press("\tp\tp\tp") } else { player.dig_up() }
+    player.end_search(is_won: number != 3)
     disk = surveyor.compose(player.game.seed, number).disk
     for keys in ["", "+", "+", "o", "-", "-"] {
       _ = player.press(keys)
@@ -61,7 +61,7 @@ test "the cursor passes over a name without spoiling it" {
 
 test "losing season 8's first disk names it and the schoolhouse, and hides no symbol" {
   var player = Player(8)
-  expect player.press("hhphhphhp").contains("That was your last probe")
+  expect player.press(three_misses).contains("That was your last probe")
   map = player.map_cells().map(row => text_of(row)).join("\n")
   expect map.contains("the disk") and map.contains("schoolhouse")
   for symbol in "■⌂#▲○¤×".chars { expect map.count("{symbol}") == 3 }
@@ -87,8 +87,7 @@ test "the end of any search names the disk and its landmarks, and hides no symbo
   var player = Player(seed)
   for is_won in wins {
     _ = player.press("\tc60\r\tm45,200\r")
-    if is_won { _ = player.dig_up() }
-    while player.game.search.status is :searching { _ = player.press("lp") }
+    player.end_search(is_won)
 
     // After a find, this sees one map and then the other.
     for _ in 0..if player.game.search.status is :found { 2 } else { 1 } {
@@ -116,7 +115,8 @@ test "the disk's name doesn't take the only room that the schoolhouse has" {
 
 test "a name that's hemmed in by symbols is left out, and the others still show" {
   var player = Player(226)
-  _ = player.press("++++lplplpn++++lplplpn\tm45,200\rlplplp")
+  _ = player.press("{give_up.repeat(2)}\tm45,200\r")
+  player.lose_search()
   map = player.map_cells().map(row => text_of(row)).join("\n")
   expect ["the disk", "inn", "lime kiln"].all(name => map.contains(name))
   expect not map.contains("school")
@@ -146,7 +146,7 @@ test "the trace that tab visits is named wherever there's room, and no symbol is
       }
     }
 
-    _ = player.press("++++lplplpn")
+    player.skip_disk()
   }
 }
 
@@ -166,7 +166,7 @@ fn Player.expect_barn_named(edit self, barn: Point, name: Str) {
 test "a lost search names the barn that was the schoolhouse, and no other" {
   seed: u64 = each(216, 392, 544, 687)
   var player = Player(seed)
-  expect player.press("hhphhphhp").contains("That was your last probe")
+  expect player.press(three_misses).contains("That was your last probe")
   school = player.game.search.known_sites()[0]
   player.expect_barn_named(school.place, "schoolhouse")
 }
@@ -215,8 +215,7 @@ test "no name is beside the wrong look-alike in any season, on either map, in an
       player.expect_no_mix_up()
     }
 
-    if is_won { _ = player.dig_up() }
-    while player.game.search.status is :searching { _ = player.press("++++jplp") }
+    player.end_search(is_won)
     for keys in ["", "+", "o", "-"] {
       _ = player.press(keys)
       player.expect_no_mix_up()

@@ -2,12 +2,22 @@
 import extra/term_ui as ui
 import extra/tui { Color, Frame, Run, Style }
 import ./app { App }
-import ./ground { Point }
+import ./ground { Point, sheet_center }
 import ./modern_art
 import ./picture { Picture }
 import ./surveyor
 import ./traces { LineKind }
 import ./view
+
+// Season 0's first disk is 97 paces east of the westernmost barn.
+pub const first_find = "\tm97,90\rp"
+
+// Loses a search by three probes, two cells apart, going west. Where those could find the disk or
+// run into the sheet's edge, as in a random season, use `lose_search`.
+pub const three_misses = "hhphhphhp"
+
+// Loses a search, and moves on to the next disk.
+pub const give_up = "{three_misses}n"
 
 pub data Player { game: App, session: ui.Session }
 
@@ -44,6 +54,33 @@ pub fn Player.dig_up(edit self) -> Text {
   across = if east > 0 { "L".repeat(east / 10) } else { "H".repeat(-east / 10) }
   down = if south > 0 { "j".repeat(south) } else { "k".repeat(-south) }
   @press("++++{across}{down}p")
+}
+
+// Loses any search. It probes as `three_misses` does, but heads away from the nearer edge, and
+// passes over any spot that would find the disk.
+pub fn Player.lose_search(edit self) {
+  stride = if @game.desk.cursor.x < sheet_center.x { "ll" } else { "hh" }
+  for _ in 0..100 {
+    if @game.search.status is not :searching { return }
+
+    _ = @press(stride)
+    var trial = copy @game
+    trial.perform(:probe)
+    if trial.search.status is not :found { _ = @press("p") }
+  }
+
+  panic("the search never ended")
+}
+
+pub fn Player.end_search(edit self, is_won: Bool) {
+  if is_won { _ = @dig_up() } else { @lose_search() }
+  expect @game.search.status == if is_won { :found } else { :lost }
+}
+
+// Does what `give_up` does, in any season.
+pub fn Player.skip_disk(edit self) {
+  @lose_search()
+  _ = @press("n")
 }
 
 // Steps a cell at a time, until the cursor is in the same cell as `goal`.
@@ -227,12 +264,6 @@ pub fn notebook_in(screen: Str) -> Text {
     .join(" ")
 }
 
-// Season 0's first disk is 97 paces east of the westernmost barn.
-pub const first_find = "\tm97,90\rp"
-
-// Loses a search, and moves on to the next disk.
-pub const give_up = "hhphhphhpn"
-
 // Every key but q, and a few runs of keys that reach the extremes.
 const key_runs = [
   "h",
@@ -269,7 +300,7 @@ const key_runs = [
   "x",
   "z",
   "p",
-  "lplplp",
+  three_misses,
   "o",
   "n",
   "?",

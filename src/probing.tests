@@ -1,5 +1,5 @@
 // These tests probe by the keys, and read what the screen says of a find or a miss.
-import ./player { Player, first_find }
+import ./player { Player, first_find, three_misses }
 import ./surveyor
 
 test "following the directions finds the disk" {
@@ -100,6 +100,6 @@ test "a find peels back the new map, and o switches between the two" {
 
 test "the old map stays hidden during a search, and after three misses" {
   var player = Player(0, (120, 36))
-  _ = player.press(each("o", "oo", "plplp", "plplpo"))
+  _ = player.press(each("o", "oo", three_misses, "{three_misses}o"))
   expect not player.wait().contains("†")
 }

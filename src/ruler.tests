@@ -1,6 +1,6 @@
 // These tests measure by the keys, and read the ruler.
 import ./ground { Point }
-import ./player { Player, first_find }
+import ./player { Player, first_find, three_misses }
 
 test "a line between two barns reads the same at every zoom" {
   var player = Player(0)
@@ -88,7 +88,8 @@ test "a short typed line reads the bearing that it really has" {
 }
 
 test "after any search, laying a measurement replaces the closing message with its reading" {
-  (ending, message) = each((first_find, "Brass!"), ("m30,0\rplplp", "That was your last probe."))
+  (ending, message) =
+    each((first_find, "Brass!"), ("m30,0\r{three_misses}", "That was your last probe."))
   var player = Player(0)
   expect player.press("{ending}l").lines()[22].starts_with(message)
   expect player.press(each("c40\r", "m40,0\r", "r")).lines()[22].contains(" paces")

@@ -3,7 +3,7 @@ import random
 import ./app { App, Command }
 import ./desk { Desk }
 import ./ground { Point }
-import ./player { Player, first_find, give_up }
+import ./player { Player, first_find, give_up, three_misses }
 
 const nothing = "Nothing to take back."
 
@@ -113,7 +113,7 @@ test "during a search z passes over probes, and never gives one back" {
 
 test "z never reopens a search, or takes back anything that was done in it" {
   var player = Player(0)
-  _ = player.press("\ty{each("m97,90\rp", "m97,90\rxp", "m97,90\rup", "c30\rplplp")}")
+  _ = player.press("\ty{each("m97,90\rp", "m97,90\rxp", "m97,90\rup", "c30\r{three_misses}")}")
   before = copy player.game
   expect player.press("z").contains(nothing)
   expect player.game.search == before.search and player.game.desk == before.desk
@@ -121,7 +121,7 @@ test "z never reopens a search, or takes back anything that was done in it" {
 
 test "z stops at the end of the search, and leaves the verdict alone" {
   var player = Player(0)
-  _ = player.press("\tye\tyhhphhphhpzz")
+  _ = player.press("\tye\ty{three_misses}zz")
   expect player.guide()[0] == "schoolhouse ■ barn, wrong" and player.ruler() == nothing
   expect player.game.desk.cursor == player.game.search.answer()?.disk
 
@@ -247,13 +247,6 @@ fn expect_taken_back(edit game: App, edit past: List<(Desk, Point)>) {
   expect game.era == before.era and game.desk.camera.scale() == before.desk.camera.scale()
 }
 
-fn Player.end_search(edit self, is_won: Bool) {
-  @game.perform(:close_dialog)
-  @game.perform(:drop_draft)
-  _ = if is_won { @dig_up() } else { @press("\t++++plplp") }
-  expect @game.search.status == if is_won { :found } else { :lost }
-}
-
 test "z retraces any play, as far back as the end of the search" (seed: u64, is_won: Bool?) {
   set_time_limit(120s)
   var player = Player(65), rng = random.new(seed), past = List<(Desk, Point)>()
@@ -261,6 +254,8 @@ test "z retraces any play, as far back as the end of the search" (seed: u64, is_
   var earliest = copy player.game.desk
   for turn in 0..600 {
     if turn == 400 and is_won is some(is_find) {
+      player.game.perform(:close_dialog)
+      player.game.perform(:drop_draft)
       player.end_search(is_find)
       (past, earliest) = ([], player.game.desk)
     }

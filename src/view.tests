@@ -97,7 +97,7 @@ test "off a trace, the row gives the nearest one, then the lines in the directio
       if player.game.desk.cursor != trace.place { player.expect_surroundings() }
     }
 
-    _ = player.press("++++lplplpn")
+    player.skip_disk()
   }
 }
 
