@@ -1,5 +1,5 @@
 import ./chart { Chart, Route }
-import ./example
+import ./example { other_barn, school }
 import ./ground { Point }
 import ./player { Action, Player, three_misses }
 import ./survey { Survey }
@@ -55,6 +55,36 @@ test "a search never opens with the cursor in a trace's cell but off the trace" 
   }
 }
 
+// A game whose first disk was laid out by hand.
+fn game_on(take fair: Survey) -> App {
+  hunt = Search(fair)
+  App { seed: 0, number: 1, earlier: [], desk: desk_for(hunt), search: hunt }
+}
+
+fn example_player(zooms: Size) -> Player {
+  var player = Player.of(game_on(example.example_survey()), (81, 24))
+  _ = player.press("+".repeat(zooms))
+  player
+}
+
+test "the cursor lands exactly on a trace at every zoom, and can leave it" {
+  var player = example_player(each(0..5))
+  player.walk_to(school)
+  expect player.game.desk.cursor == school
+  _ = player.press("l")
+  expect player.game.desk.cursor
+    == Point { ..school, x: school.x + player.game.desk.camera.scale() }
+}
+
+test "the distance between two traces is the same at any two zooms" {
+  var player = example_player(each(0..5))
+  player.walk_to(school)
+  _ = player.press("m{"-".repeat(each(0..3))}")
+  player.walk_to(other_barn)
+  _ = player.press("m")
+  expect player.game.desk.laid.map(measure => (measure.paces(), measure.bearing())) == [(209, 107)]
+}
+
 // A game on one of two surveys that have the same modern map and directions. The disk is midway
 // between two barns, so either can have been the school. The two disks are in different cells at
 // every zoom, and the two old maps share only the great oak.
@@ -93,8 +123,7 @@ fn twin(is_first: Bool) -> App {
     :beside(:railway),
   ])
 
-  hunt = Search(fair else panic("each twin is fair"))
-  App { seed: 0, number: 1, earlier: [], desk: desk_for(hunt), search: hunt }
+  game_on(fair else panic("each twin is fair"))
 }
 
 test "two disks with the same clues look the same at every zoom, until a find" {

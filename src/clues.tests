@@ -1,13 +1,13 @@
 // These tests look on the screen for all that the directions depend on.
 import ./ground { Point }
 import ./modern_art
-import ./player { Player, notebook_in, text_of }
+import ./player { Player, text_of }
 import ./survey { Survey }
 import ./surveyor
 
 test "the notebook gives the directions, their precision and the field guide" {
   var player = Player(0)
-  page = notebook_in(player.press(""))
+  page = player.notebook().words()
   expect page.contains("97 paces east of the schoolhouse ±2 paces, ±3°")
   expect page.contains("beside the railway within 10 paces")
   expect page.contains("schoolhouse ■ barn railway ⠒⠒ hedge")
@@ -16,12 +16,12 @@ test "the notebook gives the directions, their precision and the field guide" {
 test "every disk's directions and field guide fit on an 80 by 24 screen" {
   var player = Player(u64(each(0..12)))
   for _ in 0..5 {
-    page = notebook_in(player.press(""))
+    page = player.notebook().words()
     for direction in player.game.search.directions() {
       expect page.contains("{direction.wording()} {direction.precision()}")
     }
 
-    expect not page.contains("…")
+    expect not player.press("").contains("…")
     player.skip_disk()
   }
 }
@@ -54,7 +54,7 @@ fn Player.expect_landmarks_show(edit self, hidden: Survey) {
   }
 
   for kind in named {
-    entry = @guide_to(kind.title)
+    entry = @notebook().entry_for(kind.title)
     place = hidden.old_map.places_of(kind)[0]
     if kind is :flagstaff | :signal_post {
       expect text_of(entry).starts_with("gone without trace")
@@ -69,7 +69,7 @@ fn Player.expect_routes_show(edit self, hidden: Survey) {
   for direction in hidden.directions {
     :beside(kind) = direction else continue
     @stand_on(hidden.disk)
-    entry = @guide_to(kind.title)
+    entry = @notebook().entry_for(kind.title)
     colors = entry.filter(cell => cell.letter != ' ').map(cell => cell.style.color)
 
     // Past the ten, the survey's check allows a pace, and so do a line's dots and dashes.

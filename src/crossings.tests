@@ -177,7 +177,7 @@ const two_circles = "\tc50\rm80,90\rc50\r"
 
 // Where the cursor is after each run of keys, in paces east and north of season 0's schoolhouse.
 fn Player.stops(edit self, runs: [Str]) -> List<(Int, Int)> {
-  barn = @game.search.modern().guesses().places_of(:schoolhouse)[0]
+  barn = @barns()[0]
   runs.map(keys => {
     _ = @press(keys)
     (@game.desk.cursor.x - barn.x, barn.y - @game.desk.cursor.y)
@@ -238,15 +238,15 @@ test "season 3's last disk is found by nine measurements, three guesses and two 
   _ = player.press("\ty\ty\ty")
   expect all_nine.size == 9
   expect player.game.desk.showing().map(measure => measure.tool) == [:circle, :line, :line]
-  expect player.guide().count(entry => entry.ends_with(", chosen")) == 3
+  expect player.notebook().guide().count(entry => entry.ends_with(", chosen")) == 3
 
-  expect player.press("g").lines()[21].starts_with("ruin: 7 paces away")
+  expect player.under_cursor(after: "g").starts_with("ruin: 7 paces away")
   expect player.press("gp").contains("Brass!")
-  expect player.guide().count(entry => entry.ends_with(", right")) == 3
+  expect player.notebook().guide().count(entry => entry.ends_with(", right")) == 3
 
   player.finish_peeling()
   for name in ["signal post", "schoolhouse", "lime kiln", "chapel"] {
-    expect player.press("\t").lines()[21].starts_with("{name}: ")
+    expect player.under_cursor(after: "\t").starts_with("{name}: ")
   }
 
   _ = player.press("o")

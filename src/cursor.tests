@@ -79,7 +79,7 @@ test "on the old map, the cursor doesn't land on the end of a line from the sear
 
 test "tab visits each barn that could be the schoolhouse, and shows its note" {
   var player = Player(0)
-  barns = player.game.search.modern().traces.filter(trace => trace.remains is :barn)
+  barns = player.traces_of(:barn)
   for barn in barns + barns {
     expect player.press("\t").contains("barn: {barn.note}")
       and player.game.desk.cursor == barn.place
@@ -106,12 +106,12 @@ test "after any search, tab visits the true landmarks that the map in view shows
         .flat_map(direction => direction.sites())
         .filter(kind => is_old_map or kind is not (:flagstaff | :signal_post))
       for kind in stops + stops {
-        expect player.press("\t").lines()[21].starts_with("{kind.title}: ")
+        expect player.under_cursor(after: "\t").starts_with("{kind.title}: ")
         expect [player.game.desk.cursor] == hidden.old_map.places_of(kind)
       }
 
       for kind in stops.reversed()[1..] + [stops[stops.size - 1]] {
-        expect player.press("\x1b[Z").lines()[21].starts_with("{kind.title}: ")
+        expect player.under_cursor(after: "\x1b[Z").starts_with("{kind.title}: ")
       }
 
       _ = player.press("o")

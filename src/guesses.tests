@@ -5,29 +5,31 @@ import ./player { Player, first_find, give_up, three_misses }
 
 test "striking out two barns chooses the third, which can't be struck" {
   var player = Player(0)
-  expect player.press("\ts").lines()[21].contains("coat pegs")
-  expect player.guide()[0] == "schoolhouse ■ barn, 2 left"
+  expect player.under_cursor(after: "\ts").contains("coat pegs")
+  expect player.notebook().guide()[0] == "schoolhouse ■ barn, 2 left"
   for note in ["Steel", "Built for hay", "Steel"] {
     expect player.press("\t").contains("barn: {note}")
   }
 
   _ = player.press("s")
-  expect player.guide()[0] == "schoolhouse ■ barn, chosen"
+  expect player.notebook().guide()[0] == "schoolhouse ■ barn, chosen"
 
   before = copy player.game.desk.guesses
-  expect player.press("\ts").lines()[22].trim() == "It has to be one of them."
+  expect player.ruler(after: "\ts") == "It has to be one of them."
   expect player.game.desk.guesses == before
   expect player.press("+-").contains("It has to be one of them.")
 
   screen = player.press("e")
-  expect player.guide()[0] == "schoolhouse ■ barn" and not screen.contains("It has to be")
+  expect player.notebook().guide()[0] == "schoolhouse ■ barn"
+    and not screen.contains("It has to be")
   expect screen.contains("probes ●●●")
 }
 
 test "the cursor still lands on a struck trace, where s restores it and y chooses it" {
   (key, entry) = each(("s", "schoolhouse ■ barn"), ("y", "schoolhouse ■ barn, chosen"))
   var player = Player(0)
-  expect player.press("\tsllhh{key}").contains("coat pegs") and player.guide()[0] == entry
+  expect player.press("\tsllhh{key}").contains("coat pegs")
+    and player.notebook().guide()[0] == entry
   expect player.press("\t\x1b[Z").contains("coat pegs")
 }
 
@@ -36,15 +38,13 @@ test "y on a chosen trace leaves the desk as it was, in whatever order the other
   _ = player.press(each("\ts\ts\t", "\x1b[Zs\x1b[Zs\t"))
   before = copy player.game.desk
   _ = player.press("y")
-  expect player.guide()[0] == "schoolhouse ■ barn, chosen" and player.game.desk == before
+  expect player.notebook().guide()[0] == "schoolhouse ■ barn, chosen" and player.game.desk == before
 }
 
 test "s and y do nothing a pace from a trace, or on one that's no landmark in the directions" {
   var player = Player(0)
   _ = player.press("\tm1,90\r")
-  if each(false, true) {
-    player.walk_to(player.game.search.modern().guesses().places_of(:well)[0])
-  }
+  if each(false, true) { player.walk_to(player.candidates_for(:well)[0]) }
 
   expect player.look("").runs() == player.look(each("s", "y")).runs()
   expect player.game.desk.guesses.struck.is_empty()
@@ -61,15 +61,15 @@ test "no key guesses while measuring, or after the search" {
 test "a mound is struck for the landmark that tab last visited, or else for the first" {
   var player = Player(65)
   _ = player.press(give_up)
-  mound = player.game.search.modern().guesses().places_of(:windmill)[0]
+  mound = player.candidates_for(:windmill)[0]
   player.walk_to(mound)
   _ = player.press("s")
-  expect player.guide()[..2] == ["lime kiln   ▲ mound, 2 left", "windmill    ▲ mound"]
+  expect player.notebook().guide()[..2] == ["lime kiln   ▲ mound, 2 left", "windmill    ▲ mound"]
 
   _ = player.press("e\t\t\t\t\t")
   player.walk_to(mound)
   _ = player.press("y")
-  expect player.guide()[..2] == ["lime kiln   ▲ mound", "windmill    ▲ mound, chosen"]
+  expect player.notebook().guide()[..2] == ["lime kiln   ▲ mound", "windmill    ▲ mound, chosen"]
 }
 
 test "a wrong choice is marked after the search, and forgotten on the next disk" {
@@ -77,7 +77,7 @@ test "a wrong choice is marked after the search, and forgotten on the next disk"
   expect player.press("\t\ty{three_misses}").contains("That was your last probe")
   for keys in ["", "e"] {
     _ = player.press(keys)
-    expect player.guide()[0] == "schoolhouse ■ barn, wrong"
+    expect player.notebook().guide()[0] == "schoolhouse ■ barn, wrong"
   }
 
   for _ in 0..4 {
@@ -85,13 +85,14 @@ test "a wrong choice is marked after the search, and forgotten on the next disk"
   }
 
   _ = player.press("n")
-  expect player.guide().all(line => not line.contains(","))
+  expect player.notebook().guide().all(line => not line.contains(","))
 }
 
 test "after the search a right choice is marked, and a count of what's left is dropped" {
   (keys, entry) = each(("\ty", "schoolhouse ■ barn, right"), ("\t\ts\t\t", "schoolhouse ■ barn"))
   var player = Player(0)
-  expect player.press("{keys}m97,90\rp").contains("Brass!") and player.guide()[0] == entry
+  expect player.press("{keys}m97,90\rp").contains("Brass!")
+    and player.notebook().guide()[0] == entry
 }
 
 test "a circle is put away with its barn, u and the ruler pass over it, and it comes back" {
@@ -112,7 +113,7 @@ test "r repeats a circle that's put away, and laying one on a barn that's out re
   player.expect_measures_of("\t\tc50\r")
   _ = player.press("sc20\r")
   player.expect_measures_of("\t\tc50\rc20\r")
-  expect player.guide()[0] == "schoolhouse ■ barn, 2 left"
+  expect player.notebook().guide()[0] == "schoolhouse ■ barn, 2 left"
   _ = player.press("xe")
   player.expect_measures_of("")
 }
@@ -121,16 +122,17 @@ test "a circle is put away only when its mound is struck for both landmarks" {
   var player = Player(65)
   _ = player.press("{give_up}\tc50\rs")
   mound = player.game.desk.cursor
-  expect player.guide()[..2] == ["lime kiln   ▲ mound, 2 left", "windmill    ▲ mound"]
+  expect player.notebook().guide()[..2] == ["lime kiln   ▲ mound, 2 left", "windmill    ▲ mound"]
   player.expect_measures_of("{give_up}\tc50\r")
 
   _ = player.press("\t\t\ts")
   expect player.game.desk.cursor == mound
-  expect player.guide()[..2] == ["lime kiln   ▲ mound, 2 left", "windmill    ▲ mound, 2 left"]
+  expect player.notebook().guide()[..2]
+    == ["lime kiln   ▲ mound, 2 left", "windmill    ▲ mound, 2 left"]
   player.expect_measures_of(give_up)
 
   _ = player.press("r")
-  expect player.guide()[..2] == ["lime kiln   ▲ mound", "windmill    ▲ mound"]
+  expect player.notebook().guide()[..2] == ["lime kiln   ▲ mound", "windmill    ▲ mound"]
 }
 
 test "a line is put away while either of its ends is out, and a circle's rim doesn't count" {
@@ -159,7 +161,7 @@ test "putting a circle away doesn't change the color of another" {
   var player = Player(0), other = Player(0)
   _ = (player.press("\tc30\r\tc40\r\x1b[Zs"), other.press("\tc30\r\tc40\r"))
   colors = Set.of(player.measured_cells().map(cell => cell.2.style.color))
-  barn = player.game.search.modern().guesses().places_of(:schoolhouse)[1]
+  barn = player.barns()[1]
   expect (other.paces_to_ink(barn, colors.keys()) - 40.0).abs() <= 7.0
 }
 
@@ -169,7 +171,7 @@ test "after the search everything returns, and measuring from a struck barn chan
   player.expect_measures_of("\tc30\r\t{three_misses}")
   _ = player.press("\tc40\r")
   player.expect_measures_of("\tc30\r\t{three_misses}\tc40\r")
-  expect player.guide()[0] == "schoolhouse ■ barn, wrong"
+  expect player.notebook().guide()[0] == "schoolhouse ■ barn, wrong"
 }
 
 // A plain model of season 65's second disk, whose two landmarks could each be any of three mounds.
@@ -255,7 +257,7 @@ test "guesses and measurements agree with a plain model" (seed: u64) {
   set_time_limit(120s)
   var player = Player(65), rng = random.new(seed)
   _ = player.press(give_up)
-  mounds = player.game.search.modern().guesses().places_of(:windmill)
+  mounds = player.candidates_for(:windmill)
   var model = Model { mounds, cursor: player.game.desk.cursor }
 
   // Erasing and clearing are rare, so that guesses and measurements pile up.
@@ -265,7 +267,7 @@ test "guesses and measurements agree with a plain model" (seed: u64) {
     work = copy player.game.desk
     expect work.cursor == model.cursor and work.laid == model.laid
     expect work.showing() == model.showing()
-    for landmark, entry in player.guide()[..2] {
+    for landmark, entry in player.notebook().guide()[..2] {
       expect entry.ends_with(
         ["▲ mound, chosen", "▲ mound, 2 left", "▲ mound"][model.left(landmark) - 1]
       )

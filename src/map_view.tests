@@ -19,7 +19,7 @@ test "only a symbol or the visited trace's name hides a route in the directions,
     lines = copy player.game.search.modern().lines
     for direction in copy player.game.search.directions() {
       :beside(kind) = direction else continue
-      colors = player.guide_to(kind.title).map(cell => cell.style.color)
+      colors = player.notebook().entry_for(kind.title).map(cell => cell.style.color)
       for zoom in "\t++++".chars {
         _ = player.press("{zoom}")
         along = player.cells_along(
@@ -84,55 +84,51 @@ test "a circle and the scale bar agree with the ground at every zoom" {
   expect lens.cell_of(Point { ..center, x: center.x + bar }).0 == lens.cell_of(center).0 + 10
 }
 
-// The traces whose symbols are gray. The cursor's cell is reversed.
-fn Player.gray_traces(edit self) -> List<Point> {
+// The traces whose symbols have such a color. The cursor's cell is reversed.
+fn Player.traces_where(edit self, suits: fn(Color) -> Bool) -> List<Point> {
   cells = @map_cells()
   @game.search.modern().traces.map(trace => trace.place).filter(place => {
     (column, row) = @game.desk.camera.cell_of(place)
     style = cells[row][column].style
-    ink = if style.reverse { style.background } else { style.color }
-    ink is :rgb(red, green, blue) and red == green and green == blue and red < 200
+    suits(if style.reverse { style.background } else { style.color })
   })
 }
 
+fn is_gray(ink: Color) -> Bool {
+  ink is :rgb(red, green, blue) and red == green and green == blue and red < 200
+}
+
+fn is_lit(ink: Color) -> Bool { ink == suspect_color }
+
 test "a barn that's out is a gray ■, under the cursor or not, until the search ends" {
   var player = Player(0)
-  expect player.press("\t").contains("coat pegs") and player.gray_traces() == []
+  expect player.press("\t").contains("coat pegs") and player.traces_where(is_gray) == []
   barn = player.game.desk.cursor
   for keys in ["s", "\t"] {
     _ = player.press(keys)
-    expect player.gray_traces() == [barn] and player.symbol_at(barn) == '■'
+    expect player.traces_where(is_gray) == [barn] and player.symbol_at(barn) == '■'
   }
 
   _ = player.press("y")
-  expect player.gray_traces().size == 2
-  expect player.press(three_misses).contains("last probe") and player.gray_traces() == []
+  expect player.traces_where(is_gray).size == 2
+  expect player.press(three_misses).contains("last probe") and player.traces_where(is_gray) == []
 }
 
 test "a mound is gray only when it's struck for both of the landmarks that it could be" {
   var player = Player(65)
   _ = player.press("{give_up}\ts")
-  expect player.gray_traces() == []
+  expect player.traces_where(is_gray) == []
   _ = player.press("\t\t\ts")
-  expect player.gray_traces() == [player.game.desk.cursor]
-}
-
-// The traces whose symbols are lit up.
-fn Player.lit_traces(edit self) -> List<Point> {
-  cells = @map_cells()
-  @game.search.modern().traces.map(trace => trace.place).filter(place => {
-    (column, row) = @game.desk.camera.cell_of(place)
-    cells[row][column].style.color == suspect_color
-  })
+  expect player.traces_where(is_gray) == [player.game.desk.cursor]
 }
 
 test "all the look-alikes are lit during a search, and only the landmark after three misses" {
   var player = Player(0, (120, 36))
-  barns = player.game.search.modern().guesses().places_of(:schoolhouse)
-  expect player.press("\tjj").count("schoolhouse?") == 3 and player.lit_traces() == barns
+  barns = player.barns()
+  expect player.press("\tjj").count("schoolhouse?") == 3 and player.traces_where(is_lit) == barns
 
   _ = player.press(three_misses)
-  expect player.lit_traces() == surveyor.compose(0, 1).old_map.places_of(:schoolhouse)
+  expect player.traces_where(is_lit) == surveyor.compose(0, 1).old_map.places_of(:schoolhouse)
   expect player.map_cells().count(row => text_of(row).contains("schoolhouse")) == 1
 }
 
@@ -177,7 +173,7 @@ test "a line laid after a find is on both maps, and one from the search only on 
   along_first = Point { ..first.from, x: first.from.x + 30 }
   expect player.paces_to_ink(along_first, [old_art.red_ink, line_color]) > 1000.0
 
-  expect player.press("m50,0\r").lines()[22].trim() == "line: 50 paces at 0° (back 180°)"
+  expect player.ruler(after: "m50,0\r") == "line: 50 paces at 0° (back 180°)"
   end = player.game.desk.cursor
   along_second = Point { ..end, y: end.y + 25 }
   expect player.symbol_at(end) == '•' and player.count_on_map("•") == 1
@@ -245,20 +241,20 @@ test "the old map gets whatever is laid after the find, whatever was taken up or
 test "a struck trace isn't lit or named, and a chosen one stays so" {
   var player = Player(65, (120, 36))
   _ = player.press(give_up)
-  mounds = player.game.search.modern().guesses().places_of(:lime_kiln)
+  mounds = player.candidates_for(:lime_kiln)
   _ = player.press("\t")
   expect Reading.of(edit player).shows(queried_name(:lime_kiln, mounds[0]))
   _ = player.press("sjj")
   map = Reading.of(edit player)
   expect not map.spans_of("lime kiln?").any(span => span.is_near(map.lens.cell_of(mounds[0])))
-  expect player.lit_traces() == mounds[1..]
+  expect player.traces_where(is_lit) == mounds[1..]
   expect player.symbol_at(mounds[0]) == '▲'
 
   // She chooses a lime kiln, and goes on to strike the other two mounds for the windmill.
   _ = player.press("\ty\tsjj")
-  expect player.lit_traces() == mounds[1..] and player.count_on_map("lime kiln?") == 1
+  expect player.traces_where(is_lit) == mounds[1..] and player.count_on_map("lime kiln?") == 1
   _ = player.press("\t\tsjj")
-  expect player.lit_traces() == [mounds[1]]
+  expect player.traces_where(is_lit) == [mounds[1]]
   both = [queried_name(:lime_kiln, mounds[1]), queried_name(:windmill, mounds[1])]
   Reading.of(edit player).expect_names_and_symbols(both, player.symbols())
 }
@@ -273,7 +269,7 @@ test "every chosen trace is lit and named, as well as the one that tab visits" (
     _ = player.press("c60\rm45,200\r")
     var names = List<Naming>()
     for i, kind in player.game.search.directions().flat_map(direction => direction.sites()) {
-      places = player.game.search.modern().guesses().places_of(kind)
+      places = player.candidates_for(kind)
       if places.is_empty() { continue }
 
       _ = player.press("\t".repeat(1 + skips[i] % 3))
@@ -281,7 +277,7 @@ test "every chosen trace is lit and named, as well as the one that tab visits" (
       Reading.of(edit player).expect_names_and_symbols(names, player.symbols())
       _ = player.press("yjj")
       chosen = names.map(name => name.place).filter(place => place != player.game.desk.cursor)
-      expect Set.of(player.lit_traces()) == Set.of(chosen)
+      expect Set.of(player.traces_where(is_lit)) == Set.of(chosen)
     }
 
     player.skip_disk()

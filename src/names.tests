@@ -140,7 +140,7 @@ test "the trace that tab visits is named wherever there's room, and no symbol is
     _ = player.press("c60\rm45,200\r{"+".repeat(zooms % 5)}")
     placed = player.symbols()
     for kind in player.game.search.directions().flat_map(direction => direction.sites()) {
-      for place in player.game.search.modern().guesses().places_of(kind) {
+      for place in player.candidates_for(kind) {
         _ = player.press("\t")
         Reading.of(edit player).expect_names_and_symbols([queried_name(kind, place)], placed)
       }
@@ -156,7 +156,7 @@ fn Player.expect_barn_named(edit self, barn: Point, name: Str) {
   lens = map.lens
   [span] = map.spans_of(name) else panic("{name} isn't on the map just once")
   expect span.is_near(lens.cell_of(barn))
-  for other in @game.search.modern().guesses().places_of(:schoolhouse) {
+  for other in @barns() {
     expect other == barn or not span.is_beside(lens.cell_of(other))
   }
 

@@ -2,11 +2,12 @@
 import extra/term_ui as ui
 import extra/tui { Color, Frame, Run, Style }
 import ./app { App }
+import ./chart { SiteKind }
 import ./ground { Point, sheet_center }
 import ./modern_art
 import ./picture { Picture }
 import ./surveyor
-import ./traces { LineKind }
+import ./traces { LineKind, Remains, Trace }
 import ./view
 
 // Season 0's first disk is 97 paces east of the westernmost barn.
@@ -95,6 +96,19 @@ pub fn Player.walk_to(edit self, goal: Point) {
   panic("the cursor never arrived")
 }
 
+// The traces of one kind, in Tab's order.
+pub fn Player.traces_of(self, remains: Remains) -> List<Trace> {
+  @game.search.modern().traces.filter(trace => trace.remains == remains)
+}
+
+// Where the traces that could be this landmark are, in Tab's order.
+pub fn Player.candidates_for(self, kind: SiteKind) -> List<Point> {
+  @game.search.modern().guesses().places_of(kind)
+}
+
+// In season 0 these are the one with the coat pegs, the steel one and the one for hay.
+pub fn Player.barns(self) -> List<Point> { @traces_of(:barn).map(barn => barn.place) }
+
 pub data Glyph { letter: Char, style: Style }
 
 pub fn Glyph.is_line(self) -> Bool { @letter is '⠁'..='⣿' }
@@ -105,29 +119,41 @@ pub fn glyphs_of(runs: [Run]) -> List<Glyph> {
 
 pub fn text_of(row: [Glyph]) -> Text { row.map(cell => "{cell.letter}").join("") }
 
-// The rows of the notebook, without its margin.
-pub fn Player.notebook_cells(edit self) -> List<List<Glyph>> {
+// The row that says what's at the cursor, in a window of 24 rows, straight `after` these keys.
+pub fn Player.under_cursor(edit self, after: Str = "") -> Text {
+  "{@press(after).lines()[21].trim_end()}"
+}
+
+// The row below that, with the ruler's reading or the latest news.
+pub fn Player.ruler(edit self, after: Str = "") -> Text { "{@press(after).lines()[22].trim_end()}" }
+
+// The panel beside the map, row by row and without its margin.
+pub type Notebook { rows: List<List<Glyph>> }
+
+pub fn Player.notebook(edit self) -> Notebook {
   rows = @look("").runs().map(runs => glyphs_of(runs))
   lens = @game.desk.camera
-  rows[1..1 + lens.rows].map(row => copy row[min(lens.columns + 1, row.size)..])
+  Notebook { rows: rows[1..1 + lens.rows].map(row => copy row[min(lens.columns + 1, row.size)..]) }
 }
 
-// The row with the ruler's reading or the latest news.
-pub fn Player.ruler(edit self) -> Text { "{@press("").lines()[22].trim()}" }
+// All that it says, with the line breaks taken out.
+pub fn Notebook.words(self) -> Text {
+  @rows.map(row => text_of(row)).join(" ").replace("\u{a0}", " ").words().list().join(" ")
+}
+
+fn Notebook.guide_rows(self) -> List<List<Glyph>> {
+  heading = @rows.find_where(row => text_of(row).trim() == "What to look for today")
+    else panic("there's no field guide")
+  @rows[heading + 1..].filter(row => not text_of(row).is_blank())
+}
 
 // The lines of the field guide.
-pub fn Player.guide(edit self) -> List<Text> {
-  rows = @notebook_cells().map(row => "{text_of(row).trim()}")
-  heading = rows.find("What to look for today") else panic("there's no field guide")
-  rows[heading + 1..].filter(row => not row.is_empty())
-}
+pub fn Notebook.guide(self) -> List<Text> { @guide_rows().map(row => "{text_of(row).trim()}") }
 
-// The rest of the field guide's row for a landmark.
-pub fn Player.guide_to(edit self, title: Str) -> List<Glyph> {
-  rows = @notebook_cells()
-  heading =
-    rows.find_where(row => text_of(row).starts_with("What to look for")) else panic("no guide")
-  entry = rows[heading..].first_where(row => text_of(row).starts_with("{title} "))
+// What the field guide shows after a landmark's title, with its colors.
+pub fn Notebook.entry_for(self, title: Str) -> List<Glyph> {
+  rows = @guide_rows()
+  entry = rows.first_where(row => text_of(row).starts_with("{title} "))
     else panic("the field guide leaves out the {title}")
   copy entry[12..]
 }
@@ -250,18 +276,6 @@ pub fn Player.paces_to_ink(edit self, place: Point, colors: [Color]) -> F64 {
   }
 
   nearest
-}
-
-// The notebook's words, with its line breaks taken out.
-pub fn notebook_in(screen: Str) -> Text {
-  panel = screen.lines().map(line => line.char_list().filter_map(letter => "{letter}"))
-  panel
-    .map(cells => cells[min(46, cells.size)..].join(""))
-    .join(" ")
-    .replace("\u{a0}", " ")
-    .words()
-    .list()
-    .join(" ")
 }
 
 // Every key but q, and a few runs of keys that reach the extremes.

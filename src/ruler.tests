@@ -4,8 +4,7 @@ import ./player { Player, first_find, three_misses }
 
 test "a line between two barns reads the same at every zoom" {
   var player = Player(0)
-  barns = player.game.search.modern().traces.filter(trace => trace.remains is :barn)
-  (from, to) = (barns[0].place, barns[1].place)
+  (from, to) = (player.barns()[0], player.barns()[1])
   paces = F64(to.x - from.x).hypot(F64(to.y - from.y)).round()
   _ = player.press("\tm\t")
   for zoom in "++++----".chars {
@@ -61,8 +60,8 @@ test "a line says that it ends off the map as it's typed, and once it's laid" {
   reading = "line: 97 paces at 90° (back 270°), ends off the map"
   _ = player.press("\t\t\t")
   barn = player.game.desk.cursor
-  expect player.press("m97,90").lines()[22].trim() == "{reading}   type the bearing: 90_"
-  expect player.press("\r").lines()[22].trim() == reading and player.game.desk.cursor == barn
+  expect player.ruler(after: "m97,90") == "{reading}   type the bearing: 90_"
+  expect player.ruler(after: "\r") == reading and player.game.desk.cursor == barn
 }
 
 test "a repeated line says so only from where it leaves the map" {
@@ -91,8 +90,8 @@ test "after any search, laying a measurement replaces the closing message with i
   (ending, message) =
     each((first_find, "Brass!"), ("m30,0\r{three_misses}", "That was your last probe."))
   var player = Player(0)
-  expect player.press("{ending}l").lines()[22].starts_with(message)
-  expect player.press(each("c40\r", "m40,0\r", "r")).lines()[22].contains(" paces")
+  expect player.ruler(after: "{ending}l").starts_with(message)
+  expect player.ruler(after: each("c40\r", "m40,0\r", "r")).contains(" paces")
   expect not player.press("l+").contains(message)
-  expect player.press("u").lines()[22].starts_with(message)
+  expect player.ruler(after: "u").starts_with(message)
 }

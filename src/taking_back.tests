@@ -7,9 +7,6 @@ import ./player { Player, first_find, give_up, three_misses }
 
 const nothing = "Nothing to take back."
 
-// Season 0's barns in Tab's order: the one with the coat pegs, the steel one and the one for hay.
-fn Player.barns(self) -> List<Point> { @game.search.modern().guesses().places_of(:schoolhouse) }
-
 fn Player.is_on_barn(self, index: Size) -> Bool { @game.desk.cursor == @barns()[index] }
 
 test "z brings back all that x took up, and then takes back each circle" {
@@ -43,7 +40,7 @@ test "z brings back erased guesses, and then takes back each guess" {
     ("z", "schoolhouse ■ barn", [false, false, false], 0),
   ] {
     _ = player.press(keys)
-    expect player.guide()[0] == entry and player.is_on_barn(barn)
+    expect player.notebook().guide()[0] == entry and player.is_on_barn(barn)
     expect player.barns().map(place => player.game.desk.is_out(place)) == gray
   }
 }
@@ -54,10 +51,10 @@ test "a circle and the barn that it restored are one change" {
   player.expect_measures_of("\tc50\rc20\r")
   _ = player.press("z")
   player.expect_measures_of("")
-  expect player.guide()[0] == "schoolhouse ■ barn, 2 left"
+  expect player.notebook().guide()[0] == "schoolhouse ■ barn, 2 left"
   _ = player.press("xzz")
   player.expect_measures_of("\tc50\r")
-  expect player.guide()[0] == "schoolhouse ■ barn"
+  expect player.notebook().guide()[0] == "schoolhouse ■ barn"
 }
 
 test "taking back a circle's second laying puts it back in its place in the order" {
@@ -75,9 +72,9 @@ test "z does nothing while measuring, and passes over keys that changed nothing"
   var player = Player(0)
   expect player.look("\tc30\reyysc4").runs() == player.look("z").runs()
   expect player.ruler() == "circle: radius 4 paces   type the paces: 4_"
-  expect player.guide()[0] == "schoolhouse ■ barn, chosen"
+  expect player.notebook().guide()[0] == "schoolhouse ■ barn, chosen"
   _ = (player.press("\x1b"), player.press("z"))
-  expect player.guide()[0] == "schoolhouse ■ barn"
+  expect player.notebook().guide()[0] == "schoolhouse ■ barn"
   player.expect_measures_of("\tc30\r")
   _ = player.press("z")
   player.expect_measures_of("")
@@ -105,9 +102,9 @@ test "during a search z passes over probes, and never gives one back" {
   _ = player.press("\ty{each("m80,90\rp", "c30\rplp")}")
   before = copy player.game.search
   _ = player.press("z")
-  expect player.game.desk.laid.is_empty() and player.guide()[0] != "schoolhouse ■ barn"
+  expect player.game.desk.laid.is_empty() and player.notebook().guide()[0] != "schoolhouse ■ barn"
   _ = player.press("z")
-  expect player.guide()[0] == "schoolhouse ■ barn"
+  expect player.notebook().guide()[0] == "schoolhouse ■ barn"
   expect player.press("z").contains(nothing) and player.game.search == before
 }
 
@@ -122,12 +119,13 @@ test "z never reopens a search, or takes back anything that was done in it" {
 test "z stops at the end of the search, and leaves the verdict alone" {
   var player = Player(0)
   _ = player.press("\tye\ty{three_misses}zz")
-  expect player.guide()[0] == "schoolhouse ■ barn, wrong" and player.ruler() == nothing
+  expect player.notebook().guide()[0] == "schoolhouse ■ barn, wrong" and player.ruler() == nothing
   expect player.game.desk.cursor == player.game.search.answer()?.disk
 
   expect player.press("c20\r").contains("circle: radius 20 paces")
   _ = player.press("z")
-  expect player.measured_cells().is_empty() and player.guide()[0] == "schoolhouse ■ barn, wrong"
+  expect player.measured_cells().is_empty()
+    and player.notebook().guide()[0] == "schoolhouse ■ barn, wrong"
   expect player.press("z").contains(nothing)
 }
 
@@ -176,7 +174,7 @@ test "on the old map u reaches outside the window, and x takes up everything" {
 test "laying the very last measurement again is a change only if it restores a trace" {
   var player = Player(0)
   _ = player.press("\tc30\r{each("r", "c30\r")}srz")
-  expect player.guide()[0] == "schoolhouse ■ barn, 2 left"
+  expect player.notebook().guide()[0] == "schoolhouse ■ barn, 2 left"
   _ = player.press("zz")
   expect player.game.desk.laid.is_empty()
 }

@@ -22,7 +22,7 @@ test "a number that's too large shows as typed, and can't be laid until it's cor
   _ = player.press("\tm")
   undrawn = player.map_cells()
   for keys in ["40,370", "5", "\r", "m"] {
-    ruler = player.press(keys).lines()[22]
+    ruler = player.ruler(after: keys)
     expect ruler.starts_with("too large: 360° at most") and ruler.contains("bearing: 370_")
     expect player.game.desk.laid.is_empty() and player.map_cells() == undrawn
   }
@@ -125,7 +125,7 @@ test "whatever is typed and taken back, what's laid has just the numbers that ar
       typed.push_char(key)
     }
 
-    ruler = player.press(if key == '<' { "\x7f" } else { "{key}" }).lines()[22]
+    ruler = player.ruler(after: if key == '<' { "\x7f" } else { "{key}" })
     var laying = copy player.game
     laying.perform(:lay_draft)
 

@@ -17,7 +17,7 @@ test "the disk isn't called a well that's 21 paces away" {
   var player = Player(673)
   screen = player.dig_up()
   expect screen.contains("Brass!") and player.symbol_at(player.game.desk.cursor) == '◉'
-  expect screen.lines()[21].starts_with("hedge: within")
+  expect player.under_cursor().starts_with("hedge: within")
 }
 
 test "every kind of line near the cursor is named, the nearest first" {
@@ -41,13 +41,13 @@ test "the row under the map says how far off a barn is, at every zoom" {
 
   var player = Player(0)
   _ = player.press("\tm{line}\r")
-  for zoom in "++++----".chars { expect player.press("{zoom}").lines()[21].trim() == row }
+  for zoom in "++++----".chars { expect player.under_cursor(after: "{zoom}") == row }
 }
 
 // What the row under the map has to say during a search, off any trace. Ties may go either way.
 fn Player.expect_surroundings(edit self) {
   (modern, cursor) = (copy @game.search.modern(), @game.desk.cursor)
-  var parts = @press("").lines()[21].trim().split_text("   ").map(part => "{part}")
+  var parts = @under_cursor().split_text("   ").map(part => "{part}")
   away =
     modern.traces.map(trace => F64(trace.place.x - cursor.x).hypot(F64(trace.place.y - cursor.y)))
   least = away.min() else panic("a map has traces")
