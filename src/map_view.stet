@@ -5,10 +5,11 @@ import ./chart { Chart, RouteKind, Site }
 import ./desk { Desk }
 import ./directions
 import ./ground { Point }
+import ./lettering { Lettering, Name }
 import ./measuring { Measure, line_ends }
 import ./modern_art
 import ./old_art
-import ./picture { Name, Pen, Picture }
+import ./picture { Pen, Picture }
 import ./scenery { Scenery }
 import ./search { Answer }
 import ./traces { ModernMap }
@@ -72,10 +73,11 @@ fn draw_old(scene: Scene, old_map: Chart, answer: Answer) -> Picture {
   named = answer.landmarks.map(site => site.kind)
   draw_holes(edit drawing, scene)
   old_art.draw_sites(edit drawing, old_map, named)
-  draw_answer(edit drawing, answer.disk, answer.landmarks.map(old_art.name_of), old_art.red_ink)
-  for measure in laid { label_measure(edit drawing, measure, old_art.red_ink) }
-  old_art.fill_in(edit drawing, old_map, scene.modern, scene.land)
-  drawing
+  var names =
+    name_answer(drawing, answer.disk, answer.landmarks.map(old_art.name_of), old_art.red_ink)
+  for measure in laid { label_measure(edit names, measure, old_art.red_ink) }
+  old_art.fill_in(edit names, old_map, scene.modern, scene.land)
+  names.drawing
 }
 
 fn draw_modern(scene: Scene) -> Picture {
@@ -84,21 +86,21 @@ fn draw_modern(scene: Scene) -> Picture {
   draw_measures(edit drawing, scene.desk)
   draw_holes(edit drawing, scene)
   modern_art.draw_traces(edit drawing, scene.modern, place => scene.desk.is_out(place))
-  match scene.answer {
+  var names = match scene.answer {
     some(answer) => {
       light_up(edit drawing, answer.landmarks)
       standing = answer.landmarks.filter_map(site => modern_art.name_of(site))
-      draw_answer(edit drawing, answer.disk, standing, suspect_color)
+      name_answer(drawing, answer.disk, standing, suspect_color)
     }
-    none => draw_suspects(edit drawing, scene)
+    none => name_suspects(drawing, scene)
   }
 
   for measure in scene.desk.showing() {
-    label_measure(edit drawing, measure, color_of(measure, scene.desk.laid))
+    label_measure(edit names, measure, color_of(measure, scene.desk.laid))
   }
 
-  modern_art.fill_in(edit drawing, scene.modern, scene.land)
-  drawing
+  modern_art.fill_in(edit names, scene.modern, scene.land)
+  names.drawing
 }
 
 fn draw_holes(edit drawing: Picture, scene: Scene) {
@@ -107,19 +109,19 @@ fn draw_holes(edit drawing: Picture, scene: Scene) {
   }
 }
 
-// Marks the disk, and names it and its landmarks. Draw this after the other symbols and before the
-// other names. A name keeps clear only of what's already there.
-fn draw_answer(edit drawing: Picture, disk: Point, landmarks: [Name], color: Color) {
+// Marks the disk, and names it and its landmarks.
+fn name_answer(take drawing: Picture, disk: Point, landmarks: [Name], color: Color) -> Lettering {
   drawing.stamp(disk, '◉', color)
   var names: List<Name> = [Name { place: disk, text: "the disk" }]
   names.extend(landmarks)
-  drawing.label_over_lines(names, color)
+  Lettering(drawing, names, color)
 }
 
-fn draw_suspects(edit drawing: Picture, scene: Scene) {
+fn name_suspects(take drawing: Picture, scene: Scene) -> Lettering {
   light_up(edit drawing, scene.suspects + scene.favorites)
-  drawing.label_over_lines(suspect_names(scene.favorites), suspect_color)
-  for name in suspect_names(scene.suspects) { drawing.label(name, suspect_color) }
+  var names = Lettering(drawing, suspect_names(scene.favorites), suspect_color)
+  for name in suspect_names(scene.suspects) { names.add(name, suspect_color) }
+  names
 }
 
 fn suspect_names(sites: [Site]) -> List<Name> {
@@ -164,7 +166,7 @@ fn draw_line_ends(edit drawing: Picture, laid: [Measure], color: Color) {
   for end in line_ends(laid) { drawing.stamp(end, '•', color) }
 }
 
-fn label_measure(edit drawing: Picture, measure: Measure, color: Color) {
+fn label_measure(edit names: Lettering, measure: Measure, color: Color) {
   place = match measure.tool {
     :line => Point {
       x: (measure.from.x + measure.to.x) / 2,
@@ -173,5 +175,5 @@ fn label_measure(edit drawing: Picture, measure: Measure, color: Color) {
     :circle => measure.to
   }
 
-  drawing.label(Name { place, text: "{measure.paces()}" }, color)
+  names.add(Name { place, text: "{measure.paces()}" }, color)
 }

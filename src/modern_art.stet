@@ -3,14 +3,15 @@ import extra/tui { Color }
 import ./camera { Camera }
 import ./chart { RouteKind, Site }
 import ./ground { Point }
-import ./picture { Name, Pen, Picture }
+import ./lettering { Lettering, Name }
+import ./picture { Pen, Picture }
 import ./scenery { Scenery }
 import ./traces { LineKind, ModernMap, Remains, remains_of }
 
 const crops: [Color; 4] = [:rgb(30, 44, 32), :rgb(37, 48, 31), :rgb(44, 47, 33), :rgb(33, 42, 37)]
 const woodland = Color.rgb(18, 36, 26)
 const trees = Color.rgb(46, 84, 56)
-const names = Color.rgb(150, 158, 140)
+const name_gray = Color.rgb(150, 158, 140)
 const symbols = Color.rgb(240, 226, 200)
 pub const out_gray = Color.rgb(128, 128, 128)
 
@@ -72,12 +73,12 @@ pub fn name_of(site: Site, suffix: Str = "") -> Name? {
 }
 
 // Names and trees go wherever there's still room, so draw them last.
-pub fn fill_in(edit drawing: Picture, modern: ModernMap, view: Scenery) {
+pub fn fill_in(edit names: Lettering, modern: ModernMap, view: Scenery) {
   for trace in modern.traces {
     symbol = symbol_of(trace.remains)
     name = Name { place: trace.place, text: trace.remains.title, subject: :trace(symbol) }
-    drawing.label(name, names)
+    names.add(name, name_gray)
   }
 
-  drawing.scatter(trees, place => if view.has_tree(place, :now) { '♣' } else { none })
+  names.scatter(trees, place => if view.has_tree(place, :now) { '♣' } else { none })
 }

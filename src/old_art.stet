@@ -3,7 +3,8 @@ import extra/tui { Color }
 import ./camera { Camera }
 import ./chart { Chart, RouteKind, Site, SiteKind }
 import ./ground { Point }
-import ./picture { Name, Pen, Picture }
+import ./lettering { Lettering, Name }
+import ./picture { Pen, Picture }
 import ./scenery { Scenery }
 import ./traces { ModernMap }
 
@@ -66,18 +67,18 @@ pub fn name_of(site: Site) -> Name {
 }
 
 // Names, the modern lines and trees go wherever there's still room, so draw them last.
-pub fn fill_in(edit drawing: Picture, old_map: Chart, modern: ModernMap, view: Scenery) {
-  for site in old_map.sites { drawing.label(name_of(site), ink) }
+pub fn fill_in(edit names: Lettering, old_map: Chart, modern: ModernMap, view: Scenery) {
+  for site in old_map.sites { names.add(name_of(site), ink) }
   for route in old_map.routes {
     for point in route.path.filter(place => place.is_on_sheet(40)) {
-      drawing.label(Name { place: point, text: route.kind.title }, color_of(route.kind))
-      if drawing.has_label(point) { break }
+      names.add(Name { place: point, text: route.kind.title }, color_of(route.kind))
+      if names.has_name(point) { break }
     }
   }
 
   for line in modern.lines {
-    drawing.draw_path(line.path, Pen { color: ghost, is_faint: true })
+    names.drawing.draw_path(line.path, Pen { color: ghost, is_faint: true })
   }
 
-  drawing.scatter(trees, place => if view.has_tree(place, :then) { '♣' } else { none })
+  names.scatter(trees, place => if view.has_tree(place, :then) { '♣' } else { none })
 }

@@ -18,8 +18,8 @@ pub data Pen {
   is_faint: Bool = false,
 }
 
-// A symbol is bold. A filler is a tree, or the space around a name.
-type Role = symbol | name | filler
+// A symbol is bold. A filler is a tree, or the space around text.
+type Role = symbol | text | filler
 
 type Cell {
   background: Color = :usual,
@@ -32,21 +32,12 @@ type Cell {
   is_reversed: Bool = false,
 }
 
-// What a name belongs to: a landmark or a plain trace with this symbol, or something that has no
-// look-alikes.
-pub type Subject = landmark(Char) | trace(Char) | other
-
-pub data Name { place: Point, text: Text, subject: Subject = :other }
-
-type Label { name: Name, slot: Slot }
-
 pub type Picture {
-  camera: Camera,
+  pub readonly camera: Camera,
   left: F64,
   top: F64,
   paces_per_dot: F64,
   cells: List<Cell>,
-  labels: List<Label> = [],
 }
 
 const blank_braille = 0x2800
@@ -140,162 +131,48 @@ pub fn Picture.stamp(edit self, place: Point, symbol: Char, color: Color) {
   if place.is_on_sheet() { @write(column, row, symbol, color, :symbol) }
 }
 
-fn Picture.is_blank(self, column: Int, row: Int) -> Bool {
+pub fn Picture.fill(edit self, column: Int, row: Int, filler: Char, color: Color) {
+  @write(column, row, filler, color, :filler)
+}
+
+pub fn Picture.write_text(edit self, column: Int, row: Int, text: Str, color: Color) {
+  letters = text.char_list()
+  for i, letter in letters { @write(column + i, row, letter, color, :text) }
+
+  // The spaces keep trees and faint lines away from it.
+  for end in [column - 1, column + letters.size] {
+    if @is_blank(end, row) { @fill(end, row, ' ', color) }
+  }
+}
+
+pub fn Picture.is_blank(self, column: Int, row: Int) -> Bool {
   @index_of(column, row) is some(index)
     and @cells[index].background is not :usual
     and @cells[index].letter is none
     and @cells[index].dots == 0
 }
 
-pub fn Picture.has_label(self, place: Point) -> Bool {
-  @labels.any(label => label.name.place == place)
+pub fn Picture.letter_at(self, column: Int, row: Int) -> Char? {
+  @cells[try @index_of(column, row)].letter
 }
 
-// The cells that a name would take, starting at `column`.
-type Slot { column: Int, row: Int, width: Int }
-
-// Two names in a row need a space between them.
-fn Slot.meets(self, other: Slot) -> Bool {
-  @row == other.row and @column <= other.column + other.width and other.column <= @column + @width
-}
-
-// The cells in its row that have one cell or none between them and the slot.
-fn Slot.cells_beside(self) -> [(Int, Int); 4] {
-  [(@column - 2, @row), (@column - 1, @row), (@column + @width, @row), (@column + @width + 1, @row)]
-}
-
-// The places for a name that look best: beside a cell, or squarely above or below it.
-fn usual_slots(column: Int, row: Int, width: Int) -> List<Slot> {
-  var starts: List<(Int, Int)> = [(column + 2, row), (column - 1 - width, row)]
-  for x in [column - width / 2, column, column + 1 - width] {
-    starts.extend([(x, row + 1), (x, row - 1)])
-  }
-
-  starts.map(((x, y)) => Slot { column: x, row: y, width })
-}
-
-// Whether the slot is blank, and so is the cell at each end.
-fn Picture.is_clear(self, slot: Slot) -> Bool {
-  every i in -1..=slot.width { @is_blank(slot.column + i, slot.row) }
-}
-
-// Whether a name in this slot would put a landmark's name on one of its look-alikes, or a
-// look-alike's name on a landmark.
-fn Picture.would_mislead(self, name: Name, slot: Slot) -> Bool {
-  own = @camera.cell_of(name.place)
-  slot.cells_beside().any(
-    cell => cell != own and match name.subject {
-      :landmark(symbol) =>
-        @index_of(cell.0, cell.1) is some(index) and @cells[index].letter == symbol
-      :trace(symbol) => @labels.any(label => {
-        label.name.subject == :landmark(symbol) and @camera.cell_of(label.name.place) == cell
-      })
-      :other => false
-    }
-  )
-}
-
-fn Picture.write_name(edit self, name: Name, slot: Slot, color: Color) {
-  @labels.push(Label { name, slot })
-  for i, letter in name.text.char_list() { @write(slot.column + i, slot.row, letter, color, :name) }
-
-  // The spaces keep trees away from the name.
-  for end in [slot.column - 1, slot.column + slot.width] {
-    if @is_blank(end, slot.row) { @write(end, slot.row, ' ', color, :filler) }
-  }
-}
-
-// Writes a name next to its place, if that has none yet and there's clear room. It never hides a
-// symbol. Only a landmark's name hides a line, and only if all of that room is beside look-alikes.
-pub fn Picture.label(edit self, name: Name, color: Color) {
-  if not @camera.shows(name.place) or @has_label(name.place) { return }
-
-  (column, row) = @camera.cell_of(name.place)
-  clear = usual_slots(column, row, name.text.char_count()).filter(slot => @is_clear(slot))
-  if clear.first_where(each_slot => not @would_mislead(name, each_slot)) is some(slot) {
-    @write_name(name, slot, color)
-  } else if name.subject is :landmark(_) and not clear.is_empty() {
-    @label_over_lines([name], color)
-  }
-}
-
-fn Picture.has_writing(self, column: Int, row: Int) -> Bool {
-  @index_of(column, row) is some(index) and @cells[index].letter is not none
-}
-
-// A slot that doesn't fit in the window has none.
-fn Picture.cells_in(self, slot: Slot) -> [Cell] {
-  first = @index_of(slot.column, slot.row) else return []
-  last = @index_of(slot.column + slot.width - 1, slot.row) else return []
+// This many cells of a row, starting at `column`, or none of them if they don't all fit in the
+// window.
+fn Picture.cells_from(self, column: Int, row: Int, width: Int) -> [Cell] {
+  first = @index_of(column, row) else return []
+  last = @index_of(column + width - 1, row) else return []
   @cells[first..=last]
 }
 
-// Every slot for a name that hides nothing but lines and wouldn't mislead, the best first.
-fn Picture.slots_over_lines(self, name: Name) -> List<Slot> {
-  if not @camera.shows(name.place) { return [] }
-
-  (column, row) = @camera.cell_of(name.place)
-  width = name.text.char_count()
-  var slots = usual_slots(column, row, width)
-  for x in column - 1 - width..=column + 2 {
-    for y in [row + 1, row - 1, row] { slots.push_unique(Slot { column: x, row: y, width }) }
-  }
-
-  slots.retain(slot => {
-    @cells_in(slot).count(cell => cell.background is not :usual and cell.letter is none) == width
-      and not @labels.any(label => label.slot.meets(slot))
-      and not @would_mislead(name, slot)
-  })
-
-  // A name that touches a symbol is hard to read, and may seem to belong to the wrong one.
-  slots.sorted_by(
-    slot => (
-      @has_writing(slot.column - 1, slot.row) or @has_writing(slot.column + width, slot.row),
-      @cells_in(slot).count(cell => cell.dots != 0),
-      not @is_clear(slot),
-    )
-  )
+// Whether text this wide would be on the sheet and in the window, and hide nothing but dots.
+pub fn Picture.has_room(self, column: Int, row: Int, width: Int) -> Bool {
+  cells = @cells_from(column, row, width)
+  cells.count(cell => cell.background is not :usual and cell.letter is none) == width
 }
 
-// Picks a slot for as many names as can have one. Each name takes the first of its `choices` that
-// doesn't crowd out a later name.
-fn share_out(choices: [List<Slot>]) -> List<Slot?> {
-  if choices.is_empty() { return [] }
-
-  without_first = share_out(choices[1..])
-  for slot in choices[0] {
-    others = share_out(choices[1..].map(slots => slots.filter(other => not other.meets(slot))))
-    if others.count(pick => pick is none) == without_first.count(pick => pick is none) {
-      return [some(slot)] + others
-    }
-  }
-
-  [none] + without_first
-}
-
-// Writes names that mustn't be left out. Where there's no clear room they cover lines, but never a
-// symbol or each other. Call this before `label`, which would take their room.
-pub fn Picture.label_over_lines(edit self, names: [Name], color: Color) {
-  choices = names.map(name => @slots_over_lines(name))
-  for i, choice in share_out(choices) {
-    if choice is some(slot) { @write_name(names[i], slot, color) }
-  }
-}
-
-// Fills the blank cells of the sheet with whatever `pattern` says grows there, except beside the
-// name of a landmark that looks the same.
-pub fn Picture.scatter(edit self, color: Color, pattern: fn(Point) -> Char?) {
-  for row in 0..@camera.rows {
-    for column in 0..@camera.columns {
-      if not @is_blank(column, row) { continue }
-      letter = pattern(@camera.middle_of(column, row)) else continue
-      would_seem_named = @labels.any(label => {
-        label.name.subject == :landmark(letter) and label.slot.cells_beside().has((column, row))
-      })
-
-      if not would_seem_named { @write(column, row, letter, color, :filler) }
-    }
-  }
+// How many cells with dots such text would hide.
+pub fn Picture.dotted_count(self, column: Int, row: Int, width: Int) -> Size {
+  @cells_from(column, row, width).count(cell => cell.dots != 0)
 }
 
 // Lights up the cell of a place and brackets it, without hiding a line, a symbol or a name. What's
