@@ -17,8 +17,8 @@ pub type Command =
   | pan(i8, i8)
   | zoom_in
   | zoom_out
-  | next_lead
-  | previous_lead
+  | next_stop
+  | previous_stop
   | next_crossing
   | guess(Guess)
   | use_tool(Tool)
@@ -58,8 +58,8 @@ pub type App {
   pub readonly dialog: Dialog? = none,
   pub readonly search: Search,
   pub readonly desk: Desk,
-  // Which of the leads the player visited last.
-  lead_index: Size? = none,
+  // Which of the stops the player visited last.
+  stop_index: Size? = none,
   // Where the cursor was when the player began going from one crossing to the next.
   round_start: Point? = none,
   // What came of the last command other than a zoom, if that was a probe.
@@ -126,7 +126,7 @@ fn App.after(seed: Seed, take earlier: List<Outcome>) -> App {
 }
 
 fn desk_for(hunt: Search) -> Desk {
-  var work = Desk(directions.sites_named(hunt.directions(), hunt.modern().guesses().sites))
+  var work = Desk(directions.sites_named(hunt.directions(), hunt.modern().candidates().sites))
 
   // The middle of the sheet may share a cell with a trace, and the cursor would seem to be on it.
   for trace in hunt.modern().traces {
@@ -165,52 +165,52 @@ pub fn App.resize_map(edit self, columns: Size, rows: Size) {
   @desk.resize(columns, rows)
 }
 
-// Each trace that could be a landmark in the directions, or after the search each true landmark.
-fn App.leads(self) -> List<Site> {
-  answer = @search.answer() else return @desk.guesses.leads
+// Where Tab stops: on each candidate for the directions, or after the search on each true landmark.
+fn App.stops(self) -> List<Site> {
+  answer = @search.answer() else return @desk.guesses.candidates
   directions.sites_named(@search.directions(), answer.landmarks)
 }
 
-pub fn App.visited(self) -> Site? { @leads()[try @lead_index] }
+pub fn App.visited(self) -> Site? { @stops()[try @stop_index] }
 
-// The remaining traces of the landmark that was visited last.
-pub fn App.suspects(self) -> List<Site> {
+// The candidates that aren't struck, for the landmark that was visited last.
+pub fn App.remaining_for_visited(self) -> List<Site> {
   last = @visited() else return []
   @desk.guesses.remaining(last.kind)
 }
 
-// The traces that have to be named on the map.
-pub fn App.favorites(self) -> List<Site> {
+// Each chosen candidate, and the one that was visited last unless it's struck.
+pub fn App.chosen_or_visited(self) -> List<Site> {
   var sites = @desk.guesses.chosen()
   if @visited() is some(last) and not @desk.guesses.is_struck(last) { sites.push_unique(last) }
   sites
 }
 
-fn App.skipped_leads(self) -> List<Site> {
+fn App.skipped_stops(self) -> List<Site> {
   if @search.status is :searching { return @desk.guesses.struck }
 
   // A landmark that left no trace has a symbol only on the old map.
-  if @wants_old_map() { [] } else { @leads().filter(lead => remains_of(lead.kind) is none) }
+  if @wants_old_map() { [] } else { @stops().filter(stop => remains_of(stop.kind) is none) }
 }
 
-// The position of the next lead that isn't skipped, going round from the `last` one.
-fn next_stop(leads: [Site], skipped: [Site], last: Int?, is_forward: Bool) -> Size? {
-  claim if result is some(index) { index < leads.size and not skipped.has(leads[index]) }
+// The position of the next stop that isn't skipped, going round from the `last` one.
+fn following_stop(stops: [Site], skipped: [Site], last: Int?, is_forward: Bool) -> Size? {
+  claim if result is some(index) { index < stops.size and not skipped.has(stops[index]) }
 
   (start, way) = if is_forward { (last else -1, 1) } else { (last else 0, -1) }
-  for count in 1..=leads.size {
-    index = (start + count * way).floor_mod(leads.size)
-    if not skipped.has(leads[index]) { return index }
+  for count in 1..=stops.size {
+    index = (start + count * way).floor_mod(stops.size)
+    if not skipped.has(stops[index]) { return index }
   }
 
   none
 }
 
-fn App.visit_lead(edit self, is_forward: Bool) {
-  all_leads = @leads()
-  index = next_stop(all_leads, @skipped_leads(), @lead_index, is_forward) else return
-  @lead_index = index
-  @desk.go_to(all_leads[index].place)
+fn App.visit_stop(edit self, is_forward: Bool) {
+  all_stops = @stops()
+  index = following_stop(all_stops, @skipped_stops(), @stop_index, is_forward) else return
+  @stop_index = index
+  @desk.go_to(all_stops[index].place)
 }
 
 fn App.guess(edit self, guess: Guess) {
@@ -219,12 +219,12 @@ fn App.guess(edit self, guess: Guess) {
   if @search.status is not :searching or @desk.draft is not none { return }
   if guess is :erase_all { return @desk.edit_guesses((edit guesses) => guesses.erase()) }
 
-  lead = @desk.guesses.lead_at(@desk.cursor, @visited()?.kind) else return
+  candidate = @desk.guesses.candidate_at(@desk.cursor, @visited()?.kind) else return
   if guess is :choose {
-    @desk.edit_guesses((edit guesses) => guesses.choose(lead))
+    @desk.edit_guesses((edit guesses) => guesses.choose(candidate))
   } else {
-    if @desk.guesses.is_chosen(lead) { @refusal = :last_trace }
-    @desk.edit_guesses((edit guesses) => guesses.strike_or_restore(lead))
+    if @desk.guesses.is_chosen(candidate) { @refusal = :last_trace }
+    @desk.edit_guesses((edit guesses) => guesses.strike_or_restore(candidate))
   }
 }
 
@@ -281,7 +281,7 @@ fn App.probe(edit self) {
   @probed = @search.probe(@desk.cursor)
   if was_searching and @search.answer() is some(answer) {
     @desk.end_search(answer.disk)
-    @lead_index = none
+    @stop_index = none
   }
 }
 
@@ -374,7 +374,7 @@ pub fn App.perform(edit self, command: Command) {
   claim if command is :take_back {
     @desk.camera.scale() == before.desk.camera.scale()
       and @era == before.era
-      and @lead_index == before.lead_index
+      and @stop_index == before.stop_index
   }
 
   claim if command is :take_back and before.desk.draft is not none { identical(@desk, before.desk) }
@@ -392,8 +392,8 @@ pub fn App.perform(edit self, command: Command) {
     :pan(columns, rows) => @desk.pan(columns, rows, @marks())
     :zoom_in => @desk.zoom_in()
     :zoom_out => @desk.zoom_out()
-    :next_lead => @visit_lead(true)
-    :previous_lead => @visit_lead(false)
+    :next_stop => @visit_stop(true)
+    :previous_stop => @visit_stop(false)
     :next_crossing => @visit_crossing()
     :guess(guess) => @guess(guess)
     :use_tool(tool) => @desk.use_tool(tool)

@@ -12,7 +12,7 @@ fn then_and_now(seed: u64, weathering: F64) -> (Chart, ModernMap) {
 test "a lasting landmark is one of three look-alikes, and a timber one is gone" (seed: u64) {
   (old_map, modern) = then_and_now(seed, 0.5)
   for site in old_map.sites {
-    candidates = modern.guesses().places_of(site.kind)
+    candidates = modern.candidates().places_of(site.kind)
     if site.kind is :flagstaff | :signal_post {
       expect candidates.is_empty() and modern.traces.all(trace => trace.place != site.place)
     } else {

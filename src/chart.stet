@@ -24,8 +24,8 @@ pub table SiteKind | title: Str    | stands_by: RouteKind? {
 pub data Site { kind: SiteKind, place: Point }
 pub data Route { kind: RouteKind, path: List<Point> }
 
-// The old map is a chart with one landmark of each kind. A player's guesses make a chart too, with
-// several of some kinds and none of others.
+// The old map is a chart with one landmark of each kind. The modern map's candidates make a chart
+// too, with several of some kinds and none of others.
 pub data Chart { sites: List<Site>, routes: List<Route> }
 
 pub fn Chart.places_of(self, kind: SiteKind) -> List<Point> {

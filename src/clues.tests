@@ -49,7 +49,7 @@ fn Player.expect_landmarks_show(edit self, hidden: Survey) {
   named = hidden.directions.flat_map(direction => direction.sites())
   var stops = List<Point>()
   for _ in 0..3 * named.size {
-    @game.perform(:next_lead)
+    @game.perform(:next_stop)
     stops.push(@game.desk.cursor)
   }
 

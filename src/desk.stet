@@ -32,7 +32,7 @@ spec fn Desk.may_return_to(self, past: Snapshot) -> Bool {
   past.from_search is not none and identical(past.guesses, @guesses)
 }
 
-pub fn Desk.new(take leads: List<Site> = []) -> Desk { Desk { guesses: Guesses(leads) } }
+pub fn Desk.new(take candidates: List<Site> = []) -> Desk { Desk { guesses: Guesses(candidates) } }
 
 pub spec fn Desk.differs_only_in_view(self, before: Desk) -> Bool {
   identical(self, Desk { ..before, camera: @camera })

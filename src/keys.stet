@@ -40,7 +40,7 @@ pub fn command_for(event: Event) -> Command? {
   match key {
     :char('+' | '=') => :zoom_in
     :char('-' | '_') => :zoom_out
-    :tab => if mods is :shift { :previous_lead } else { :next_lead }
+    :tab => if mods is :shift { :previous_stop } else { :next_stop }
     :char('g') => :next_crossing
     :char('s') => :guess(:strike_or_restore)
     :char('y') => :guess(:choose)

@@ -31,9 +31,10 @@ type Scene {
   land: Scenery,
   modern: read ModernMap,
   named_routes: List<RouteKind>,
-  suspects: List<Site>,
-  // The traces that are named even if that covers a line.
-  favorites: List<Site>,
+  // These candidates are lit, and are named where there's clear room.
+  remaining_for_visited: List<Site>,
+  // These are lit too, and are named even if that covers a line.
+  chosen_or_visited: List<Site>,
   holes: [Point],
   murmurs: [Point],
   answer: Answer?,
@@ -45,8 +46,8 @@ pub fn draw(game: App) -> Picture {
     land: Scenery { seed: u16.wrap(game.seed *% 7 +% u64(game.number) * 12_345) },
     modern: game.search.modern(),
     named_routes: directions.routes_in(game.search.directions()),
-    suspects: game.suspects(),
-    favorites: game.favorites(),
+    remaining_for_visited: game.remaining_for_visited(),
+    chosen_or_visited: game.chosen_or_visited(),
     holes: game.search.probes,
     murmurs: game.search.murmurs,
     answer: game.search.answer(),
@@ -92,7 +93,7 @@ fn draw_modern(scene: Scene) -> Picture {
       standing = answer.landmarks.filter_map(site => modern_art.name_of(site))
       name_answer(drawing, answer.disk, standing, suspect_color)
     }
-    none => name_suspects(drawing, scene)
+    none => name_candidates(drawing, scene)
   }
 
   for measure in scene.desk.showing() {
@@ -117,14 +118,14 @@ fn name_answer(take drawing: Picture, disk: Point, landmarks: [Name], color: Col
   Lettering(drawing, names, color)
 }
 
-fn name_suspects(take drawing: Picture, scene: Scene) -> Lettering {
-  light_up(edit drawing, scene.suspects + scene.favorites)
-  var names = Lettering(drawing, suspect_names(scene.favorites), suspect_color)
-  for name in suspect_names(scene.suspects) { names.add(name, suspect_color) }
+fn name_candidates(take drawing: Picture, scene: Scene) -> Lettering {
+  light_up(edit drawing, scene.remaining_for_visited + scene.chosen_or_visited)
+  var names = Lettering(drawing, queried_names(scene.chosen_or_visited), suspect_color)
+  for name in queried_names(scene.remaining_for_visited) { names.add(name, suspect_color) }
   names
 }
 
-fn suspect_names(sites: [Site]) -> List<Name> {
+fn queried_names(sites: [Site]) -> List<Name> {
   sites.filter_map(site => modern_art.name_of(site, "?"))
 }
 

@@ -40,7 +40,7 @@ test "only a symbol or the visited trace's name hides a route in the directions,
         // look-alike is near enough to have driven it from its clear room.
         visited = player.game.visited() else panic("tab was pressed")
         (name, lens) = ("{visited.kind.title}?", player.game.desk.camera)
-        spots = player.game.suspects().map(site => lens.cell_of(site.place))
+        spots = player.game.remaining_for_visited().map(site => lens.cell_of(site.place))
         crowded = spots.count(
           spot => spot != lens.cell_of(visited.place) and spots.any(other => {
             other != spot
@@ -332,24 +332,26 @@ test "on a crowded map no name is beside the wrong look-alike, or left out while
     lens = work.camera
     (old_map, modern) = crowded_valley(edit rng, lens)
 
-    var leads = modern.guesses().sites, sites = copy old_map.sites
-    rng.shuffle(edit leads)
+    var candidates = modern.candidates().sites, sites = copy old_map.sites
+    rng.shuffle(edit candidates)
     rng.shuffle(edit sites)
     during = Scene {
       desk: work,
       land: Scenery { seed: u16(rng.below(1 << 16)) },
       modern,
       named_routes: [],
-      suspects: leads.filter(lead => lead.kind == leads[0].kind),
-      favorites: leads[..3],
+      remaining_for_visited: candidates.filter(candidate => candidate.kind == candidates[0].kind),
+      chosen_or_visited: candidates[..3],
       holes: [],
       murmurs: [],
       answer: none,
     }
 
     searched = reading_of(draw_modern(during), lens)
-    searched.expect_no_mix_up(modern_names(Set.of(during.suspects + during.favorites).keys(), "?"))
-    searched.expect_none_left_out(modern_names(during.favorites, "?"))
+    searched.expect_no_mix_up(
+      modern_names(Set.of(during.remaining_for_visited + during.chosen_or_visited).keys(), "?")
+    )
+    searched.expect_none_left_out(modern_names(during.chosen_or_visited, "?"))
 
     // The disk hides a symbol, which may be one of its own landmarks.
     answer = Answer { disk: sites[rng.below(sites.size)].place, landmarks: sites[..3] }

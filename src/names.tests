@@ -191,7 +191,7 @@ test "on the old map, the schoolhouse's name isn't beside the inn or the smithy"
 fn Player.expect_no_mix_up(edit self) {
   @finish_peeling()
   names = if @game.search.status is :searching {
-    modern_names(Set.of(@game.suspects() + @game.favorites()).keys(), "?")
+    modern_names(Set.of(@game.remaining_for_visited() + @game.chosen_or_visited()).keys(), "?")
   } else if @game.peeled > 0 {
     old_names(@game.search.known_sites())
   } else {

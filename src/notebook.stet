@@ -91,7 +91,7 @@ fn guess_note(page: Page, kind: SiteKind) -> Text {
     return if answer.landmarks.has(only) { ", right" } else { ", wrong" }
   }
 
-  is_narrowed = page.guesses.struck.any(lead => lead.kind == kind)
+  is_narrowed = page.guesses.struck.any(candidate => candidate.kind == kind)
   if is_narrowed and page.answer is none { ", {left.size} left" } else { "" }
 }
 

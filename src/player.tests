@@ -103,7 +103,7 @@ pub fn Player.traces_of(self, remains: Remains) -> List<Trace> {
 
 // Where the traces that could be this landmark are, in Tab's order.
 pub fn Player.candidates_for(self, kind: SiteKind) -> List<Point> {
-  @game.search.modern().guesses().places_of(kind)
+  @game.search.modern().candidates().places_of(kind)
 }
 
 // In season 0 these are the one with the coat pegs, the steel one and the one for hay.

@@ -22,13 +22,13 @@ pub type Survey {
   // The directions were true on the old map.
   claim every direction in @directions { direction.fits(@disk, @old_map, 0) }
   // They are as true of the traces, and lead nowhere that's out of a probe's reach of the disk.
-  claim fits_all(@disk, surviving(@directions), @modern.guesses(), 0)
-  claim is_narrowed_to(@disk, surviving(@directions), @modern.guesses())
+  claim fits_all(@disk, surviving(@directions), @modern.candidates(), 0)
+  claim is_narrowed_to(@disk, surviving(@directions), @modern.candidates())
   claim every direction in @directions { can_be_seen(direction, @disk, @modern) }
 
 // Whether a player could settle on this spot, by taking any look-alikes for the landmarks.
 pub spec fn Survey.is_plausible(self, spot: Point) -> Bool {
-  spot.is_on_sheet() and fits_all(spot, surviving(@directions), @modern.guesses(), ruler_slack)
+  spot.is_on_sheet() and fits_all(spot, surviving(@directions), @modern.candidates(), ruler_slack)
 }
 
 // Leaves out the directions that name something which, as the field guide says, leaves no trace.
@@ -36,16 +36,16 @@ pub fn surviving(written: [Direction]) -> List<Direction> {
   written.filter(direction => direction.sites().all(kind => remains_of(kind) is not none))
 }
 
-fn fits_all(spot: Point, usable: [Direction], guesses: Chart, slack: Slack) -> Bool {
-  usable.all(direction => direction.fits(spot, guesses, slack))
+fn fits_all(spot: Point, usable: [Direction], candidates: Chart, slack: Slack) -> Bool {
+  usable.all(direction => direction.fits(spot, candidates, slack))
 }
 
 // Tries every pace of the sheet.
-fn is_narrowed_to(disk: Point, usable: [Direction], guesses: Chart) -> Bool {
+fn is_narrowed_to(disk: Point, usable: [Direction], candidates: Chart) -> Bool {
   every y in 0..sheet_height {
     every x in 0..sheet_width {
       spot = Point { x, y }
-      spot.is_within(probe_reach, disk) or not fits_all(spot, usable, guesses, ruler_slack)
+      spot.is_within(probe_reach, disk) or not fits_all(spot, usable, candidates, ruler_slack)
     }
   }
 }
@@ -73,9 +73,9 @@ pub fn Survey.checked(
   if not (old_map.has_one_of_each() and disk.is_on_sheet()) { return none }
   if not written.all(direction => direction.fits(disk, old_map, 0)) { return none }
 
-  (usable, guesses) = (surviving(written), modern.guesses())
-  if not fits_all(disk, usable, guesses, 0) { return none }
+  (usable, candidates) = (surviving(written), modern.candidates())
+  if not fits_all(disk, usable, candidates, 0) { return none }
   if not written.all(direction => can_be_seen(direction, disk, modern)) { return none }
-  if not is_narrowed_to(disk, usable, guesses) { return none }
+  if not is_narrowed_to(disk, usable, candidates) { return none }
   Survey { old_map, modern, disk, directions: written }
 }

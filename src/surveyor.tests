@@ -106,7 +106,7 @@ table may_have_been(seen: Str) -> List<Text> {
   else                 => []
 }
 
-fn guessed_features(modern: ModernMap) -> List<Feature> {
+fn candidate_features(modern: ModernMap) -> List<Feature> {
   seen = modern.traces.map(trace => Feature {
     name: trace.remains.title,
     shape: [spot_of(trace.place)],
@@ -122,9 +122,9 @@ fn expect_true_and_fair(composed: Survey) {
     expect read_words(direction, old_features(composed)).describes(disk, 0.000_001)
   }
 
-  guessed = guessed_features(composed.modern)
+  candidates = candidate_features(composed.modern)
   usable = composed.directions
-    .map(direction => read_words(direction, guessed))
+    .map(direction => read_words(direction, candidates))
     .filter(reading => reading.named.all(shapes => not shapes.is_empty()))
   expect usable.all(reading => reading.describes(disk, 0.000_001))
 
@@ -158,13 +158,13 @@ test "any seed gives a survey that's true and fair" (seed: u64, number: DiskNumb
 test "the game and the printed words agree on which spots fit, with and without slack" {
   composed = compose(u64(each(0..6)), each(1..=5))
   for direction in survey.surviving(composed.directions) {
-    reading = read_words(direction, guessed_features(composed.modern))
-    guesses = composed.modern.guesses()
+    reading = read_words(direction, candidate_features(composed.modern))
+    candidates = composed.modern.candidates()
     for y in composed.disk.y - 15..=composed.disk.y + 15 {
       for x in composed.disk.x - 15..=composed.disk.x + 15 {
         for slack in u8(0)..=1 {
           // A spot that's on the very edge may go either way in floats.
-          if direction.fits(Point { x, y }, guesses, slack) {
+          if direction.fits(Point { x, y }, candidates, slack) {
             expect reading.describes((F64(x), F64(y)), F64(slack) + 0.000_001)
           } else {
             expect not reading.describes((F64(x), F64(y)), F64(slack) - 0.000_001)

@@ -200,8 +200,8 @@ const commands: List<Command> = [
   :pan(0, -5),
   :zoom_in,
   :zoom_out,
-  :next_lead,
-  :previous_lead,
+  :next_stop,
+  :previous_stop,
   :next_crossing,
   :guess(:strike_or_restore),
   :guess(:choose),

@@ -48,8 +48,9 @@ pub fn ModernMap.shows_route_at(self, kind: RouteKind, spot: Point) -> Bool {
     )
 }
 
-// Every landmark that anything on the map could be taken for, going by the field guide alone.
-pub fn ModernMap.guesses(self) -> Chart {
+// A candidate is something on the map, taken for one landmark that it could be by the field guide
+// alone. A trace that could be two landmarks is two candidates.
+pub fn ModernMap.candidates(self) -> Chart {
   var sites = List<Site>()
   for kind in SiteKind.all {
     for trace in @traces {
