@@ -72,7 +72,7 @@ pub type App {
 }
   claim @number == @earlier.size + 1
   claim if @search.status is not :found { @peeled == 0 }
-  claim @desk.has_ended() == (@search.status is not :searching)
+  claim @desk.is_search_over == (@search.status is not :searching)
   // A search can't be skipped or restarted, and no probe is ever given back.
   claim every method {
     @is_on_disk_of(old self) and (old @search).probes.is_prefix_of(@search.probes)

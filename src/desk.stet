@@ -13,23 +13,26 @@ pub type Desk {
   pub readonly laid: List<Measure> = [],
   pub readonly draft: Draft? = none,
   pub readonly guesses: Guesses,
-  // Once the search is over: what was laid during it, and hasn't been laid again since.
-  from_search: List<Measure>? = none,
+  pub readonly is_search_over: Bool = false,
+  // What had been laid when the search ended, and hasn't been laid again since.
+  from_search: List<Measure> = [],
   // One for each change that can be taken back, the latest last. They're frozen because the screen
   // copies the whole game at every key.
   history: List<Frozen<Snapshot>> = [],
 }
   claim @cursor.is_on_sheet()
   claim every past in @history { @may_return_to(past.value) }
+  // Taking back never crosses the end of the search.
+  claim every method {
+    @is_search_over == old @is_search_over or (@is_search_over and @history.is_empty())
+  }
 
 // Where a change was made, and what the desk held before it.
-type Snapshot { place: Point, laid: List<Measure>, guesses: Guesses, from_search: List<Measure>? }
+type Snapshot { place: Point, laid: List<Measure>, guesses: Guesses, from_search: List<Measure> }
 
-// Taking back never crosses the end of the search, and after that it changes no guess.
+// After the search, taking back changes no guess.
 spec fn Desk.may_return_to(self, past: Snapshot) -> Bool {
-  if @from_search is none { return past.from_search is none }
-
-  past.from_search is not none and identical(past.guesses, @guesses)
+  not @is_search_over or identical(past.guesses, @guesses)
 }
 
 pub fn Desk.new(take candidates: List<Site> = []) -> Desk { Desk { guesses: Guesses(candidates) } }
@@ -66,8 +69,6 @@ pub spec fn Desk.has_record_of(self, before: Desk) -> Bool {
 
 pub spec fn Desk.change_count(self) -> Int { @history.size }
 
-pub spec fn Desk.has_ended(self) -> Bool { @from_search is not none }
-
 pub fn Desk.resize(edit self, columns: Size, rows: Size) {
   claim @differs_only_in_view(old self)
 
@@ -97,6 +98,7 @@ pub fn Desk.go_to(edit self, place: Point) {
 // Shows the whole sheet, with the cursor on the disk. What was done in the search can no longer be
 // taken back.
 pub fn Desk.end_search(edit self, disk: Point) {
+  @is_search_over = true
   @from_search = @laid
   @history.clear()
   @camera.zoom_out_fully()
@@ -104,7 +106,7 @@ pub fn Desk.end_search(edit self, disk: Point) {
 }
 
 // No trace is out once the search is over, though the guesses are kept to be marked.
-pub fn Desk.is_out(self, place: Point) -> Bool { @from_search is none and @guesses.is_out(place) }
+pub fn Desk.is_out(self, place: Point) -> Bool { not @is_search_over and @guesses.is_out(place) }
 
 fn Desk.is_put_away(self, measure: Measure) -> Bool {
   @is_out(measure.from) or (measure.tool is :line and @is_out(measure.to))
@@ -113,14 +115,14 @@ fn Desk.is_put_away(self, measure: Measure) -> Bool {
 // The measurements that aren't put away.
 pub fn Desk.showing(self) -> List<Measure> {
   // Without guesses, or after the search, they're all back as they were laid.
-  claim if @guesses.struck.is_empty() or @has_ended() { result == @laid }
+  claim if @guesses.struck.is_empty() or @is_search_over { result == @laid }
 
   @laid.filter(measure => not @is_put_away(measure))
 }
 
 pub fn Desk.laid_since_search(self) -> List<Measure> {
-  earlier = @from_search else return []
-  @laid.filter(measure => not earlier.has(measure))
+  if not @is_search_over { return [] }
+  @laid.filter(measure => not @from_search.has(measure))
 }
 
 // The cursor lands exactly on the first of `marks` that shares its new cell, so that measuring or
@@ -138,7 +140,7 @@ pub fn Desk.pan(edit self, columns: i8, rows: i8, marks: [Point]) {
 }
 
 pub fn Desk.edit_guesses(edit self, change: fn(edit Guesses)) {
-  proved require not @has_ended()
+  proved require not @is_search_over
 
   snapshot = @snapshot(@cursor)
   change(edit @guesses)
@@ -187,7 +189,7 @@ fn Desk.lay(edit self, measure: Measure) {
   snapshot = @snapshot(measure.from)
   @laid.retain(other => other != measure)
   @laid.push(measure)
-  if edit @from_search is some(earlier) { earlier.retain(other => other != measure) }
+  @from_search.retain(other => other != measure)
   @restore_if_out(measure.from)
   if measure.tool is :line {
     @restore_if_out(measure.to)
@@ -237,7 +239,7 @@ fn Desk.record_if_changed(edit self, take before: Snapshot) {
 
 // Takes back the last change. Returns false if there's none.
 pub fn Desk.take_back(edit self) -> Bool {
-  claim if (old self).has_ended() { identical(@guesses, old @guesses) }
+  claim if old @is_search_over { identical(@guesses, old @guesses) }
 
   snapshot = @history.pop() else return false
   (@laid, @guesses, @from_search) = (snapshot.laid, snapshot.guesses, snapshot.from_search)
