@@ -237,7 +237,7 @@ fn App.take_back(edit self) {
 fn App.wants_old_map(self) -> Bool { @search.status is :found and @era is :then }
 
 fn App.measures_on_map(self) -> List<Measure> {
-  if @wants_old_map() { @desk.laid_since_search() } else { @desk.showing() }
+  @desk.measures_on(if @wants_old_map() { :then } else { :now })
 }
 
 fn App.take_up_last(edit self) {

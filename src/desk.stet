@@ -5,6 +5,7 @@ import ./chart { Site }
 import ./ground { Point, sheet_center }
 import ./guesses { Guesses }
 import ./measuring { Draft, Measure, Tool }
+import ./scenery { Era }
 
 pub type Desk {
   pub readonly camera: Camera = Camera.new(),
@@ -123,6 +124,14 @@ pub fn Desk.showing(self) -> List<Measure> {
 pub fn Desk.laid_since_search(self) -> List<Measure> {
   if not @is_search_over { return [] }
   @laid.filter(measure => not @from_search.has(measure))
+}
+
+// The measurements that belong on a map. Those laid during the search are left off the old one.
+pub fn Desk.measures_on(self, era: Era) -> List<Measure> {
+  match era {
+    :then => @laid_since_search()
+    :now => @showing()
+  }
 }
 
 // The cursor lands exactly on the first of `marks` that shares its new cell, so that measuring or

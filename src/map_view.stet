@@ -10,13 +10,11 @@ import ./measuring { Measure, line_ends }
 import ./modern_art
 import ./old_art
 import ./picture { Pen, Picture }
-import ./scenery { Scenery }
+import ./scenery { Era, Scenery }
 import ./search { Answer }
 import ./traces { ModernMap }
 
 const suspect_color = Color.rgb(255, 214, 64)
-const draft_color = Color.rgb(255, 255, 255)
-const line_color = Color.rgb(255, 110, 110)
 const circle_colors: [Color; 3] = [:rgb(255, 130, 220), :rgb(255, 160, 50), :rgb(176, 150, 255)]
 const cursor_color = Color.rgb(235, 50, 60)
 const cursor_ink = Color.rgb(255, 255, 255)
@@ -24,6 +22,16 @@ const cursor_ink = Color.rgb(255, 255, 255)
 // The usual gray of a trace that's out is too like the cursor in brightness to be read on it.
 const cursor_gray = Color.rgb(72, 72, 72)
 const hole_color = Color.rgb(255, 90, 90)
+
+table line_color(era: Era) -> Color {
+  :then => old_art.red_ink
+  :now  => :rgb(255, 110, 110)
+}
+
+table draft_color(era: Era) -> Color {
+  :then => old_art.red_ink
+  :now  => :rgb(255, 255, 255)
+}
 
 // What the map is drawn from. The search itself is left out, so no layer can give it away.
 type Scene {
@@ -63,20 +71,14 @@ pub fn draw(game: App) -> Picture {
   drawing
 }
 
-// The measurements that were laid during the search belong to the modern map, and are left off this
-// one.
 fn draw_old(scene: Scene, old_map: Chart, answer: Answer) -> Picture {
   var drawing = old_art.draw_ground(scene.desk.camera, old_map, scene.named_routes, scene.land)
-  laid = scene.desk.laid_since_search()
-  for measure in laid { draw_measure(edit drawing, measure, old_art.red_ink) }
-  if scene.desk.drafted() is some(measure) { draw_measure(edit drawing, measure, old_art.red_ink) }
-  draw_line_ends(edit drawing, laid, old_art.red_ink)
-  named = answer.landmarks.map(site => site.kind)
+  draw_measures(edit drawing, scene.desk, :then)
   draw_holes(edit drawing, scene)
-  old_art.draw_sites(edit drawing, old_map, named)
+  old_art.draw_sites(edit drawing, old_map, answer.landmarks.map(site => site.kind))
   var names =
     name_answer(drawing, answer.disk, answer.landmarks.map(old_art.name_of), old_art.red_ink)
-  for measure in laid { label_measure(edit names, measure, old_art.red_ink) }
+  name_measures(edit names, scene.desk, :then)
   old_art.fill_in(edit names, old_map, scene.modern, scene.land)
   names.drawing
 }
@@ -84,7 +86,7 @@ fn draw_old(scene: Scene, old_map: Chart, answer: Answer) -> Picture {
 fn draw_modern(scene: Scene) -> Picture {
   var drawing =
     modern_art.draw_ground(scene.desk.camera, scene.modern, scene.named_routes, scene.land)
-  draw_measures(edit drawing, scene.desk)
+  draw_measures(edit drawing, scene.desk, :now)
   draw_holes(edit drawing, scene)
   modern_art.draw_traces(edit drawing, scene.modern, place => scene.desk.is_out(place))
   var names = match scene.answer {
@@ -96,10 +98,7 @@ fn draw_modern(scene: Scene) -> Picture {
     none => name_candidates(drawing, scene)
   }
 
-  for measure in scene.desk.showing() {
-    label_measure(edit names, measure, color_of(measure, scene.desk.laid))
-  }
-
+  name_measures(edit names, scene.desk, :now)
   modern_art.fill_in(edit names, scene.modern, scene.land)
   names.drawing
 }
@@ -136,10 +135,11 @@ fn light_up(edit drawing: Picture, sites: [Site]) {
   }
 }
 
-// Circles of one size share a color, since they come from the same direction. Those that are put
-// away count too, so that a guess changes no color.
-fn color_of(measure: Measure, laid: [Measure]) -> Color {
-  if measure.tool is :line { return line_color }
+// The old map has one color for all. On the modern one, circles of one size share a color, since
+// they come from the same direction. Those that are put away count too, so that a guess changes no
+// color.
+fn color_of(measure: Measure, laid: [Measure], era: Era) -> Color {
+  if era is :then or measure.tool is :line { return line_color(era) }
   sizes = Set.of(laid.filter(other => other.tool is :circle).map(other => other.paces())).keys()
   position = sizes.find(measure.paces()) else panic("the circle is one of those laid")
   circle_colors[position % circle_colors.size]
@@ -153,21 +153,23 @@ fn draw_measure(edit drawing: Picture, measure: Measure, color: Color) {
   }
 }
 
-fn draw_measures(edit drawing: Picture, work: Desk) {
-  showing = work.showing()
-  for measure in showing {
-    draw_measure(edit drawing, measure, color_of(measure, work.laid))
+fn draw_measures(edit drawing: Picture, work: Desk, era: Era) {
+  on_map = work.measures_on(era)
+  for measure in on_map {
+    draw_measure(edit drawing, measure, color_of(measure, work.laid, era))
   }
 
-  if work.drafted() is some(measure) { draw_measure(edit drawing, measure, draft_color) }
-  draw_line_ends(edit drawing, showing, line_color)
+  if work.drafted() is some(measure) { draw_measure(edit drawing, measure, draft_color(era)) }
+  for end in line_ends(on_map) { drawing.stamp(end, '•', line_color(era)) }
 }
 
-fn draw_line_ends(edit drawing: Picture, laid: [Measure], color: Color) {
-  for end in line_ends(laid) { drawing.stamp(end, '•', color) }
+fn name_measures(edit names: Lettering, work: Desk, era: Era) {
+  for measure in work.measures_on(era) {
+    names.add(name_of(measure), color_of(measure, work.laid, era))
+  }
 }
 
-fn label_measure(edit names: Lettering, measure: Measure, color: Color) {
+fn name_of(measure: Measure) -> Name {
   place = match measure.tool {
     :line => Point {
       x: (measure.from.x + measure.to.x) / 2,
@@ -176,5 +178,5 @@ fn label_measure(edit names: Lettering, measure: Measure, color: Color) {
     :circle => measure.to
   }
 
-  names.add(Name { place, text: "{measure.paces()}" }, color)
+  Name { place, text: "{measure.paces()}" }
 }

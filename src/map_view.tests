@@ -171,20 +171,20 @@ test "a line laid after a find is on both maps, and one from the search only on 
   player.finish_peeling()
   first = player.game.desk.laid[0]
   along_first = Point { ..first.from, x: first.from.x + 30 }
-  expect player.paces_to_ink(along_first, [old_art.red_ink, line_color]) > 1000.0
+  expect player.paces_to_ink(along_first, [old_art.red_ink, line_color(:now)]) > 1000.0
 
   expect player.ruler(after: "m50,0\r") == "line: 50 paces at 0° (back 180°)"
   end = player.game.desk.cursor
   along_second = Point { ..end, y: end.y + 25 }
   expect player.symbol_at(end) == '•' and player.count_on_map("•") == 1
   expect player.paces_to_ink(along_second, [old_art.red_ink]) <= 14.0
-  expect player.paces_to_ink(along_first, [old_art.red_ink, line_color]) > 50.0
+  expect player.paces_to_ink(along_first, [old_art.red_ink, line_color(:now)]) > 50.0
 
   _ = player.press("oll")
   player.finish_peeling()
   expect player.symbol_at(end) == '•'
   for place in [along_first, along_second] {
-    expect player.paces_to_ink(place, [line_color]) <= 14.0
+    expect player.paces_to_ink(place, [line_color(:now)]) <= 14.0
   }
 }
 
