@@ -7,14 +7,13 @@ import ./directions
 import ./ground { Point }
 import ./lettering { Lettering, Name }
 import ./measuring { Measure, line_ends }
-import ./modern_art
+import ./modern_art { lit_yellow }
 import ./old_art
 import ./picture { Pen, Picture }
 import ./scenery { Era, Scenery }
 import ./search { Answer }
 import ./traces { ModernMap }
 
-const suspect_color = Color.rgb(255, 214, 64)
 const circle_colors: [Color; 3] = [:rgb(255, 130, 220), :rgb(255, 160, 50), :rgb(176, 150, 255)]
 const cursor_color = Color.rgb(235, 50, 60)
 const cursor_ink = Color.rgb(255, 255, 255)
@@ -36,7 +35,7 @@ table draft_color(era: Era) -> Color {
 // What the map is drawn from. The search itself is left out, so no layer can give it away.
 type Scene {
   desk: read Desk,
-  land: Scenery,
+  scenery: Scenery,
   modern: read ModernMap,
   named_routes: List<RouteKind>,
   // These candidates are lit, and are named where there's clear room.
@@ -51,7 +50,7 @@ type Scene {
 pub fn draw(game: App) -> Picture {
   scene = Scene {
     desk: game.desk,
-    land: Scenery { seed: u16.wrap(game.seed *% 7 +% u64(game.number) * 12_345) },
+    scenery: Scenery { seed: u16.wrap(game.seed *% 7 +% u64(game.number) * 12_345) },
     modern: game.search.modern(),
     named_routes: directions.routes_in(game.search.directions()),
     remaining_for_visited: game.remaining_for_visited(),
@@ -72,20 +71,20 @@ pub fn draw(game: App) -> Picture {
 }
 
 fn draw_old(scene: Scene, old_map: Chart, answer: Answer) -> Picture {
-  var drawing = old_art.draw_ground(scene.desk.camera, old_map, scene.named_routes, scene.land)
+  var drawing = old_art.draw_ground(scene.desk.camera, old_map, scene.named_routes, scene.scenery)
   draw_measures(edit drawing, scene.desk, :then)
   draw_holes(edit drawing, scene)
   old_art.draw_sites(edit drawing, old_map, answer.landmarks.map(site => site.kind))
   var names =
     name_answer(drawing, answer.disk, answer.landmarks.map(old_art.name_of), old_art.red_ink)
   name_measures(edit names, scene.desk, :then)
-  old_art.fill_in(edit names, old_map, scene.modern, scene.land)
+  old_art.fill_in(edit names, old_map, scene.modern, scene.scenery)
   names.drawing
 }
 
 fn draw_modern(scene: Scene) -> Picture {
   var drawing =
-    modern_art.draw_ground(scene.desk.camera, scene.modern, scene.named_routes, scene.land)
+    modern_art.draw_ground(scene.desk.camera, scene.modern, scene.named_routes, scene.scenery)
   draw_measures(edit drawing, scene.desk, :now)
   draw_holes(edit drawing, scene)
   modern_art.draw_traces(edit drawing, scene.modern, place => scene.desk.is_out(place))
@@ -93,13 +92,13 @@ fn draw_modern(scene: Scene) -> Picture {
     some(answer) => {
       light_up(edit drawing, answer.landmarks)
       standing = answer.landmarks.filter_map(site => modern_art.name_of(site))
-      name_answer(drawing, answer.disk, standing, suspect_color)
+      name_answer(drawing, answer.disk, standing, lit_yellow)
     }
     none => name_candidates(drawing, scene)
   }
 
   name_measures(edit names, scene.desk, :now)
-  modern_art.fill_in(edit names, scene.modern, scene.land)
+  modern_art.fill_in(edit names, scene.modern, scene.scenery)
   names.drawing
 }
 
@@ -119,8 +118,8 @@ fn name_answer(take drawing: Picture, disk: Point, landmarks: [Name], color: Col
 
 fn name_candidates(take drawing: Picture, scene: Scene) -> Lettering {
   light_up(edit drawing, scene.remaining_for_visited + scene.chosen_or_visited)
-  var names = Lettering(drawing, queried_names(scene.chosen_or_visited), suspect_color)
-  for name in queried_names(scene.remaining_for_visited) { names.add(name, suspect_color) }
+  var names = Lettering(drawing, queried_names(scene.chosen_or_visited), lit_yellow)
+  for name in queried_names(scene.remaining_for_visited) { names.add(name, lit_yellow) }
   names
 }
 
@@ -131,7 +130,7 @@ fn queried_names(sites: [Site]) -> List<Name> {
 fn light_up(edit drawing: Picture, sites: [Site]) {
   for site in sites {
     remains = traces.remains_of(site.kind) else continue
-    drawing.stamp(site.place, modern_art.symbol_of(remains), suspect_color)
+    drawing.stamp(site.place, modern_art.symbol_of(remains), lit_yellow)
   }
 }
 

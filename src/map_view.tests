@@ -55,7 +55,7 @@ test "only a symbol or the visited trace's name hides a route in the directions,
             0,
             1 + (rest.find(cell.letter) else panic("{cell.letter} hides a line")),
           )
-          expect cell.style.color == suspect_color or cell.style.reverse
+          expect cell.style.color == lit_yellow or cell.style.reverse
         }
       }
     }
@@ -98,7 +98,7 @@ fn is_gray(ink: Color) -> Bool {
   ink is :rgb(red, green, blue) and red == green and green == blue and red < 200
 }
 
-fn is_lit(ink: Color) -> Bool { ink == suspect_color }
+fn is_lit(ink: Color) -> Bool { ink == lit_yellow }
 
 test "a barn that's out is a gray ■, under the cursor or not, until the search ends" {
   var player = Player(0)
@@ -337,7 +337,7 @@ test "on a crowded map no name is beside the wrong look-alike, or left out while
     rng.shuffle(edit sites)
     during = Scene {
       desk: work,
-      land: Scenery { seed: u16(rng.below(1 << 16)) },
+      scenery: Scenery { seed: u16(rng.below(1 << 16)) },
       modern,
       named_routes: [],
       remaining_for_visited: candidates.filter(candidate => candidate.kind == candidates[0].kind),

@@ -15,6 +15,9 @@ const name_gray = Color.rgb(150, 158, 140)
 const symbols = Color.rgb(240, 226, 200)
 pub const out_gray = Color.rgb(128, 128, 128)
 
+// This lights up candidates, the answer, and the field guide's line for the landmark being visited.
+pub const lit_yellow = Color.rgb(255, 214, 64)
+
 pub table symbol_of(remains: Remains) -> Char {
   :barn    => '■'
   :cottage => '⌂'
@@ -46,10 +49,10 @@ pub fn draw_ground(
   camera: Camera,
   modern: ModernMap,
   named: [RouteKind],
-  view: Scenery,
+  scenery: Scenery,
 ) -> Picture {
   var drawing = Picture(camera, place => {
-    if view.is_wooded(place, :now) { woodland } else { crops[view.crop(place)] }
+    if scenery.is_wooded(place, :now) { woodland } else { crops[scenery.crop(place)] }
   })
 
   for line in modern.lines.sorted_by(each_line => named.has(each_line.kind.may_be)) {
@@ -73,12 +76,12 @@ pub fn name_of(site: Site, suffix: Str = "") -> Name? {
 }
 
 // Names and trees go wherever there's still room, so draw them last.
-pub fn fill_in(edit names: Lettering, modern: ModernMap, view: Scenery) {
+pub fn fill_in(edit names: Lettering, modern: ModernMap, scenery: Scenery) {
   for trace in modern.traces {
     symbol = symbol_of(trace.remains)
     name = Name { place: trace.place, text: trace.remains.title, subject: :trace(symbol) }
     names.add(name, name_gray)
   }
 
-  names.scatter(trees, place => if view.has_tree(place, :now) { '♣' } else { none })
+  names.scatter(trees, place => if scenery.has_tree(place, :now) { '♣' } else { none })
 }

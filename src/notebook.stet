@@ -1,11 +1,11 @@
 // The panel beside the map: the old directions, and below them the field guide to their landmarks.
 import extra/term_ui as ui
-import extra/tui { Color, Run, Style }
+import extra/tui { Run, Style }
 import ./app { App }
 import ./chart { RouteKind, SiteKind }
 import ./directions { Direction }
 import ./guesses { Guesses }
-import ./modern_art { pen_for, symbol_of }
+import ./modern_art { lit_yellow, pen_for, symbol_of }
 import ./search { Answer }
 import ./traces { LineKind, remains_of }
 
@@ -15,7 +15,7 @@ const name_width = 12
 const paper = Style { color: :rgb(58, 42, 26), background: :rgb(232, 217, 181) }
 const faded_ink = Style { ..paper, color: :rgb(122, 96, 62) }
 const heading = Style { dim: true }
-const being_visited = Style { color: Color.rgb(255, 214, 64), bold: true }
+const being_visited = Style { color: lit_yellow, bold: true }
 
 table line_sample(kind: LineKind) -> Str {
   :hedge              => "⠒⠒"

@@ -41,9 +41,14 @@ fn draw_route(edit drawing: Picture, kind: RouteKind, path: [Point]) {
 }
 
 // The routes that the directions `named` go on top.
-pub fn draw_ground(camera: Camera, old_map: Chart, named: [RouteKind], view: Scenery) -> Picture {
+pub fn draw_ground(
+  camera: Camera,
+  old_map: Chart,
+  named: [RouteKind],
+  scenery: Scenery,
+) -> Picture {
   var drawing =
-    Picture(camera, place => if view.is_wooded(place, :then) { green_wash } else { paper })
+    Picture(camera, place => if scenery.is_wooded(place, :then) { green_wash } else { paper })
   for route in old_map.routes.sorted_by(each_route => named.has(each_route.kind)) {
     draw_route(edit drawing, route.kind, route.path)
   }
@@ -67,7 +72,7 @@ pub fn name_of(site: Site) -> Name {
 }
 
 // Names, the modern lines and trees go wherever there's still room, so draw them last.
-pub fn fill_in(edit names: Lettering, old_map: Chart, modern: ModernMap, view: Scenery) {
+pub fn fill_in(edit names: Lettering, old_map: Chart, modern: ModernMap, scenery: Scenery) {
   for site in old_map.sites { names.add(name_of(site), ink) }
   for route in old_map.routes {
     for point in route.path.filter(place => place.is_on_sheet(40)) {
@@ -80,5 +85,5 @@ pub fn fill_in(edit names: Lettering, old_map: Chart, modern: ModernMap, view: S
     names.drawing.draw_path(line.path, Pen { color: ghost, is_faint: true })
   }
 
-  names.scatter(trees, place => if view.has_tree(place, :then) { '♣' } else { none })
+  names.scatter(trees, place => if scenery.has_tree(place, :then) { '♣' } else { none })
 }
