@@ -4,7 +4,7 @@ import ./camera { Camera }
 import ./chart { Site }
 import ./ground { Point, sheet_center }
 import ./guesses { Guesses }
-import ./measuring { Draft, Measure, Tool }
+import ./measuring { Draft, Fault, Measure, Tool }
 import ./scenery { Era }
 
 pub type Desk {
@@ -167,7 +167,10 @@ pub fn Desk.edit_draft(edit self, change: fn(edit Draft)) {
 
 pub fn Desk.drop_draft(edit self) { @draft = none }
 
-pub fn Desk.drafted(self) -> Measure? { (try @draft).measure(@cursor) }
+pub fn Desk.drafted(self) -> Measure? {
+  draft = try @draft
+  draft.measure(@cursor) catch Fault(_) { return none }
+}
 
 pub fn Desk.lay_draft(edit self) {
   // What's laid is just what was drafted, and a draft that makes no measurement changes nothing.

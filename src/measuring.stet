@@ -35,6 +35,9 @@ pub table Field | most: Int | unit: Str {
   bearing       | full_turn | "°"
 }
 
+// Why a draft makes no measurement.
+pub type Fault = not_whole | too_large(Field)
+
 // A point keeps the mark that it was typed with, which in a circle may be a comma.
 type Keystroke = digit(Field, Digit) | point(Field, Char) | comma
 
@@ -63,7 +66,16 @@ pub fn Draft.as_typed(self, field: Field) -> Text {
   text
 }
 
-fn Draft.number(self, field: Field) -> Int? { @as_typed(field).to_int() }
+// The value of a number's digits before any point, or none if it has no such digits.
+fn Draft.whole_part(self, field: Field) -> Int? {
+  var whole: Int? = none
+  for key in @typed {
+    if key is :point(owner, _) and owner == field { break }
+    if key is :digit(owner, digit) and owner == field { whole = 10 * (whole else 0) + digit }
+  }
+
+  whole
+}
 
 // How many digits follow a number's point, if it has one.
 fn Draft.decimals(self, field: Field) -> Size? {
@@ -71,14 +83,18 @@ fn Draft.decimals(self, field: Field) -> Size? {
   @typed[point..].count(key => key is :digit(owner, _) and owner == field)
 }
 
-pub fn Draft.has_point(self, field: Field) -> Bool { @decimals(field) is not none }
+fn Draft.has_point(self, field: Field) -> Bool { @decimals(field) is not none }
 
-pub fn Draft.is_too_large(self, field: Field) -> Bool {
-  @number(field) is some(number) and number > field.most
+// A point is the first thing to correct, so 1000.5 isn't called too large.
+pub fn Draft.fault_in(self, field: Field) -> Fault? {
+  if @has_point(field) { return :not_whole }
+  if @whole_part(field) is some(whole) and whole > field.most { :too_large(field) } else { none }
 }
 
-pub fn Draft.needs_correcting(self, field: Field) -> Bool {
-  @has_point(field) or @is_too_large(field)
+// A point in either number comes first, and then the paces.
+fn Draft.first_fault(self) -> Fault? {
+  in_bearing = @fault_in(:bearing)
+  if in_bearing is some(:not_whole) { in_bearing } else { @fault_in(:paces) else in_bearing }
 }
 
 // A circle has no bearing to switch to, so its comma is a decimal one.
@@ -97,7 +113,7 @@ pub fn Draft.type_digit(edit self, digit: Digit) {
   is_full = if @decimals(field) is some(count) {
     count == most_decimals
   } else {
-    @is_too_large(field)
+    @fault_in(field) is some(:too_large(_))
   }
 
   if not is_full { @typed.push(:digit(field, digit)) }
@@ -106,18 +122,18 @@ pub fn Draft.type_digit(edit self, digit: Digit) {
 // Takes back the last digit, point or comma.
 pub fn Draft.backspace(edit self) { _ = @typed.pop() }
 
-// Returns none while a number has a point or is too large.
-pub fn Draft.measure(self, cursor: Point) -> Measure? {
-  spec too_long = @number(:paces) is some(typed) and typed > 999
-  spec too_wide = @number(:bearing) is some(typed) and typed > 360
+// Fails with a Fault while a number has a point or is too large.
+pub fn Draft.measure(self, cursor: Point) -> Measure {
+  spec too_long = @whole_part(:paces) is some(typed) and typed > 999
+  spec too_wide = @whole_part(:bearing) is some(typed) and typed > 360
   spec is_fractional = @typed.any(key => key is :point(_, _))
-  claim (result is none) == (too_long or too_wide or is_fractional)
-  claim if result is some(made) { made.tool == @tool and made.from == @anchor }
-  claim if result is some(made) and @number(:paces) is some(typed) { made.paces() == typed }
+  claim fails == (too_long or too_wide or is_fractional)
+  claim if succeeds { result.tool == @tool and result.from == @anchor }
+  claim if succeeds and @whole_part(:paces) is some(typed) { result.paces() == typed }
 
-  if @needs_correcting(:paces) or @needs_correcting(:bearing) { return none }
+  if @first_fault() is some(fault) { fail fault }
 
-  (typed_paces, typed_bearing) = (@number(:paces), @number(:bearing))
+  (typed_paces, typed_bearing) = (@whole_part(:paces), @whole_part(:bearing))
   by_eye = Measure { tool: @tool, from: @anchor, to: cursor }
   if typed_paces is none and typed_bearing is none { return by_eye }
 

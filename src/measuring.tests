@@ -15,7 +15,7 @@ fn drafted(tool: Tool, keys: Str) -> Draft {
 }
 
 fn typed(tool: Tool, keys: Str, cursor: Point = start) -> Measure {
-  drafted(tool, keys).measure(cursor) else panic("a number needs correcting")
+  drafted(tool, keys).measure(cursor)
 }
 
 test "a line follows the cursor in whatever hasn't been typed" {
@@ -46,14 +46,21 @@ test "backspace takes back any comma, and a leading zero counts as a digit" {
 
 test "a number that's too large makes no measurement, and takes no more digits" {
   (tool, keys) = each((Tool.circle, "99999"), (Tool.line, "500,905"), (Tool.line, "1000,90"))
-  expect drafted(tool, keys).measure(start) is none
+  expect drafted(tool, keys).measure(start) fails :too_large(_)
   expect typed(:circle, "99999<").paces() == 999
   expect typed(:line, "500,9055<").bearing() == 90
 }
 
+test "a point in either number is the first fault, and then the paces" {
+  expect drafted(:line, each("1000.5", "1000,2.5", "2.5,400")).measure(start) fails :not_whole
+  expect drafted(:line, "1000,400").measure(start) fails :too_large(:paces)
+  expect drafted(:line, "999,400").measure(start) fails :too_large(:bearing)
+}
+
 test "a circle has no bearing to type" {
   draft = drafted(:circle, "8,5")
-  expect draft.field() is :paces and draft.measure(start) is none
+  expect draft.field() is :paces
+  expect draft.measure(start) fails :not_whole
 }
 
 test "a second point and a fourth decimal leave nothing to take back" {

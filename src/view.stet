@@ -11,7 +11,7 @@ import ./directions
 import ./ground { Point }
 import ./keys
 import ./map_view
-import ./measuring { Draft, Field, Measure }
+import ./measuring { Draft, Fault, Field, Measure }
 import ./notebook
 import ./search { Search, murmur_reach }
 import ./surveyor { disks_per_season }
@@ -172,7 +172,7 @@ fn news(game: App) -> List<Run> {
 
 fn ruler_reading(work: Desk) -> List<Run> {
   if work.draft is some(draft) {
-    reading = draft.measure(work.cursor).map(reading_of) else complaint_about(draft)
+    reading = reading_of(draft.measure(work.cursor)) catch fault { complaint_about(fault) }
     return [Run { text: "{reading}   ", style: strong }, Run { text: typed_so_far(draft) }]
   }
 
@@ -191,11 +191,11 @@ fn reading_of(measure: Measure) -> Text {
   }
 }
 
-fn complaint_about(draft: Draft) -> Text {
-  if draft.has_point(:paces) or draft.has_point(:bearing) { return "whole numbers only" }
-
-  field: Field = if draft.is_too_large(:paces) { :paces } else { :bearing }
-  "too large: {field.most}{field.unit} at most"
+fn complaint_about(fault: Fault) -> Text {
+  match fault {
+    :not_whole => "whole numbers only"
+    :too_large(field) => "too large: {field.most}{field.unit} at most"
+  }
 }
 
 // The number that's being typed, and the other one too if that needs correcting.
@@ -203,7 +203,7 @@ fn typed_so_far(draft: Draft) -> Text {
   current = draft.field()
   other: Field = if current is :paces { :bearing } else { :paces }
   prompt = "type the {current.name}: {draft.as_typed(current)}_"
-  if draft.needs_correcting(other) {
+  if draft.fault_in(other) is not none {
     "{other.name}: {draft.as_typed(other)}   {prompt}"
   } else {
     prompt
