@@ -62,9 +62,9 @@ pub type App {
   stop_index: Size? = none,
   // Where the cursor was when the player began going from one crossing to the next.
   round_start: Point? = none,
-  // What came of the last command other than a zoom, if that was a probe.
+  // What came of a probe, until a command clears the message.
   pub readonly probed: Probed? = none,
-  // Why the last command other than a zoom did nothing, if the player should be told.
+  // Why a command did nothing, if the player should be told, until another clears the message.
   pub readonly refusal: Refusal? = none,
   // After a find: which map the player wants to see, and how far from the disk the old one shows.
   pub readonly era: Era = :then,
@@ -308,6 +308,18 @@ fn App.switch_era(edit self) {
   }
 }
 
+// Whether a command leaves the last one's message on the screen, and lets a round of crossings go
+// on.
+type Kept = message_and_round | round | neither
+
+// A point is only ever part of a number, so a stray one does nothing at all.
+table kept_by(command: Command, is_measuring: Bool) -> Kept {
+  :zoom_in or :zoom_out | _     => :message_and_round
+  :type_point           | false => :message_and_round
+  :next_crossing        | _     => :round
+  _                     | _     => :neither
+}
+
 pub fn App.perform(edit self, command: Command) {
   spec before = old self
   spec spot = before.desk.cursor
@@ -382,11 +394,12 @@ pub fn App.perform(edit self, command: Command) {
     identical(@desk, before.desk) and @refusal is some(:no_change)
   }
 
-  // A point is only ever part of a number, so a stray one leaves the message and the round alone.
-  if command is :type_point and @desk.draft is none { return }
+  match kept_by(command, is_measuring: @desk.draft is not none) {
+    :message_and_round => {}
+    :round => (@probed, @refusal) = (none, none)
+    :neither => (@probed, @refusal, @round_start) = (none, none, none)
+  }
 
-  if command is not (:zoom_in | :zoom_out) { (@probed, @refusal) = (none, none) }
-  if command is not (:zoom_in | :zoom_out | :next_crossing) { @round_start = none }
   match command {
     :step(columns, rows) => @desk.step(columns, rows, @marks())
     :pan(columns, rows) => @desk.pan(columns, rows, @marks())
