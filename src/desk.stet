@@ -23,17 +23,21 @@ pub type Desk {
 }
   claim @cursor.is_on_sheet()
   claim every past in @history { @may_return_to(past.value) }
-  // Taking back never crosses the end of the search.
-  claim every method {
-    @is_search_over == old @is_search_over or (@is_search_over and @history.is_empty())
-  }
 
 // Where a change was made, and what the desk held before it.
-type Snapshot { place: Point, laid: List<Measure>, guesses: Guesses, from_search: List<Measure> }
+type Snapshot {
+  place: Point,
+  laid: List<Measure>,
+  guesses: Guesses,
+  is_search_over: Bool,
+  from_search: List<Measure>,
+}
 
-// After the search, taking back changes no guess.
+// Taking back never crosses the end of the search, and after that it changes no guess.
 spec fn Desk.may_return_to(self, past: Snapshot) -> Bool {
-  not @is_search_over or identical(past.guesses, @guesses)
+  if not @is_search_over { return not past.is_search_over }
+
+  past.is_search_over and identical(past.guesses, @guesses)
 }
 
 pub fn Desk.new(take candidates: List<Site> = []) -> Desk { Desk { guesses: Guesses(candidates) } }
@@ -48,7 +52,10 @@ pub spec fn Desk.differs_only_in_guesses(self, before: Desk) -> Bool {
 
 // The same measurements in the same order, on the same maps, and the same guesses.
 pub spec fn Desk.has_work_of(self, other: Desk) -> Bool {
-  @laid == other.laid and @from_search == other.from_search and @guesses == other.guesses
+  @laid == other.laid
+    and @is_search_over == other.is_search_over
+    and @from_search == other.from_search
+    and @guesses == other.guesses
 }
 
 // This one measurement has been taken up since `before`, and the others are in the same order.
@@ -240,7 +247,13 @@ pub fn Desk.take_up_all(edit self) {
 }
 
 fn Desk.snapshot(self, place: Point) -> Snapshot {
-  Snapshot { place, laid: @laid, guesses: @guesses, from_search: @from_search }
+  Snapshot {
+    place,
+    laid: @laid,
+    guesses: @guesses,
+    is_search_over: @is_search_over,
+    from_search: @from_search,
+  }
 }
 
 fn Desk.record_if_changed(edit self, take before: Snapshot) {
