@@ -394,12 +394,9 @@ pub fn App.perform(edit self, command: Command) {
     identical(@desk, before.desk) and @refusal is some(:no_change)
   }
 
-  match kept_by(command, is_measuring: @desk.draft is not none) {
-    :message_and_round => {}
-    :round => (@probed, @refusal) = (none, none)
-    :neither => (@probed, @refusal, @round_start) = (none, none, none)
-  }
-
+  kept = kept_by(command, is_measuring: @desk.draft is not none)
+  if kept is not :message_and_round { (@probed, @refusal) = (none, none) }
+  if kept is :neither { @round_start = none }
   match command {
     :step(columns, rows) => @desk.step(columns, rows, @marks())
     :pan(columns, rows) => @desk.pan(columns, rows, @marks())

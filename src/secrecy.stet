@@ -42,6 +42,11 @@ pub fn commands_keep_secrets(edit one: App, edit other: App, command: Command) -
   prove if were_alike and command is :guess(_) { one.differs_only_in_secrets(other) }
   prove if were_alike and command is :next_crossing { one.differs_only_in_secrets(other) }
   prove if were_alike and command is :take_up_last { one.differs_only_in_secrets(other) }
+  prove if were_alike and command is :step(_, _) | :pan(_, _) { one.differs_only_in_secrets(other) }
+  prove if were_alike and command is :lay_draft | :use_tool(_) {
+    one.differs_only_in_secrets(other)
+  }
+
   prove if were_alike and command is :next_stop | :previous_stop {
     one.differs_only_in_secrets(other)
   }
