@@ -38,7 +38,10 @@
 ### The map and the cursor
 - The lines that could be a route in the directions are drawn over the other routes, on either map
   and at every zoom. Symbols, measurements and the names that go over lines may cover them. At the
-  closest zoom, one is drawn within 12 paces of the disk, though it may be a look-alike.
+  closest zoom, one is drawn within 12 paces of the disk, clear of the other routes, though it may be
+  a look-alike.
+- On the modern map, no two kinds of trace share a symbol, and in full color no two kinds of line
+  share a color.
 - Where symbols share a cell, the disk is on top, then a trace or an old landmark, then a probe's
   hole, and last a line's end. Of several ends or holes, the cursor lands on the latest.
 - The cursor starts in the middle of the map, or on a trace if one is within 40 paces of there.

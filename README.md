@@ -26,7 +26,7 @@ You need a terminal of at least 80 by 24 that has braille characters. Build the 
 |-|-|
 | arrows or `hjkl` | Move the cursor, which lands exactly on any symbol that it steps onto. Hold Shift to pan the map. |
 | `+`, `-` | Zoom in or out. |
-| Tab, Shift-Tab | Visit the traces that could be a landmark, or after a search the true landmarks. |
+| Tab, Shift-Tab | Visit the traces that could be a landmark, or after a search the true landmarks. The row under the map gives you a close look at each. |
 | `s`, `y`, `e` | Strike out or restore this trace, choose it and strike out the others, or erase all these guesses. |
 | `m`, `c` | Start a line or a circle. Move the cursor, or type the paces (and for a line `,` and a bearing), and press Enter. For a sighting, type only the bearing, as in `m,130`. |
 | Backspace or Ctrl-H, Esc | Take back one digit, point or comma, or cancel the measurement. |
@@ -40,8 +40,8 @@ You need a terminal of at least 80 by 24 that has braille characters. Build the 
 | `?`, `q` | Read the help, or quit. |
 
 Tab skips a trace for the landmark that you've struck it for. One that's struck for every landmark
-turns gray, and its measurements are put away until you restore it or measure from it again. When the
-search ends they all return, and the field guide marks your choices right or wrong.
+that it could be turns gray, and its measurements are put away until you restore it or measure from it
+again. When the search ends they all return, and the field guide marks your choices right or wrong.
 
 ### Limits
 - Near the sheet's edge, the first presses of a pan may move only the cursor.
@@ -62,8 +62,8 @@ The compiler proves these rules of the game's state and commands. They don't rul
   facts in the notebook and moves of the cursor, until a probe ends the search or tells them apart.
 - A guess spends no probe and loses no measurement, and you can't strike out a landmark's last trace.
   You can't guess while you measure, and nothing changes a guess after the search.
-- `z` puts your measurements, their order and your guesses back exactly as they were. It passes over
-  probes without giving them back, and never reaches back past the end of the search.
+- `z` puts your measurements, their order and your guesses back exactly as they were before your last
+  change. It passes over probes without giving them back, and stops at the end of the search.
 - `u` takes up just the last of the measurements that the game lists for the map in view.
 - A distance is the true one, to the nearest pace. Zooming and resizing change only the view, and never
   the ruler's reading or the spot that `g` goes to.
@@ -78,7 +78,7 @@ and a degree to spare. That check goes by the lines that are drawn, so the middl
 railway's hedges may not count as "beside the railway".
 
 ## What's only tested
-Everything else is only tested, including these rules.
+The tests check these rules, and no proof covers them in full.
 - Every season has five disks that pass the checks, and the checks mean what the printed directions
   say. The clues can be seen on the screen, and a close look at a trace never misleads.
 - Each key does its job, on the right trace or measurement. Numbers are read as you typed them, and
